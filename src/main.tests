@@ -1,0 +1,86 @@
+// These tests run the real server on a simulated network, disk and clock.
+import server/access_test { Customer }
+import server/request_search
+import server/scenarios { TestClient, anonymous, as_user, day, kill, start, wait }
+import server/two_worlds
+
+fn with_server(scenario: fn()) { scenarios.run(main, scenario) }
+
+fn sign_up(name: Str) -> TestClient {
+  as_user(name).with_login(anonymous().post("/join", "name={name}&password={name}+password", :form))
+}
+
+fn log_in(name: Str) -> TestClient {
+  as_user(name)
+    .with_login(anonymous().post("/login", "name={name}&password={name}+password", :form))
+}
+
+// Three operations finish at once, and the completion ring has room for one.
+const small =
+  `{"name":"small","sq_size":4,"cq_size":1,"script":[{"count":3,"duration":1}],"reap_every":2}`
+
+test "a run is saved once for each idempotency key, and survives a crash" with scenarios {
+  with_server(() => {
+    ann = sign_up("ann").with_header("idempotency-key", "k")
+    id = ann.post("/api/runs", small).text_at("id")
+    kill()
+    start([])
+    expect ann.post("/api/runs", small).text_at("id") == id
+    expect ann.get("/api/runs/{id}").int_at("setup.script.0.count") == 3
+  })
+}
+
+test "a setup that's out of range is refused, with the field at fault" with scenarios {
+  with_server(() => {
+    ann = sign_up("ann")
+    for (good, bad, field) in [
+      (`"cq_size":1`, `"cq_size":0`, "cq_size"),
+      (`"sq_size":4`, `"sq_size":4294967296`, "sq_size"),
+      (`"sq_size":4`, `"sq_size":4,"first_index":4294967296`, "first_index"),
+      (`"reap_every":2`, `"reap_every":0`, "reap_every"),
+      (`"reap_every":2`, `"reap_every":2,"reap_limit":0`, "reap_limit"),
+      (`"duration":1`, `"duration":0`, "script[0].duration"),
+      (`{"count":3,"duration":1}`, "", "script"),
+      (`{"count":3,`, `{"count":100000,"duration":1},{`, "script"),
+    ] {
+      reply = ann.post("/api/runs", small.replace(good, bad))
+      expect reply.status() == 400 and reply.text_at("field") == field
+    }
+  })
+}
+
+// The next three tests find each route by themselves, and copy the requests that are made here.
+fn set_up_customer(name: Str) -> Customer {
+  (owner, spare) = (sign_up(name), log_in(name))
+  expect owner.post("/api/runs", small.replace("small", "{name}'s run")).status() == 201
+  Customer { people: [owner], leavers: [(spare, spare.new_request("POST", "/logout", ""))] }
+}
+
+test "each route keeps customers apart" with scenarios {
+  set_time_limit(5m)
+  access_test.run(with_server, set_up_customer)
+}
+
+test "no sequence of requests breaks a rule" (seed: request_search.Seed) with scenarios {
+  request_search.run(with_server, seed, set_up_customer)
+}
+
+test "nobody else can tell that Ann has made a run" with scenarios {
+  two_worlds.run(with_server, worlds => {
+    (ann, bo) = (set_up_customer("ann").people[0], set_up_customer("bo").people[0])
+    _ = worlds.secretly(
+      owner: ann,
+      outsiders: [bo, anonymous()],
+      () => ann.post("/api/runs", small),
+    )
+  })
+}
+
+test "an old session needs the password to delete the account" with scenarios {
+  with_server(() => {
+    ann = sign_up("ann")
+    wait(day)
+    expect ann.delete("/me").status() == 403
+    expect ann.call("DELETE", "/me", `{"password":"ann password"}`).status() == 204
+  })
+}

@@ -1,0 +1,55 @@
+// These tests break each rule in `State.rules` on purpose. The routes never do, so nothing else
+// would notice if a rule were weakened or removed.
+import ./setup { Burst }
+
+// Returns whether the rules let `user_id` make this edit, starting from a State in which Ann has
+// one run.
+fn is_allowed(user_id: Str, make_edit: fn(edit State)) -> Bool {
+  var before = State {}
+  add_run(edit before, "ann", 0)
+  var after = copy before, tx = saved_state.fake_tx(user_id, Moment.epoch())
+  make_edit(edit after)
+  saved_state.run_rules(before, after, edit tx)
+  tx.broken_rule is none
+}
+
+fn run_named(name: Str) -> Run {
+  setup = Setup { name, sq_size: 1, cq_size: 1, script: [Burst { duration: 1 }], reap_every: 1 }
+  Run { setup, created_at: Moment.epoch() }
+}
+
+fn add_run(edit state: State, owner: Str, number: Int) {
+  state.runs.put((owner, "{number}"), Private(owner, run_named("small")))
+}
+
+test "a member can change only their own runs" {
+  expect is_allowed("ann", state => state.runs.remove(("ann", "0")))
+  expect not is_allowed("bo", state => state.runs.remove(("ann", "0")))
+  expect not is_allowed("bo", state => add_run(edit state, "ann", 1))
+}
+
+test "a run belongs to the member who made it" {
+  expect not is_allowed(
+    "bo",
+    state => state.runs.insert(("bo", "1"), Private("ann", run_named("a"))),
+  )
+}
+
+test "a saved run is never edited" {
+  expect not is_allowed(
+    "ann",
+    state => state.runs.put(("ann", "0"), Private("ann", run_named("b"))),
+  )
+}
+
+test "a member has at most 500 runs" {
+  expect is_allowed("ann", state => for i in 1..500 { add_run(edit state, "ann", i) })
+  expect not is_allowed("ann", state => for i in 1..501 { add_run(edit state, "ann", i) })
+}
+
+test "a removed member's runs are deleted, and nobody else's are" {
+  var state = State {}, tx = saved_state.fake_tx("ann", Moment.epoch())
+  for owner in ["ann", "bo"] { add_run(edit state, owner, 0) }
+  state.remove_member(edit tx, "ann")
+  expect state.runs.size() == 1 and state.runs.has(("bo", "0"))
+}
