@@ -1,0 +1,42 @@
+// Setups for the other tests.
+import ./setup { Burst, Setup }
+
+// Three operations complete at once, and the completion ring has room for one.
+pub fn small() -> Setup {
+  script = [Burst { count: 3, duration: 1 }]
+  Setup { name: "small", sq_size: 4, cq_size: 1, script, reap_every: 2 }
+}
+
+type Few = Int where 1 <= it <= 6
+type Soon = Int where 0 <= it <= 12
+
+pub data DrawnBurst { at: Soon, count: Few, every: Soon, duration: Few }
+
+// A setup to generate. Its numbers are small, so that rings fill and operations tie, and its
+// indices start on either side of the wrap.
+pub data Drawn {
+  sq_size: Few,
+  cq_size: Few,
+  before_wrap: Soon,
+  first: DrawnBurst,
+  others: [DrawnBurst?; 5],
+  start_limit: Few?,
+  replay_limit: Few?,
+  reap_every: Few,
+  reap_limit: Few?,
+}
+
+pub fn Drawn.setup(self) -> Setup {
+  bursts = [@first] + @others.filter_map(burst => burst)
+  Setup {
+    name: "drawn",
+    sq_size: @sq_size,
+    cq_size: @cq_size,
+    first_index: u32.wrap(-@before_wrap),
+    script: bursts.map(b => Burst { at: b.at, count: b.count, every: b.every, duration: b.duration }),
+    start_limit: @start_limit,
+    replay_limit: @replay_limit,
+    reap_every: @reap_every,
+    reap_limit: @reap_limit,
+  }
+}

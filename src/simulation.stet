@@ -1,0 +1,181 @@
+// Runs a setup one step at a time. It's deterministic, and has to stay so: a run's trace isn't
+// stored, but is made again from its setup whenever someone asks for it.
+import json { Json }
+import ./completions { Completions }
+import ./ring { Operation, Ring }
+import ./setup { Limit, Script, Setup }
+
+// One row of a trace: what happened in a step, and how things stood at its end.
+pub data Step {
+  step: Int,
+
+  // Each operation passes through these five lists once.
+  submitted: List<Operation>,
+  started: List<Operation>,
+  completed: List<Operation>,
+  posted: List<Operation>,
+  reaped: List<Operation>,
+
+  spilled: Int,   // The last this many of `completed` went to the backlog.
+  replayed: Int,  // The first this many of `posted` came from the backlog.
+  waiting: Int,   // These are due, but the submission ring has no room for them.
+  sq_head: u32,
+  sq_tail: u32,
+  sq_used: Int,
+  in_flight: Int,
+  cq_head: u32,
+  cq_tail: u32,
+  cq_used: Int,
+  backlog: Int,
+}
+
+pub Step is Json
+
+pub data Planned { due: Int, duration: Int }
+
+// Lists a script's operations by their numbers. Those that are due together keep the script's
+// order.
+pub fn plan_of(script: Script) -> List<Planned> {
+  var plan = List<Planned>()
+  for burst in script {
+    for i in 0..burst.count {
+      plan.push(Planned { due: burst.at + i * burst.every, duration: burst.duration })
+    }
+  }
+
+  plan.sort_by_int(planned => planned.due)
+  plan
+}
+
+data InFlight { completes: Int, operation: Operation }
+
+fn completes_first(a: InFlight, b: InFlight) -> Bool {
+  (a.completes, a.operation) < (b.completes, b.operation)
+}
+
+pub type Simulation {
+  setup: Setup,
+  pub readonly plan: List<Planned>,
+  pub readonly now: Int = 0,  // The step that's next.
+  due_count: Size = 0,
+  submitted_count: Size = 0,
+  submissions: Ring,
+  in_flight: Heap<InFlight> = Heap(),
+  completions: Completions,
+}
+
+pub fn Simulation.new(setup: Setup) -> Simulation {
+  Simulation {
+    setup,
+    plan: plan_of(setup.script),
+    submissions: Ring(setup.sq_size, setup.first_index),
+    completions: Completions(setup.cq_size, setup.first_index),
+  }
+}
+
+// Runs the next step, or returns none once every operation has been reaped.
+//
+// The stages run from the last to the first. So an entry stays in its ring for at least one step,
+// and a step ends with the rings and the backlog at their fullest.
+pub fn Simulation.next(edit self) -> Step? {
+  if @is_finished() { return none }
+
+  reaped = @reap()
+  replayed = @replay()
+  Completed { operations: completed, posted } = @complete()
+  started = @start()
+  submitted = @submit()
+  @now += 1
+
+  Step {
+    step: @now - 1,
+    submitted,
+    started,
+    spilled: completed.size - posted.size,
+    replayed: replayed.size,
+    completed,
+    posted: replayed + posted,
+    reaped,
+    waiting: @due_count - @submitted_count,
+    sq_head: @submissions.head,
+    sq_tail: @submissions.tail,
+    sq_used: @submissions.used(),
+    in_flight: @in_flight.size,
+    cq_head: @completions.ring.head,
+    cq_tail: @completions.ring.tail,
+    cq_used: @completions.ring.used(),
+    backlog: @completions.backlog_depth(),
+  }
+}
+
+fn Simulation.is_finished(self) -> Bool {
+  @submitted_count == @plan.size
+    and @submissions.used() == 0
+    and @in_flight.is_empty()
+    and @completions.backlog_depth() == 0
+    and @completions.ring.used() == 0
+}
+
+fn allows_more(limit: Limit?, done: Int) -> Bool {
+  match limit {
+    some(most) => done < most
+    none => true
+  }
+}
+
+fn Simulation.reap(edit self) -> List<Operation> {
+  var reaped = List<Operation>()
+  if @now % @setup.reap_every != 0 { return reaped }
+  while allows_more(@setup.reap_limit, reaped.size) { reaped.push(@completions.reap() else break) }
+
+  reaped
+}
+
+fn Simulation.replay(edit self) -> List<Operation> {
+  var replayed = List<Operation>()
+  while allows_more(@setup.replay_limit, replayed.size) {
+    replayed.push(@completions.replay() else break)
+  }
+
+  replayed
+}
+
+// The operations that completed in a step, and those of them that didn't spill.
+data Completed { operations: List<Operation> = [], posted: List<Operation> = [] }
+
+fn Simulation.complete(edit self) -> Completed {
+  var completed = Completed {}
+  while @in_flight.peek() is some(first) and first.completes <= @now {
+    done = @in_flight.pop(completes_first) else panic("the heap has a first entry")
+    completed.operations.push(done.operation)
+    if @completions.complete(done.operation) is :posted { completed.posted.push(done.operation) }
+  }
+
+  completed
+}
+
+fn Simulation.start(edit self) -> List<Operation> {
+  var started = List<Operation>()
+  while allows_more(@setup.start_limit, started.size) {
+    operation = @submissions.pop() else break
+    completes = @now + @plan[operation].duration
+    @in_flight.push(InFlight { completes, operation }, completes_first)
+    started.push(operation)
+  }
+
+  started
+}
+
+// An operation that's due waits, in order, for room in the submission ring.
+fn Simulation.submit(edit self) -> List<Operation> {
+  while @due_count < @plan.size and @plan[@due_count].due <= @now { @due_count += 1 }
+
+  var submitted = List<Operation>()
+  while @submitted_count < @due_count and not @submissions.is_full() {
+    @submissions.push(@submitted_count)
+    submitted.push(@submitted_count)
+    @submitted_count += 1
+  }
+
+  submitted
+}
