@@ -36,9 +36,15 @@ pub data Planned { due: Int, duration: Int }
 // Lists a script's operations by their numbers. Those that are due together keep the script's
 // order.
 pub fn plan_of(script: Script) -> List<Planned> {
+  claim result.size == script.sum(burst => burst.count)
+
   var plan = List<Planned>()
-  for burst in script {
+  for at, burst in script {
+    invariant plan.size == script[..at].sum(earlier => earlier.count)
+
     for i in 0..burst.count {
+      invariant plan.size == script[..at].sum(earlier => earlier.count) + i
+
       plan.push(Planned { due: burst.at + i * burst.every, duration: burst.duration })
     }
   }
@@ -54,17 +60,30 @@ fn completes_first(a: InFlight, b: InFlight) -> Bool {
 }
 
 pub type Simulation {
-  setup: Setup,
+  pub readonly setup: Setup,
   pub readonly plan: List<Planned>,
   pub readonly now: Int = 0,  // The step that's next.
   due_count: Size = 0,
   submitted_count: Size = 0,
   submissions: Ring,
   in_flight: Heap<InFlight> = Heap(),
-  completions: Completions,
+  pub readonly completions: Completions,
 }
+  claim @submissions.capacity == @setup.sq_size and @completions.ring.capacity == @setup.cq_size
+  claim @submitted_count <= @due_count <= @plan.size
+
+  // Each operation that has been submitted is in exactly one place, and no other is anywhere.
+  claim every operation: Operation {
+    @submissions.items().count_of(operation)
+        + @in_flight.items().count(entry => entry.operation == operation)
+        + @completions.completed.count_of(operation)
+      == if operation < @submitted_count { 1 } else { 0 }
+  }
 
 pub fn Simulation.new(setup: Setup) -> Simulation {
+  claim result.setup == setup and result.plan.size == setup.script.sum(burst => burst.count)
+  claim result.completions.completed == []
+
   Simulation {
     setup,
     plan: plan_of(setup.script),
@@ -78,6 +97,33 @@ pub fn Simulation.new(setup: Setup) -> Simulation {
 // The stages run from the last to the first. So an entry stays in its ring for at least one step,
 // and a step ends with the rings and the backlog at their fullest.
 pub fn Simulation.next(edit self) -> Step? {
+  claim @setup == old @setup and @plan == old @plan
+
+  // The trace tells the whole of the history that Completions' claims are about.
+  claim match result {
+    some(step) => @completions.completed == old @completions.completed + step.completed
+      and @completions.posted == old @completions.posted + step.posted
+      and @completions.reaped == old @completions.reaped + step.reaped
+    none => identical(self, old self)
+  }
+
+  // No row shows a ring that holds more than the user asked for.
+  claim if result is some(step) {
+    (step.sq_tail -% step.sq_head) == step.sq_used
+      and step.sq_used <= @setup.sq_size
+      and (step.cq_tail -% step.cq_head) == step.cq_used
+      and step.cq_used <= @setup.cq_size
+  }
+
+  // When the trace ends, the consumer has seen each of the script's operations exactly once.
+  claim if result is none {
+    @completions.reaped == @completions.posted
+      and @completions.posted == @completions.completed
+      and every operation: Operation {
+        @completions.reaped.count_of(operation) == if operation < @plan.size { 1 } else { 0 }
+      }
+  }
+
   if @is_finished() { return none }
 
   reaped = @reap()
