@@ -1,0 +1,88 @@
+// Simulates a run to its end, and sums up its trace.
+import json { Json }
+import ./setup { max_steps, Setup }
+import ./simulation { Simulation }
+
+pub type Mean = Decimal(2)
+
+// How many steps the operations spent on some part of their way.
+pub data Latency { min: Int, mean: Mean, p50: Int, p90: Int, p99: Int, max: Int }
+
+pub data Latencies {
+  total: Latency,      // due to reaped, which is the sum of the other four
+  queued: Latency,     // due to started
+  in_flight: Latency,  // started to completed
+  backlog: Latency,    // completed to posted
+  ring: Latency,       // posted to reaped
+}
+
+pub data Summary {
+  steps: Int,
+  operations: Int,
+  spilled: Int,
+  peak_sq_used: Int,
+  peak_cq_used: Int,
+  peak_backlog: Int,
+  latency: Latencies,
+}
+
+pub Summary is Json
+
+// The run wouldn't end within `max_steps`.
+pub data TooLong {}
+
+// The steps in which one operation reached each stage.
+data Times { due: Int, started: Int = 0, completed: Int = 0, posted: Int = 0, reaped: Int = 0 }
+
+pub fn summarize(setup: Setup, step_limit: Int = max_steps) -> Summary {
+  var simulation = Simulation(setup)
+  var times = simulation.plan.map(planned => Times { due: planned.due })
+  var spilled = 0, peak_sq_used = 0, peak_cq_used = 0, peak_backlog = 0
+  while simulation.next() is some(step) {
+    if step.step >= step_limit { fail TooLong {} }
+    for operation in step.started { times[operation].started = step.step }
+    for operation in step.completed { times[operation].completed = step.step }
+    for operation in step.posted { times[operation].posted = step.step }
+    for operation in step.reaped { times[operation].reaped = step.step }
+
+    spilled += step.spilled
+    peak_sq_used = max(peak_sq_used, step.sq_used)
+    peak_cq_used = max(peak_cq_used, step.cq_used)
+    peak_backlog = max(peak_backlog, step.backlog)
+  }
+
+  Summary {
+    steps: simulation.now,
+    operations: times.size,
+    spilled,
+    peak_sq_used,
+    peak_cq_used,
+    peak_backlog,
+    latency: Latencies {
+      total: latency_of(times.map(it => it.reaped - it.due)),
+      queued: latency_of(times.map(it => it.started - it.due)),
+      in_flight: latency_of(times.map(it => it.completed - it.started)),
+      backlog: latency_of(times.map(it => it.posted - it.completed)),
+      ring: latency_of(times.map(it => it.reaped - it.posted)),
+    },
+  }
+}
+
+fn latency_of(take waits: List<Int>) -> Latency {
+  require not waits.is_empty()
+
+  waits.sort()
+  Latency {
+    min: waits[0],
+    mean: Mean.units(waits.sum() * 100).div(waits.size, :half_even),
+    p50: percentile(waits, 50),
+    p90: percentile(waits, 90),
+    p99: percentile(waits, 99),
+    max: waits[waits.size - 1],
+  }
+}
+
+// Returns the least wait that at least `percent` percent of the waits are within.
+fn percentile(sorted: [Int], percent: Int) -> Int {
+  sorted[(sorted.size * percent).ceil_div(100) - 1]
+}
