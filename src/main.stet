@@ -10,10 +10,12 @@ import server/http
 import server/members
 import server/private_rows
 import server/saved_state
+import server/work_queue
 import ./access
 import ./accounts
 import ./runs
 import ./state { database }
+import ./workers { Simulations }
 
 // A saved run can only be read for its owner, once they've signed in or in a change that's made
 // for them. That takes this claim and the three in src/access.stet.
@@ -25,6 +27,7 @@ claim never uses private_rows.read_as except [access.viewer_for, access.writer_f
 fn add_routes(edit router: http.Router<Text>) {
   accounts.add_routes(edit router)
   runs.add_routes(edit router)
+  workers.start(edit router)
   router.health("/healthz", () => true)
 }
 
@@ -40,13 +43,15 @@ fn main() {
 
   http_config = http.Config {
     max_body: 262_144,      // The longest script fits, even when it's indented.
+    calls_per_tenant: 32,   // So one member can't fill the workers' queue.
     logged_params: ["id"],  // The log shows each write's :id, so it mustn't be a secret.
   }
 
   // Check the settings first, since opening the data may upgrade it, and that can't be undone.
   http_config.validate(host)
   options = saved_state.Options { members: members.Options { token_transport: :cookie } }
-  with saved_state.Store = database.open(options) {
+  with saved_state.Store = database.open(options),
+      Simulations = work_queue.new(workers.max_waiting) {
     // Up to four cores serve requests. They share what's provided above, and each has its own
     // copy of anything that's created inside this call.
     cores.each(config.core_count(port), _ => {

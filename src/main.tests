@@ -1,4 +1,5 @@
 // These tests run the real server on a simulated network, disk and clock.
+import tasks
 import server/access_test { Customer }
 import server/request_search
 import server/scenarios { TestClient, anonymous, as_user, day, kill, start, wait }
@@ -46,6 +47,37 @@ test "a setup that's out of range is refused, with the field at fault" with scen
       reply = ann.post("/api/runs", small.replace(good, bad))
       expect reply.status() == 400 and reply.text_at("field") == field
     }
+  })
+}
+
+test "a new run is simulated, and its summary is saved" with scenarios {
+  with_server(() => {
+    ann = sign_up("ann")
+    created = ann.post("/api/runs", small)
+    expect created.status() == 201
+    expect created.int_at("summary.peak_backlog") == 2
+    expect created.json_at("summary.latency.total")
+      == `{"min":4,"mean":6.00,"p50":6,"p90":8,"p99":8,"max":8}`
+    expect ann.get("/api/runs/{created.text_at("id")}").json_at("summary")
+      == created.json_at("summary")
+  })
+}
+
+test "a run that would take too many steps is refused" with scenarios {
+  with_server(() => {
+    reply = sign_up("ann").post("/api/runs", small.replace(`"duration":1`, `"duration":1000000`))
+    expect reply.status() == 422 and reply.text_at("error") == "too_long"
+  })
+}
+
+test "members who ask at the same time each get their own results" with scenarios {
+  with_server(() => {
+    members = [sign_up("ann"), sign_up("bo")]
+    replies = simulate(only: [], () => tasks.map_index(10, i => {
+      members[i % 2].post("/api/runs", small.replace(`"count":3`, "\"count\":{i + 1}"))
+    }))
+
+    for i, reply in replies { expect reply.int_at("summary.operations") == i + 1 }
   })
 }
 

@@ -33,7 +33,12 @@ pub fn Drawn.setup(self) -> Setup {
     sq_size: @sq_size,
     cq_size: @cq_size,
     first_index: u32.wrap(-@before_wrap),
-    script: bursts.map(b => Burst { at: b.at, count: b.count, every: b.every, duration: b.duration }),
+    script: bursts.map(b => Burst {
+      at: b.at,
+      count: b.count,
+      every: b.every,
+      duration: b.duration,
+    }),
     start_limit: @start_limit,
     replay_limit: @replay_limit,
     reap_every: @reap_every,

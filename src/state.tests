@@ -1,6 +1,7 @@
 // These tests break each rule in `State.rules` on purpose. The routes never do, so nothing else
 // would notice if a rule were weakened or removed.
-import ./setup { Burst }
+import ./samples { small }
+import ./summary { summarize }
 
 // Returns whether the rules let `user_id` make this edit, starting from a State in which Ann has
 // one run.
@@ -14,8 +15,8 @@ fn is_allowed(user_id: Str, make_edit: fn(edit State)) -> Bool {
 }
 
 fn run_named(name: Str) -> Run {
-  setup = Setup { name, sq_size: 1, cq_size: 1, script: [Burst { duration: 1 }], reap_every: 1 }
-  Run { setup, created_at: Moment.epoch() }
+  summary = summarize(small()) catch _ { panic("it's a short run") }
+  Run { setup: Setup { ..small(), name }, summary, created_at: Moment.epoch() }
 }
 
 fn add_run(edit state: State, owner: Str, number: Int) {

@@ -1,0 +1,31 @@
+// Simulates new runs on a fixed set of workers, at which members take turns.
+import cores
+import error
+import tasks
+import server/http
+import server/work_queue
+import ./setup { Setup }
+import ./summary { summarize, Summary, TooLong }
+
+const worker_count = 4
+pub const max_waiting = 1_024
+
+pub locked port Simulations = work_queue.Queue<Setup, Summary>
+
+pub fn start(edit router: http.Router<Text>) {
+  router.background(() => {
+    tasks.each_index(worker_count, _ => work_queue.worker(Simulations, work))
+  })
+}
+
+// Waits for the caller's turn, and then for the result.
+pub fn simulate_in_turn(setup: Setup) -> Summary { work_queue.call(Simulations, setup) }
+
+// A job can't keep its worker for long, since a run's steps and operations are limited.
+fn work(setup: Setup) -> Summary {
+  summary = cores.compute(() => summarize(setup)) catch TooLong {} {
+    fail error.new(422, "the run would take more than 1,000,000 steps", code: "too_long")
+  }
+
+  summary else fail error.unavailable("the simulation was canceled")
+}
