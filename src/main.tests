@@ -2,7 +2,7 @@
 import tasks
 import server/access_test { Customer }
 import server/request_search
-import server/scenarios { TestClient, anonymous, as_user, day, kill, start, wait }
+import server/scenarios { Reply, TestClient, anonymous, as_user, day, kill, start, wait }
 import server/two_worlds
 
 fn with_server(scenario: fn()) { scenarios.run(main, scenario) }
@@ -67,6 +67,7 @@ test "a run that would take too many steps is refused" with scenarios {
   with_server(() => {
     reply = sign_up("ann").post("/api/runs", small.replace(`"duration":1`, `"duration":1000000`))
     expect reply.status() == 422 and reply.text_at("error") == "too_long"
+    expect log_in("ann").get("/api/runs").int_at("runs.size") == 0
   })
 }
 
@@ -78,6 +79,50 @@ test "members who ask at the same time each get their own results" with scenario
     }))
 
     for i, reply in replies { expect reply.int_at("summary.operations") == i + 1 }
+  })
+}
+
+test "runs are listed newest first, in pages" with scenarios {
+  with_server(() => {
+    ann = sign_up("ann")
+    for name in ["a", "b", "c"] { _ = ann.post("/api/runs", small.replace("small", name)) }
+
+    first = ann.get("/api/runs?limit=2")
+    expect first.text_at("runs.0.name") == "c" and first.text_at("runs.1.name") == "b"
+    last = ann.get("/api/runs?limit=2&from={first.text_at("next")}")
+    expect last.text_at("runs.0.name") == "a" and last.json_at("next") == "null"
+  })
+}
+
+test "when two requests delete the same run, only one succeeds" with scenarios {
+  with_server(() => {
+    ann = sign_up("ann")
+    path = "/api/runs/{ann.post("/api/runs", small).text_at("id")}"
+    statuses = simulate(only: [], () => tasks.map_index(2, _ => ann.delete(path).status()))
+    expect statuses.has(204) and statuses.has(404)
+    expect ann.get(path).status() == 404
+  })
+}
+
+fn add_run(client: TestClient, i: Int) -> Reply {
+  client.with_header("idempotency-key", "key-{i}").post("/api/runs", small)
+}
+
+test "whatever fails, an acknowledged run is kept and a retry doesn't save it twice"
+    with scenarios {
+  with_server(() => {
+    ann = sign_up("ann")
+    replies = simulate(() => tasks.map_index(3, i => add_run(ann, i)))
+
+    // A call that was cut off has no status, so this matches on how it ended.
+    saved = ann.get("/api/runs")
+    for reply in replies {
+      if reply.end is :status(201) { expect saved.contains(reply.text_at("id")) }
+    }
+
+    retries = tasks.map_index(3, i => add_run(ann, i))
+    expect retries.all(reply => reply.status() == 201)
+    expect ann.get("/api/runs").int_at("runs.size") == 3
   })
 }
 

@@ -10,8 +10,10 @@ import ./summary { Summary }
 import ./workers
 
 pub fn add_routes(edit router: http.Router<Text>) {
+  router.read("GET /api/runs", list)
   router.write("POST /api/runs", create)
   router.read("GET /api/runs/:id", show)
+  router.write("DELETE /api/runs/:id", delete)
 }
 
 // This leaves out the setup, whose script may be long.
@@ -19,6 +21,25 @@ data RunResponse is Json { id: Text, name: Text, created_at: Moment, summary: Su
 
 fn response_for(id: Str, run: Run) -> RunResponse {
   RunResponse { id, name: run.setup.name, created_at: run.created_at, summary: run.summary }
+}
+
+data RunList { runs: List<RunResponse>, next: Text? }
+RunList is Json { writes_null = true }
+
+type PageSize = Int where 1 <= it <= 200
+data Wanted is http.Query { from: Text = "", limit: PageSize = 50 }
+
+// Lists the caller's runs, newest first.
+fn list(caller: SignedIn<Text>, request: Request, wanted: Wanted) -> RunList {
+  database.read(request, state => {
+    viewer = access.viewer_for(caller)
+    rows = state.runs.all().under(viewer.customer()).reversed()
+    page = rows.page(wanted.from, wanted.limit, ((_, id), stored) => {
+      response_for(id, try access.read_run(viewer, stored))
+    })
+
+    RunList { runs: page.items, next: page.next }
+  })
 }
 
 // A run is saved only once it has been simulated, so a crash can't leave one half done.
@@ -36,4 +57,13 @@ data RunDetails is Json { id: Text, created_at: Moment, setup: Setup, summary: S
 fn show(caller: SignedIn<Text>, request: Request, id: Str) -> RunDetails {
   run = database.read(request, state => access.run(state, access.viewer_for(caller), id))
   RunDetails { id, created_at: run.created_at, setup: run.setup, summary: run.summary }
+}
+
+fn delete(caller: SignedIn<Text>, request: Request, id: Str) -> Response {
+  database.write(request, caller, (state, tx) => {
+    viewer = access.writer_for(tx)
+    _ = access.run(state, viewer, id)  // This fails unless the viewer has such a run.
+    state.runs.remove(viewer.key(id))
+    http.empty(204)
+  })
 }
