@@ -5,6 +5,7 @@ import cores
 import settings
 import system
 import server/auth
+import server/compression
 import server/config
 import server/http
 import server/members
@@ -15,6 +16,7 @@ import ./access
 import ./accounts
 import ./runs
 import ./state { database }
+import ./traces
 import ./workers { Simulations }
 
 // A saved run can only be read for its owner, once they've signed in or in a change that's made
@@ -27,6 +29,7 @@ claim never uses private_rows.read_as except [access.viewer_for, access.writer_f
 fn add_routes(edit router: http.Router<Text>) {
   accounts.add_routes(edit router)
   runs.add_routes(edit router)
+  traces.add_routes(edit router)
   workers.start(edit router)
   router.health("/healthz", () => true)
 }
@@ -63,6 +66,7 @@ fn main() {
         http.coded_errors,
         add_routes,
         store: database.upkeep(),
+        order: compression.Gzipped(),
       )
     })
   }

@@ -1,9 +1,12 @@
 // These tests run the real server on a simulated network, disk and clock.
+import gzip
+import json
 import tasks
 import server/access_test { Customer }
 import server/request_search
 import server/scenarios { Reply, TestClient, anonymous, as_user, day, kill, start, wait }
 import server/two_worlds
+import ./simulation { Step }
 
 fn with_server(scenario: fn()) { scenarios.run(main, scenario) }
 
@@ -123,6 +126,38 @@ test "whatever fails, an acknowledged run is kept and a retry doesn't save it tw
     retries = tasks.map_index(3, i => add_run(ann, i))
     expect retries.all(reply => reply.status() == 201)
     expect ann.get("/api/runs").int_at("runs.size") == 3
+  })
+}
+
+test "a trace has every step, and is the same after a restart" with scenarios {
+  with_server(() => {
+    ann = sign_up("ann")
+    path = "/api/runs/{ann.post("/api/runs", small).text_at("id")}/trace"
+    trace = ann.get(path)
+    expect trace.int_at("steps.size") == 9
+    expect trace.json_at("steps.4")
+      == `{"step":4,"submitted":[],"started":[],"completed":[],`
+        + `"posted":[1],"reaped":[0],"spilled":0,"replayed":1,"waiting":0,"sq_head":3,"sq_tail":3,`
+        + `"sq_used":0,"in_flight":0,"cq_head":1,"cq_tail":2,"cq_used":1,"backlog":1}`
+
+    kill()
+    start([])
+    expect ann.get(path).body == trace.body
+  })
+}
+
+test "a long trace is compressed for a client that accepts gzip" with scenarios {
+  with_server(() => {
+    ann = sign_up("ann")
+    id = ann.post("/api/runs", small.replace(`"count":3`, `"count":500`)).text_at("id")
+    plain = ann.get("/api/runs/{id}/trace")
+    packed = ann.with_header("accept-encoding", "gzip").get("/api/runs/{id}/trace")
+    expect packed.header("content-encoding") == "gzip"
+    expect packed.bytes().size * 10 < plain.bytes().size
+    expect gzip.decompress(packed.bytes(), max_output: 1 << 20) == plain.bytes()
+
+    steps = json.decode<List<Step>>(plain.json_at("steps"))
+    expect steps.flat_map(step => copy step.reaped) == List.filled_by(500, i => i)
   })
 }
 

@@ -52,10 +52,15 @@ fn create(caller: SignedIn<Text>, request: Request, setup: Setup) -> Response {
   })
 }
 
+// Fails with 404 unless the caller has such a run.
+pub fn find(caller: SignedIn<Text>, request: Request, id: Str) -> Run {
+  database.read(request, state => access.run(state, access.viewer_for(caller), id))
+}
+
 data RunDetails is Json { id: Text, created_at: Moment, setup: Setup, summary: Summary }
 
 fn show(caller: SignedIn<Text>, request: Request, id: Str) -> RunDetails {
-  run = database.read(request, state => access.run(state, access.viewer_for(caller), id))
+  run = find(caller, request, id)
   RunDetails { id, created_at: run.created_at, setup: run.setup, summary: run.summary }
 }
 
