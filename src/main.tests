@@ -161,6 +161,31 @@ test "a long trace is compressed for a client that accepts gzip" with scenarios 
   })
 }
 
+test "a trace downloads as CSV, with a row for each step" with scenarios {
+  with_server(() => {
+    ann = sign_up("ann")
+    sheet = ann.get("/api/runs/{ann.post("/api/runs", small).text_at("id")}/trace.csv")
+    expect sheet.header("content-type") == "text/csv; charset=utf-8"
+    expect sheet.header("content-disposition").starts_with(`attachment; filename="small.csv"`)
+
+    rows = sheet.body.lines()
+    expect rows.size == 10
+    expect rows[0]
+      == "step,submitted,started,completed,posted,reaped,spilled,replayed,waiting,"
+        + "sq_head,sq_tail,sq_used,in_flight,cq_head,cq_tail,cq_used,backlog"
+    expect rows[3] == "2,,,#0..2,#0,,2,0,0,3,3,0,0,0,1,1,2"
+  })
+}
+
+test "nobody else gets a run or its trace" with scenarios {
+  with_server(() => {
+    (id, bo) = (sign_up("ann").post("/api/runs", small).text_at("id"), sign_up("bo"))
+    for path in ["/api/runs/{id}", "/api/runs/{id}/trace", "/api/runs/{id}/trace.csv"] {
+      expect bo.get(path).status() == 404 and anonymous().get(path).status() == 401
+    }
+  })
+}
+
 // The next three tests find each route by themselves, and copy the requests that are made here.
 fn set_up_customer(name: Str) -> Customer {
   (owner, spare) = (sign_up(name), log_in(name))

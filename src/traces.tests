@@ -1,0 +1,32 @@
+import ./samples { Drawn }
+
+expect listed([]) == ""
+expect listed([4, 7, 8, 9, 3, 2]) == "#4 #7..9 #3 #2"
+
+fn read_listed(cell: Str) -> List<Int> {
+  var operations = List<Int>()
+  for word in cell.words() {
+    (first, last) = word.trim_prefix("#").cut_text("..")
+    for operation in number_in(first)..=number_in(last else first) { operations.push(operation) }
+  }
+
+  operations
+}
+
+fn number_in(text: Str) -> Int { text.to_int() else panic("it's a number") }
+
+test "each cell says what the JSON field of its name does" (drawn: Drawn) {
+  var simulation = Simulation(drawn.setup())
+  while simulation.next() is some(step) {
+    var fields = json.object()
+    for column in Column.all {
+      cell = column.cell(step)
+      fields = match cell.to_int() {
+        some(number) => fields.put(column.name, number)
+        none => fields.put(column.name, read_listed(cell))
+      }
+    }
+
+    expect fields.finish() == json.encode(step)
+  }
+}
