@@ -14,6 +14,8 @@ import server/saved_state
 import server/work_queue
 import ./access
 import ./accounts
+import ./layout
+import ./pages
 import ./runs
 import ./state { database }
 import ./traces
@@ -28,6 +30,7 @@ claim never uses private_rows.read_as except [access.viewer_for, access.writer_f
 
 fn add_routes(edit router: http.Router<Text>) {
   accounts.add_routes(edit router)
+  pages.add_routes(edit router)
   runs.add_routes(edit router)
   traces.add_routes(edit router)
   workers.start(edit router)
@@ -63,7 +66,7 @@ fn main() {
         port,
         http_config,
         sign_in,
-        http.coded_errors,
+        layout.show_failure,
         add_routes,
         store: database.upkeep(),
         order: compression.Gzipped(),

@@ -4,7 +4,9 @@ import json
 import tasks
 import server/access_test { Customer }
 import server/request_search
-import server/scenarios { Reply, TestClient, anonymous, as_user, day, kill, start, wait }
+import server/scenarios {
+  BrowserClient, Reply, TestClient, anonymous, as_user, day, kill, start, wait,
+}
 import server/two_worlds
 import ./simulation { Step }
 
@@ -183,6 +185,27 @@ test "nobody else gets a run or its trace" with scenarios {
     for path in ["/api/runs/{id}", "/api/runs/{id}/trace", "/api/runs/{id}/trace.csv"] {
       expect bo.get(path).status() == 404 and anonymous().get(path).status() == 401
     }
+  })
+}
+
+fn browser() -> BrowserClient {
+  anonymous().with_header("accept", "text/html,*/*;q=0.8").with_cookies()
+}
+
+test "a browser is sent to log in, and then sees its member's runs" with scenarios {
+  with_server(() => {
+    _ = sign_up("ann").post("/api/runs", small.replace("small", "<b>mine</b>"))
+    var visitor = browser()
+    expect visitor.get("/").contains("Make an account") and visitor.path == "/login"
+
+    refused = visitor.post("/login", "name=ann&password=not+her+password")
+    expect refused.status() == 401 and refused.contains("That didn't work")
+
+    home = visitor.post("/login", "name=ann&password=ann+password")
+    expect visitor.path == "/" and home.body.contains("&lt;b&gt;mine")
+
+    _ = visitor.post("/logout", "")
+    expect visitor.get("/").status() == 200 and visitor.path == "/login"
   })
 }
 

@@ -17,13 +17,28 @@ pub fn add_routes(edit router: http.Router<Text>) {
 }
 
 // This leaves out the setup, whose script may be long.
-data RunResponse is Json { id: Text, name: Text, created_at: Moment, summary: Summary }
+pub data Overview is Json { id: Text, name: Text, created_at: Moment, summary: Summary }
 
-fn response_for(id: Str, run: Run) -> RunResponse {
-  RunResponse { id, name: run.setup.name, created_at: run.created_at, summary: run.summary }
+fn overview_of(id: Str, run: Run) -> Overview {
+  Overview { id, name: run.setup.name, created_at: run.created_at, summary: run.summary }
 }
 
-data RunList { runs: List<RunResponse>, next: Text? }
+// Returns all of the caller's runs, newest first.
+pub fn all(caller: SignedIn<Text>, request: Request) -> List<Overview> {
+  database.read(request, state => {
+    viewer = access.viewer_for(caller)
+    var overviews = List<Overview>()
+    for row in state.runs.all().under(viewer.customer()).reversed() {
+      if access.read_run(viewer, row.value()) is some(run) {
+        overviews.push(overview_of(row.key().1, run))
+      }
+    }
+
+    overviews
+  })
+}
+
+data RunList { runs: List<Overview>, next: Text? }
 RunList is Json { writes_null = true }
 
 type PageSize = Int where 1 <= it <= 200
@@ -35,7 +50,7 @@ fn list(caller: SignedIn<Text>, request: Request, wanted: Wanted) -> RunList {
     viewer = access.viewer_for(caller)
     rows = state.runs.all().under(viewer.customer()).reversed()
     page = rows.page(wanted.from, wanted.limit, ((_, id), stored) => {
-      response_for(id, try access.read_run(viewer, stored))
+      overview_of(id, try access.read_run(viewer, stored))
     })
 
     RunList { runs: page.items, next: page.next }
@@ -48,7 +63,7 @@ fn create(caller: SignedIn<Text>, request: Request, setup: Setup) -> Response {
   database.write(request, caller, (state, tx) => {
     (id, run) = (tx.new_id(), Run { setup, summary, created_at: tx.now })
     state.runs.insert(access.writer_for(tx).key(id), Private(tx.user_id, run))
-    Created(response_for(id, run)).respond()
+    Created(overview_of(id, run)).respond()
   })
 }
 

@@ -1,0 +1,45 @@
+// What all of the pages share, and how a failure is shown.
+import error
+import markup
+import server/http { Request, Response }
+import server/page
+
+const style: Html = embed "style.html"
+
+pub fn member_page(title: Str, body: Html, status: u16 = 200) -> Response {
+  framed(
+    status,
+    title,
+    "<form method='post' action='/logout'><button>Log out</button></form>",
+    body,
+  )
+}
+
+pub fn public_page(title: Str, body: Html, status: u16 = 200) -> Response {
+  framed(status, title, "", body)
+}
+
+fn framed(status: u16, title: Str, menu: Html, body: Html) -> Response {
+  page.html(status, """
+    <!doctype html>
+    <html lang="en">
+    <meta charset="utf-8">
+    <meta name="viewport" content="width=device-width, initial-scale=1">
+    <title>{title}</title>
+    {style}
+    <header><a href="/">Completion Ring Simulator</a>{menu}</header>
+    <main><h1>{title}</h1>{body}</main>
+    </html>
+    """)
+}
+
+// A browser gets a page, or is sent to log in. Any other client gets JSON.
+pub fn show_failure(request: Request, failure: error.Error) -> Response {
+  // An accept header that can't be read doesn't ask for a page.
+  wanted = request.accepts(["application/json", "text/html"]) catch _ { none }
+  if wanted != "text/html" { return http.coded_errors(request, failure) }
+  if failure.status == 401 and request.method == "GET" { return http.redirect("/login") }
+
+  body: Html = "<p class='problem'>{failure.public_message()}</p><p>Go back, or <a href='/'>start again</a>.</p>"
+  public_page("That didn't work", body, failure.status)
+}

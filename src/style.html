@@ -1,0 +1,17 @@
+<style>
+  body { font: 16px/1.5 system-ui, sans-serif; color: #1f2933; max-width: 76rem; margin: 0 auto; padding: 0 1rem 3rem; }
+  header { display: flex; justify-content: space-between; align-items: center; padding: .8rem 0; border-bottom: 1px solid #d9e2ec; }
+  header a { font-weight: 600; color: inherit; text-decoration: none; }
+  h1 { overflow-wrap: anywhere; }
+  a { color: #0b5cad; }
+  button, input, textarea { font: inherit; }
+  button { padding: .25rem .9rem; cursor: pointer; }
+  label { display: block; margin: .4rem 0; }
+  table { border-collapse: collapse; font-variant-numeric: tabular-nums; margin: .6rem 0; }
+  th, td { padding: .15rem .6rem; text-align: right; border-bottom: 1px solid #e4e7eb; }
+  th:first-child, td:first-child { text-align: left; }
+  td label { margin: 0; }
+  .columns { display: flex; flex-wrap: wrap; gap: 0 3rem; align-items: flex-start; }
+  .columns > * { flex: 1 1 24rem; min-width: 0; }
+  .problem { color: #ab091e; font-weight: 600; }
+</style>
