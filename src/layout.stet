@@ -33,6 +33,20 @@ fn framed(status: u16, title: Str, menu: Html, body: Html) -> Response {
     """)
 }
 
+pub fn table_heading(first: Str, others: [Text]) -> Html {
+  var cells = List<Html>()
+  for text in others { cells.push("<th>{text}</th>") }
+
+  "<tr><th>{first}</th>{cells}</tr>"
+}
+
+pub fn table_row(first: Str, others: [Text]) -> Html {
+  var cells = List<Html>()
+  for text in others { cells.push("<td>{text}</td>") }
+
+  "<tr><td>{first}</td>{cells}</tr>"
+}
+
 // A browser gets a page, or is sent to log in. Any other client gets JSON.
 pub fn show_failure(request: Request, failure: error.Error) -> Response {
   // An accept header that can't be read doesn't ask for a page.

@@ -209,10 +209,51 @@ test "a browser is sent to log in, and then sees its member's runs" with scenari
   })
 }
 
+fn browser_of(name: Str) -> BrowserClient {
+  var visitor = browser()
+  _ = visitor.post("/join", "name={name}&password={name}+password")
+  visitor
+}
+
+// The same setup as `small`, unless it's given another script.
+fn form_for(name: Str, script: Str = `[{"count":3,"duration":1}]`) -> Text {
+  "name={name}&sq_size=4&cq_size=1&first_index=0&reap_every=2&reap_limit=&script={script.percent_encode()}"
+}
+
+test "a run is made, shown and deleted in a browser" with scenarios {
+  with_server(() => {
+    var ann = browser_of("ann")
+    shown = ann.post("/runs", form_for("small"))
+    expect shown.body.contains("<td>Peak backlog</td><td>2</td>")
+    expect shown.body.contains("<td>Total latency</td><td>4</td><td>6.00</td><td>6</td><td>8</td>")
+
+    path = copy ann.path
+    expect ann.post_cross_site("{path}/delete", "").status() == 403
+    expect ann.post("{path}/delete", "").contains("You have no runs yet")
+    expect ann.get(path).status() == 404
+  })
+}
+
+test "a setup that's refused comes back in its form, with the reason" with scenarios {
+  with_server(() => {
+    var ann = browser_of("ann")
+    for (script, status, reason) in [
+      (`[{"duration":0}]`, 400, "must be 1 to"),
+      (`[{"duration":1,"cuont":2}]`, 400, "Did you mean count?"),
+      (`[]`, 400, "1 to 1,000 bursts"),
+      (`[{"duration":1000000}]`, 422, "1,000,000 steps"),
+    ] {
+      reply = ann.post("/runs", form_for("bad", script))
+      expect reply.status() == status and reply.contains(reason) and reply.contains(script)
+    }
+  })
+}
+
 // The next three tests find each route by themselves, and copy the requests that are made here.
 fn set_up_customer(name: Str) -> Customer {
   (owner, spare) = (sign_up(name), log_in(name))
   expect owner.post("/api/runs", small.replace("small", "{name}'s run")).status() == 201
+  expect owner.post("/runs", form_for(name), :form).status() == 303
   Customer { people: [owner], leavers: [(spare, spare.new_request("POST", "/logout", ""))] }
 }
 

@@ -1,14 +1,29 @@
-// The pages on which a member looks at their runs.
+// The pages on which a member makes and looks at their runs.
 import markup
 import server/http { Request, Response, SignedIn }
 import server/verbs { Verbs }
 import ./layout
+import ./measures { Measure }
 import ./runs { Overview }
+import ./setup_form { SetupForm }
+import ./summary { Latencies }
 
-pub fn add_routes(edit router: http.Router<Text>) { router.read("GET /", home) }
+pub fn add_routes(edit router: http.Router<Text>) {
+  router.read("GET /", home)
+  router.write("POST /runs", create)
+  router.read("GET /runs/:id", show)
+  router.write("POST /runs/:id/delete", delete)
+}
 
 fn home(caller: SignedIn<Text>, request: Request) -> Response {
-  layout.member_page("Your runs", run_table(runs.all(caller, request)))
+  layout.member_page(
+    "Your runs",
+    """
+      {run_table(runs.all(caller, request))}
+      <h2>New run</h2>
+      {SetupForm(setup_form.example).html()}
+      """,
+  )
 }
 
 fn run_table(overviews: [Overview]) -> Html {
@@ -27,8 +42,56 @@ fn run_table(overviews: [Overview]) -> Html {
 fn run_row(run: Overview) -> Html {
   summary = run.summary
   """
-    <tr><td>{run.name}</td>
+    <tr><td><a href="/runs/{run.id}">{run.name}</a></td>
     <td>{summary.operations}</td><td>{summary.steps}</td><td>{summary.spilled}</td>
     <td>{summary.peak_backlog}</td><td>{summary.latency.total.mean.text()}</td></tr>
     """
+}
+
+// A form that's refused is shown again, so that what the member typed isn't lost.
+fn create(caller: SignedIn<Text>, request: Request, form: SetupForm) -> Response {
+  setup = form.read() catch e { return ask_again(form, 400, "In the script, {e}") }
+  runs.add(caller, request, setup, run => http.redirect("/runs/{run.id}")) catch e {
+    if e.status >= 500 { fail e }
+    ask_again(form, e.status, e.public_message())
+  }
+}
+
+fn ask_again(form: SetupForm, status: u16, problem: Str) -> Response {
+  layout.member_page("New run", "<p class='problem'>{problem}</p>{form.html()}", status)
+}
+
+fn show(caller: SignedIn<Text>, request: Request, id: Str) -> Response {
+  run = runs.find(caller, request, id)
+  layout.member_page(run.setup.name, """
+    <div class="figures">
+    {measure_table("Setup", measures.of_setup(run.setup))}
+    {measure_table("Result", measures.of_summary(run.summary))}
+    {latency_table(run.summary.latency)}
+    </div>
+    <h2>Trace</h2>
+    <p>Get all of it as <a href="/api/runs/{id}/trace.csv">CSV</a> or <a href="/api/runs/{id}/trace">JSON</a>.</p>
+    <h2>Change it and run again</h2>
+    {SetupForm(run.setup).html()}
+    <hr>
+    <form method="post" action="/runs/{id}/delete"><button>Delete this run</button></form>
+    """)
+}
+
+fn measure_table(title: Str, rows: [Measure]) -> Html {
+  shown = rows.map(row => layout.table_row(row.label, [row.value]))
+  "<table><tr><th colspan='2'>{title}</th></tr>{shown}</table>"
+}
+
+fn latency_table(latencies: Latencies) -> Html {
+  labels = measures.of_latency(latencies.total).map(measure => measure.label)
+  rows = measures.stages(latencies).map(((stage, latency)) => {
+    layout.table_row(stage, measures.of_latency(latency).map(measure => measure.value))
+  })
+
+  "<table>{layout.table_heading("Latency, in steps", labels)}{rows}</table>"
+}
+
+fn delete(caller: SignedIn<Text>, request: Request, id: Str) -> Response {
+  runs.remove(caller, request, id, http.redirect("/"))
 }

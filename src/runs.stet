@@ -1,4 +1,4 @@
-// The JSON routes for each member's runs.
+// Adding, finding and removing a member's runs, and the JSON routes that do so.
 import json { Json }
 import server/http { Created, Reply, Request, Response, SignedIn }
 import server/private_rows { Private }
@@ -57,14 +57,24 @@ fn list(caller: SignedIn<Text>, request: Request, wanted: Wanted) -> RunList {
   })
 }
 
-// A run is saved only once it has been simulated, so a crash can't leave one half done.
-fn create(caller: SignedIn<Text>, request: Request, setup: Setup) -> Response {
+// Simulates a setup, and saves it as a new run. Nothing is saved until the simulation has ended, so
+// a crash can't leave a run half done.
+pub fn add(
+  caller: SignedIn<Text>,
+  request: Request,
+  setup: Setup,
+  respond: pure fn(Overview) -> Response,
+) -> Response {
   summary = workers.simulate_in_turn(setup)
   database.write(request, caller, (state, tx) => {
     (id, run) = (tx.new_id(), Run { setup, summary, created_at: tx.now })
     state.runs.insert(access.writer_for(tx).key(id), Private(tx.user_id, run))
-    Created(overview_of(id, run)).respond()
+    respond(overview_of(id, run))
   })
+}
+
+fn create(caller: SignedIn<Text>, request: Request, setup: Setup) -> Response {
+  add(caller, request, setup, run => Created(run).respond())
 }
 
 // Fails with 404 unless the caller has such a run.
@@ -79,11 +89,15 @@ fn show(caller: SignedIn<Text>, request: Request, id: Str) -> RunDetails {
   RunDetails { id, created_at: run.created_at, setup: run.setup, summary: run.summary }
 }
 
-fn delete(caller: SignedIn<Text>, request: Request, id: Str) -> Response {
+pub fn remove(caller: SignedIn<Text>, request: Request, id: Str, response: Response) -> Response {
   database.write(request, caller, (state, tx) => {
     viewer = access.writer_for(tx)
     _ = access.run(state, viewer, id)  // This fails unless the viewer has such a run.
     state.runs.remove(viewer.key(id))
-    http.empty(204)
+    response
   })
+}
+
+fn delete(caller: SignedIn<Text>, request: Request, id: Str) -> Response {
+  remove(caller, request, id, http.empty(204))
 }

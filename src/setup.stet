@@ -26,6 +26,8 @@ pub data Burst {
   duration: PositiveSteps,
 }
 
+pub Burst is Json
+
 pub type Script = List<Burst>
   where 1 <= it.size <= max_bursts, "must have 1 to 1,000 bursts",
     it.sum(burst => burst.count) <= max_operations, "must have at most 100,000 operations"

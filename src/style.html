@@ -13,5 +13,9 @@
   td label { margin: 0; }
   .columns { display: flex; flex-wrap: wrap; gap: 0 3rem; align-items: flex-start; }
   .columns > * { flex: 1 1 24rem; min-width: 0; }
+  .figures { display: flex; flex-wrap: wrap; gap: 0 2rem; align-items: flex-start; }
+  textarea { width: 100%; box-sizing: border-box; font: 14px/1.3 ui-monospace, monospace; }
+  .setup label { display: flex; justify-content: space-between; gap: 1rem; margin: 0 0 .4rem; }
+  .setup input { width: 50%; }
   .problem { color: #ab091e; font-weight: 600; }
 </style>
