@@ -249,6 +249,23 @@ test "a setup that's refused comes back in its form, with the reason" with scena
   })
 }
 
+test "a run's page shows its trace 200 steps at a time" with scenarios {
+  with_server(() => {
+    var ann = browser_of("ann")
+    first = ann.post("/runs", form_for("long", `[{"count":150,"duration":1}]`)).body
+    path = copy ann.path
+    expect first.contains("<tr><td>0</td><td>#0..3</td>")
+    expect first.contains("<tr class='backlog'><td>199</td>")
+      and not first.contains("><td>200</td><td></td>")
+    expect first.contains("{path}?from=200") and not first.contains("Earlier")
+
+    last = ann.get("{path}?from=200").body
+    expect last.contains("steps 200 to 302 of 303") and last.contains("<td>#149</td>")
+    expect last.contains("{path}?from=0") and not last.contains("Later")
+    expect ann.get("{path}?from=303").status() == 404
+  })
+}
+
 // The next three tests find each route by themselves, and copy the requests that are made here.
 fn set_up_customer(name: Str) -> Customer {
   (owner, spare) = (sign_up(name), log_in(name))

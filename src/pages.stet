@@ -5,8 +5,10 @@ import server/verbs { Verbs }
 import ./layout
 import ./measures { Measure }
 import ./runs { Overview }
+import ./setup { Steps }
 import ./setup_form { SetupForm }
 import ./summary { Latencies }
+import ./trace_table
 
 pub fn add_routes(edit router: http.Router<Text>) {
   router.read("GET /", home)
@@ -61,7 +63,9 @@ fn ask_again(form: SetupForm, status: u16, problem: Str) -> Response {
   layout.member_page("New run", "<p class='problem'>{problem}</p>{form.html()}", status)
 }
 
-fn show(caller: SignedIn<Text>, request: Request, id: Str) -> Response {
+data Position is http.Query { from: Steps = 0 }
+
+fn show(caller: SignedIn<Text>, request: Request, id: Str, position: Position) -> Response {
   run = runs.find(caller, request, id)
   layout.member_page(run.setup.name, """
     <div class="figures">
@@ -69,8 +73,7 @@ fn show(caller: SignedIn<Text>, request: Request, id: Str) -> Response {
     {measure_table("Result", measures.of_summary(run.summary))}
     {latency_table(run.summary.latency)}
     </div>
-    <h2>Trace</h2>
-    <p>Get all of it as <a href="/api/runs/{id}/trace.csv">CSV</a> or <a href="/api/runs/{id}/trace">JSON</a>.</p>
+    {trace_table.section(caller, id, run, position.from)}
     <h2>Change it and run again</h2>
     {SetupForm(run.setup).html()}
     <hr>

@@ -17,5 +17,10 @@
   textarea { width: 100%; box-sizing: border-box; font: 14px/1.3 ui-monospace, monospace; }
   .setup label { display: flex; justify-content: space-between; gap: 1rem; margin: 0 0 .4rem; }
   .setup input { width: 50%; }
+  .trace { max-height: 28rem; overflow: auto; margin-top: .6rem; border: 1px solid #d9e2ec; font-size: 13px; }
+  .trace table { width: 100%; margin: 0; }
+  .trace th, .trace td { padding: .1rem .35rem; }
+  .trace th { position: sticky; top: 0; background: #f0f4f8; }
+  .backlog { background: #fff3c4; }
   .problem { color: #ab091e; font-weight: 600; }
 </style>

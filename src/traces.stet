@@ -23,10 +23,16 @@ pub fn add_routes(edit router: http.Router<Text>) {
 // So it has a limit of its own for each member, and gives way to other requests as it goes.
 const traces_at_once = slots.Limit { name: "traces", max_per_key: 4 }
 
-fn each_step(caller: SignedIn<Text>, setup: Setup, visit: fn(Step) fails error.Error) {
+// Visits the steps of a run that come before step `end`.
+pub fn each_step(
+  caller: SignedIn<Text>,
+  setup: Setup,
+  end: Int,
+  visit: fn(Step) fails error.Error,
+) {
   finished = slots.try_run(traces_at_once, caller.id, () => {
     var simulation = Simulation(setup)
-    while simulation.next() is some(step) {
+    while simulation.now < end and simulation.next() is some(step) {
       visit(step)
       if not tasks.yield_now() { fail error.unavailable("the trace was canceled") }
     }
@@ -44,7 +50,7 @@ fn send_json(caller: SignedIn<Text>, edit out: http.Stream, request: Request, id
   run = runs.find(caller, request, id)
   compression.send_gzipped(request, edit out, http.json(200, ""), add => {
     add("\{\"name\":{json.quote(run.setup.name)},\"steps\":[\n")
-    each_step(caller, run.setup, step => {
+    each_step(caller, run.setup, run.summary.steps, step => {
       if step.step > 0 { add(",\n") }
       add(json.encode(step))
     })
@@ -60,7 +66,7 @@ fn send_csv(caller: SignedIn<Text>, edit out: http.Stream, request: Request, id:
     // No cell has a user's text in it, so none could run as a formula.
     var sheet = csv.Writer.for_programs(',')
     sheet.write_row(Column.all.map(column => column.name))
-    each_step(caller, run.setup, step => {
+    each_step(caller, run.setup, run.summary.steps, step => {
       for column in Column.all { sheet.write_cell(column.cell(step)) }
       sheet.end_row()
       add(sheet.take_text())
