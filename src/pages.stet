@@ -2,6 +2,7 @@
 import markup
 import server/http { Request, Response, SignedIn }
 import server/verbs { Verbs }
+import ./charts
 import ./layout
 import ./measures { Measure }
 import ./runs { Overview }
@@ -68,7 +69,8 @@ data Position is http.Query { from: Steps = 0 }
 fn show(caller: SignedIn<Text>, request: Request, id: Str, position: Position) -> Response {
   run = runs.find(caller, request, id)
   layout.member_page(run.setup.name, """
-    <div class="figures">
+    {charts.of_runs([run])}
+      <div class="figures">
     {measure_table("Setup", measures.of_setup(run.setup))}
     {measure_table("Result", measures.of_summary(run.summary))}
     {latency_table(run.summary.latency)}

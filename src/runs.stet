@@ -6,7 +6,7 @@ import server/verbs { Verbs }
 import ./access
 import ./setup { Setup }
 import ./state { database, Run }
-import ./summary { Summary }
+import ./summary { Outcome, Summary }
 import ./workers
 
 pub fn add_routes(edit router: http.Router<Text>) {
@@ -65,9 +65,9 @@ pub fn add(
   setup: Setup,
   respond: pure fn(Overview) -> Response,
 ) -> Response {
-  summary = workers.simulate_in_turn(setup)
+  Outcome { summary, profile } = workers.simulate_in_turn(setup)
   database.write(request, caller, (state, tx) => {
-    (id, run) = (tx.new_id(), Run { setup, summary, created_at: tx.now })
+    (id, run) = (tx.new_id(), Run { setup, summary, profile, created_at: tx.now })
     state.runs.insert(access.writer_for(tx).key(id), Private(tx.user_id, run))
     respond(overview_of(id, run))
   })

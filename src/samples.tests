@@ -1,10 +1,17 @@
-// Setups for the other tests.
+// Setups and runs for the other tests.
 import ./setup { Burst, Setup }
+import ./state { Run }
+import ./summary { Outcome, summarize }
 
 // Three operations complete at once, and the completion ring has room for one.
 pub fn small() -> Setup {
   script = [Burst { count: 3, duration: 1 }]
   Setup { name: "small", sq_size: 4, cq_size: 1, script, reap_every: 2 }
+}
+
+pub fn run_named(name: Str) -> Run {
+  Outcome { summary, profile } = summarize(small()) catch _ { panic("it's a short run") }
+  Run { setup: Setup { ..small(), name }, summary, profile, created_at: Moment.epoch() }
 }
 
 type Few = Int where 1 <= it <= 6

@@ -3,12 +3,13 @@
 import server/private_rows { Private }
 import server/saved_state { Tx }
 import server/store
+import ./profile { Profile }
 import ./setup { Setup }
 import ./summary { Summary }
 
 const max_runs_per_member = 500
 
-pub data Run { setup: Setup, summary: Summary, created_at: Moment }
+pub data Run { setup: Setup, summary: Summary, profile: Profile, created_at: Moment }
 
 // A run's key is its owner and its id. Only access.stet can look inside one.
 pub type State { pub runs: store.Table<(Text, Text), Private<Run>> = store.Table() }

@@ -1,7 +1,6 @@
 // These tests break each rule in `State.rules` on purpose. The routes never do, so nothing else
 // would notice if a rule were weakened or removed.
-import ./samples { small }
-import ./summary { summarize }
+import ./samples { run_named }
 
 // Returns whether the rules let `user_id` make this edit, starting from a State in which Ann has
 // one run.
@@ -12,11 +11,6 @@ fn is_allowed(user_id: Str, make_edit: fn(edit State)) -> Bool {
   make_edit(edit after)
   saved_state.run_rules(before, after, edit tx)
   tx.broken_rule is none
-}
-
-fn run_named(name: Str) -> Run {
-  summary = summarize(small()) catch _ { panic("it's a short run") }
-  Run { setup: Setup { ..small(), name }, summary, created_at: Moment.epoch() }
 }
 
 fn add_run(edit state: State, owner: Str, number: Int) {

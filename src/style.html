@@ -22,5 +22,11 @@
   .trace th, .trace td { padding: .1rem .35rem; }
   .trace th { position: sticky; top: 0; background: #f0f4f8; }
   .backlog { background: #fff3c4; }
+  .charts { display: grid; grid-template-columns: repeat(auto-fit, minmax(18rem, 1fr)); gap: 1rem; margin: 1rem 0; }
+  figure { margin: 0; }
+  figcaption { font-weight: 600; }
+  svg path { fill: none; stroke-width: 1.5; opacity: .85; }
+  svg .axes { stroke: #9aa5b1; stroke-width: 1; }
+  svg text { font-size: 12px; fill: #52606d; }
   .problem { color: #ab091e; font-weight: 600; }
 </style>

@@ -1,5 +1,6 @@
 // Simulates a run to its end, and sums up its trace.
 import json { Json }
+import ./profile { Levels, Profile }
 import ./setup { max_steps, Setup }
 import ./simulation { Simulation }
 
@@ -28,16 +29,18 @@ pub data Summary {
 
 pub Summary is Json
 
+pub data Outcome { summary: Summary, profile: Profile }
+
 // The run wouldn't end within `max_steps`.
 pub data TooLong {}
 
 // The steps in which one operation reached each stage.
 data Times { due: Int, started: Int = 0, completed: Int = 0, posted: Int = 0, reaped: Int = 0 }
 
-pub fn summarize(setup: Setup, step_limit: Int = max_steps) -> Summary {
+pub fn summarize(setup: Setup, step_limit: Int = max_steps) -> Outcome {
   var simulation = Simulation(setup)
   var times = simulation.plan.map(planned => Times { due: planned.due })
-  var spilled = 0, peak_sq_used = 0, peak_cq_used = 0, peak_backlog = 0
+  var spilled = 0, profile = Profile {}
   while simulation.next() is some(step) {
     if step.step >= step_limit { fail TooLong {} }
     for operation in step.started { times[operation].started = step.step }
@@ -46,18 +49,21 @@ pub fn summarize(setup: Setup, step_limit: Int = max_steps) -> Summary {
     for operation in step.reaped { times[operation].reaped = step.step }
 
     spilled += step.spilled
-    peak_sq_used = max(peak_sq_used, step.sq_used)
-    peak_cq_used = max(peak_cq_used, step.cq_used)
-    peak_backlog = max(peak_backlog, step.backlog)
+    profile.add(step.step, Levels {
+      sq_used: step.sq_used,
+      cq_used: step.cq_used,
+      backlog: step.backlog,
+    })
   }
 
-  Summary {
+  peak = profile.peak()
+  summary = Summary {
     steps: simulation.now,
     operations: times.size,
     spilled,
-    peak_sq_used,
-    peak_cq_used,
-    peak_backlog,
+    peak_sq_used: peak.sq_used,
+    peak_cq_used: peak.cq_used,
+    peak_backlog: peak.backlog,
     latency: Latencies {
       total: latency_of(times.map(it => it.reaped - it.due)),
       queued: latency_of(times.map(it => it.started - it.due)),
@@ -66,6 +72,8 @@ pub fn summarize(setup: Setup, step_limit: Int = max_steps) -> Summary {
       ring: latency_of(times.map(it => it.reaped - it.posted)),
     },
   }
+
+  Outcome { summary, profile }
 }
 
 fn latency_of(take waits: List<Int>) -> Latency {

@@ -2,7 +2,7 @@ import ./samples { Drawn, small }
 import ./setup { Burst }
 
 test "a summary says where the operations waited" {
-  summary = summarize(small())
+  summary = summarize(small()).summary
   expect summary.steps == 9 and summary.operations == 3 and summary.spilled == 2
   expect (summary.peak_sq_used, summary.peak_cq_used, summary.peak_backlog) == (3, 1, 2)
   expect summary.latency == Latencies {
@@ -21,7 +21,7 @@ expect latency_of([7]) == Latency { min: 7, mean: 7, p50: 7, p90: 7, p99: 7, max
 expect latency_of([1, 0, 1]).mean == 0.67
 
 test "a run may use every step up to the limit, and no more" {
-  expect summarize(small(), step_limit: 9).steps == 9
+  expect summarize(small(), step_limit: 9).summary.steps == 9
   expect summarize(small(), step_limit: 8) fails TooLong {}
 }
 
@@ -40,7 +40,7 @@ test "each mean latency agrees with the trace's occupancy" (drawn: Drawn) {
     ring += step.cq_used
   }
 
-  summary = summarize(drawn.setup())
+  summary = summarize(drawn.setup()).summary
   for (latency, occupancy) in [
     (summary.latency.queued, queued),
     (summary.latency.in_flight, in_flight),

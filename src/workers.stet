@@ -5,12 +5,12 @@ import tasks
 import server/http
 import server/work_queue
 import ./setup { Setup }
-import ./summary { summarize, Summary, TooLong }
+import ./summary { Outcome, summarize, TooLong }
 
 const worker_count = 4
 pub const max_waiting = 1_024
 
-pub locked port Simulations = work_queue.Queue<Setup, Summary>
+pub locked port Simulations = work_queue.Queue<Setup, Outcome>
 
 pub fn start(edit router: http.Router<Text>) {
   router.background(() => {
@@ -19,13 +19,13 @@ pub fn start(edit router: http.Router<Text>) {
 }
 
 // Waits for the caller's turn, and then for the result.
-pub fn simulate_in_turn(setup: Setup) -> Summary { work_queue.call(Simulations, setup) }
+pub fn simulate_in_turn(setup: Setup) -> Outcome { work_queue.call(Simulations, setup) }
 
 // A job can't keep its worker for long, since a run's steps and operations are limited.
-fn work(setup: Setup) -> Summary {
-  summary = cores.compute(() => summarize(setup)) catch TooLong {} {
+fn work(setup: Setup) -> Outcome {
+  outcome = cores.compute(() => summarize(setup)) catch TooLong {} {
     fail error.new(422, "the run would take more than 1,000,000 steps", code: "too_long")
   }
 
-  summary else fail error.unavailable("the simulation was canceled")
+  outcome else fail error.unavailable("the simulation was canceled")
 }
