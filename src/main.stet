@@ -14,6 +14,7 @@ import server/saved_state
 import server/work_queue
 import ./access
 import ./accounts
+import ./compare
 import ./layout
 import ./pages
 import ./runs
@@ -30,6 +31,7 @@ claim never uses private_rows.read_as except [access.viewer_for, access.writer_f
 
 fn add_routes(edit router: http.Router<Text>) {
   accounts.add_routes(edit router)
+  compare.add_routes(edit router)
   pages.add_routes(edit router)
   runs.add_routes(edit router)
   traces.add_routes(edit router)

@@ -1,4 +1,5 @@
 // These tests run the real server on a simulated network, disk and clock.
+import csv
 import gzip
 import json
 import tasks
@@ -182,7 +183,14 @@ test "a trace downloads as CSV, with a row for each step" with scenarios {
 test "nobody else gets a run or its trace" with scenarios {
   with_server(() => {
     (id, bo) = (sign_up("ann").post("/api/runs", small).text_at("id"), sign_up("bo"))
-    for path in ["/api/runs/{id}", "/api/runs/{id}/trace", "/api/runs/{id}/trace.csv"] {
+    for path in [
+      "/api/runs/{id}",
+      "/api/runs/{id}/trace",
+      "/api/runs/{id}/trace.csv",
+      "/runs/{id}",
+      "/compare?run={id}",
+      "/compare.csv?run={id}",
+    ] {
       expect bo.get(path).status() == 404 and anonymous().get(path).status() == 401
     }
   })
@@ -266,10 +274,38 @@ test "a run's page shows its trace 200 steps at a time" with scenarios {
   })
 }
 
+test "runs are compared side by side, on a page and as CSV" with scenarios {
+  with_server(() => {
+    ann = sign_up("ann")
+    tight = ann.post("/api/runs", small).text_at("id")
+    roomy = ann.post(
+      "/api/runs",
+      small.replace(`"cq_size":1`, `"cq_size":8`).replace("small", "=1+1"),
+    ).text_at("id")
+    query = "run={tight}&run={roomy}"
+
+    shown = ann.get("/compare?{query}").body
+    expect shown.contains("<td>Peak backlog</td><td>2</td><td>0</td>")
+    expect shown.count("<path d=") == 6
+
+    // A name isn't run as a formula.
+    rows = csv.rows(ann.get("/compare.csv?{query}").body, ',')
+    expect rows[0] == ["Run", "small", "'=1+1"]
+    expect rows.has(["Total latency, mean", "6.00", "4.00"])
+
+    expect ann.with_header("accept-encoding", "gzip")
+        .get("/compare?{query}")
+        .header("content-encoding")
+      == "gzip"
+    expect ann.get("/compare").status() == 400
+  })
+}
+
 // The next three tests find each route by themselves, and copy the requests that are made here.
 fn set_up_customer(name: Str) -> Customer {
   (owner, spare) = (sign_up(name), log_in(name))
-  expect owner.post("/api/runs", small.replace("small", "{name}'s run")).status() == 201
+  id = owner.post("/api/runs", small.replace("small", "{name}'s run")).text_at("id")
+  for path in ["/compare", "/compare.csv"] { expect owner.get("{path}?run={id}").status() == 200 }
   expect owner.post("/runs", form_for(name), :form).status() == 303
   Customer { people: [owner], leavers: [(spare, spare.new_request("POST", "/logout", ""))] }
 }

@@ -34,18 +34,22 @@ fn run_table(overviews: [Overview]) -> Html {
 
   rows = overviews.map(run_row)
   """
+    <form action="/compare">
     <table>
     <tr><th>Run</th><th>Operations</th><th>Steps</th><th>Spilled</th><th>Peak backlog</th>
     <th>Mean latency</th></tr>
     {rows}
     </table>
+    <button>Compare the checked runs</button>
+    </form>
     """
 }
 
 fn run_row(run: Overview) -> Html {
   summary = run.summary
   """
-    <tr><td><a href="/runs/{run.id}">{run.name}</a></td>
+    <tr><td><input type="checkbox" name="run" value="{run.id}" aria-label="Compare {run.name}">
+    <a href="/runs/{run.id}">{run.name}</a></td>
     <td>{summary.operations}</td><td>{summary.steps}</td><td>{summary.spilled}</td>
     <td>{summary.peak_backlog}</td><td>{summary.latency.total.mean.text()}</td></tr>
     """

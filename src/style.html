@@ -10,7 +10,6 @@
   table { border-collapse: collapse; font-variant-numeric: tabular-nums; margin: .6rem 0; }
   th, td { padding: .15rem .6rem; text-align: right; border-bottom: 1px solid #e4e7eb; }
   th:first-child, td:first-child { text-align: left; }
-  td label { margin: 0; }
   .columns { display: flex; flex-wrap: wrap; gap: 0 3rem; align-items: flex-start; }
   .columns > * { flex: 1 1 24rem; min-width: 0; }
   .figures { display: flex; flex-wrap: wrap; gap: 0 2rem; align-items: flex-start; }
@@ -28,5 +27,6 @@
   svg path { fill: none; stroke-width: 1.5; opacity: .85; }
   svg .axes { stroke: #9aa5b1; stroke-width: 1; }
   svg text { font-size: 12px; fill: #52606d; }
+  .swatch { width: .8em; height: .8em; }
   .problem { color: #ab091e; font-weight: 600; }
 </style>
