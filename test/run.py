@@ -4,10 +4,17 @@
 It starts in an empty folder, with the program's path in PROGRAM and its address in URL.
 """
 import contextlib
+import csv
+import gzip
+import http.client
 import http.cookiejar
+import io
 import json
 import os
 import subprocess
+import time
+import urllib.error
+import urllib.parse
 import urllib.request
 
 
@@ -25,7 +32,8 @@ def server():
 
 class User:
     def __init__(self, name):
-        cookies = urllib.request.HTTPCookieProcessor(http.cookiejar.CookieJar())
+        self.jar = http.cookiejar.CookieJar()
+        cookies = urllib.request.HTTPCookieProcessor(self.jar)
         self.opener = urllib.request.build_opener(urllib.request.ProxyHandler({}), cookies)
         self.open("/join", {"name": name, "password": "a long password"}).close()
 
@@ -39,11 +47,133 @@ class User:
         with self.open(path, body) as response:
             return json.load(response)
 
+    def start_run(self, setup):
+        """Sends a setup, and returns the connection without waiting for its response."""
+        connection = http.client.HTTPConnection("127.0.0.1", int(os.environ["PORT"]), timeout=120)
+        cookie = "; ".join(f"{cookie.name}={cookie.value}" for cookie in self.jar)
+        headers = {"content-type": "application/json", "cookie": cookie}
+        connection.request("POST", "/api/runs", json.dumps(setup), headers)
+        return connection
+
+
+def id_from(connection):
+    with contextlib.closing(connection):
+        return json.load(connection.getresponse())["id"]
+
 
 SMALL = {"name": "small", "sq_size": 4, "cq_size": 1, "script": [{"duration": 1}], "reap_every": 2}
 
+# This is at every limit: 1,000 bursts, 100,000 operations and 1,000,000 steps. Its indices wrap
+# halfway, and nearly everything waits in the backlog.
+LARGEST = {
+    "name": "é" * 100,
+    "sq_size": 4096,
+    "cq_size": 8,
+    "first_index": 2**32 - 50_000,
+    "script": [{"at": i, "count": 100, "every": 7, "duration": 1 + i * 37 % 500} for i in range(999)]
+    + [{"at": 999_105, "count": 100, "every": 0, "duration": 1}],
+    "reap_every": 9,
+    "reap_limit": 1,
+}
+
+GZIP = {"accept-encoding": "gzip"}
+
+
+def operations_in(cell):
+    for word in cell.split():
+        first, _, last = word.removeprefix("#").partition("..")
+        yield from range(int(first), int(last or first) + 1)
+
+
+def check_the_csv_keeps_the_rules(user, run):
+    completed, posted, reaped, steps = [], [], [], 0
+    with user.open(f"/api/runs/{run}/trace.csv", headers=GZIP) as response:
+        for row in csv.DictReader(io.TextIOWrapper(gzip.open(response), newline="")):
+            assert int(row["step"]) == steps
+            for ring in ["sq", "cq"]:
+                used = (int(row[ring + "_tail"]) - int(row[ring + "_head"])) % 2**32
+                assert used == int(row[ring + "_used"]) <= LARGEST[ring + "_size"]
+            completed += operations_in(row["completed"])
+            posted += operations_in(row["posted"])
+            reaped += operations_in(row["reaped"])
+            steps += 1
+
+    assert steps == 1_000_000 and row["cq_head"] == "50000"
+    assert completed == posted == reaped and sorted(reaped) == list(range(100_000))
+
+
+def check_the_json_is_whole(user, run):
+    with user.open(f"/api/runs/{run}/trace", headers=GZIP) as response:
+        lines, end = 0, b""
+        body = gzip.open(response)
+        while chunk := body.read(1 << 20):
+            lines, end = lines + chunk.count(b"\n"), (end + chunk)[-20:]
+
+    assert lines == 1_000_002 and end.endswith(b'"backlog":0}\n]}\n')
+
+
+def check_the_pages(user, run):
+    twenty = "&".join([f"run={run}"] * 20)
+    for path in ["/", f"/runs/{run}?from=999900", f"/compare?{twenty}", f"/compare.csv?{twenty}"]:
+        with user.open(path) as response:
+            assert LARGEST["name"] in response.read().decode()
+
+
+def check_the_form_takes_the_longest_script(user):
+    form = urllib.parse.urlencode({**LARGEST, "script": json.dumps(LARGEST["script"], indent=2)})
+    with user.opener.open(os.environ["URL"] + "/runs", form.encode()) as response:
+        assert "<td>Operations</td><td>100000</td>" in response.read().decode()
+
+
+def status_of(user, path):
+    try:
+        with user.open(path) as response:
+            return response.status
+    except urllib.error.HTTPError as error:
+        return error.code
+
+
+def check_stalled_downloads_hold_up_nobody_else(user, run, other, other_run):
+    with contextlib.ExitStack() as downloads:
+        for _ in range(4):
+            downloads.enter_context(user.open(f"/api/runs/{run}/trace"))
+        assert status_of(user, f"/api/runs/{run}/trace") == 429
+        assert status_of(other, f"/api/runs/{other_run}/trace") == 200
+        assert other.json("/api/runs", SMALL)["summary"]["operations"] == 1
+
+    # Hanging up gives the places back.
+    deadline = time.monotonic() + 30
+    while status_of(user, f"/runs/{run}") == 429:
+        assert time.monotonic() < deadline
+        time.sleep(0.05)
+
+
+def check_a_flood_of_runs_holds_up_nobody_else(user, other):
+    flood = [user.start_run(LARGEST) for _ in range(30)]
+    time.sleep(0.02)  # This lets them reach the queue. On a slow machine, fewer will have.
+    other_id = id_from(other.start_run(SMALL))
+    ids = [id_from(connection) for connection in flood]
+
+    # Ids sort in the order that their runs were saved. In a plain queue, this one would be last.
+    assert sum(id > other_id for id in ids) >= 8
+
+
+with server():
+    ann, bo = User("ann"), User("bo")
+    largest = ann.json("/api/runs", LARGEST)
+    small = bo.json("/api/runs", SMALL)
+
+# That server was killed, so the runs have to come from the disk.
 with server() as process:
-    ann = User("ann")
-    assert ann.json("/api/runs", SMALL)["name"] == "small"
+    saved = ann.json(f"/api/runs/{largest['id']}")
+    assert saved["setup"] == LARGEST and saved["summary"] == largest["summary"]
+
+    check_the_csv_keeps_the_rules(ann, largest["id"])
+    check_the_json_is_whole(ann, largest["id"])
+    check_the_pages(ann, largest["id"])
+    check_the_form_takes_the_longest_script(ann)
+    check_stalled_downloads_hold_up_nobody_else(ann, largest["id"], bo, small["id"])
+    check_a_flood_of_runs_holds_up_nobody_else(ann, bo)
+
     process.terminate()
     assert process.wait(15) == 0, "the server didn't stop cleanly"
