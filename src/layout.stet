@@ -1,5 +1,6 @@
 // What all of the pages share, and how a failure is shown.
 import error
+import json { Json }
 import markup
 import server/http { Request, Response }
 import server/page
@@ -49,11 +50,22 @@ pub fn table_row(first: Str, others: [Text]) -> Html {
 
 // A browser gets a page, or is sent to log in. Any other client gets JSON.
 pub fn show_failure(request: Request, failure: error.Error) -> Response {
+  coded = http.coded_errors(request, failure)
+
   // An accept header that can't be read doesn't ask for a page.
   wanted = request.accepts(["application/json", "text/html"]) catch _ { none }
-  if wanted != "text/html" { return http.coded_errors(request, failure) }
+  if wanted != "text/html" { return coded }
   if failure.status == 401 and request.method == "GET" { return http.redirect("/login") }
 
-  body: Html = "<p class='problem'>{failure.public_message()}</p><p>Go back, or <a href='/'>start again</a>.</p>"
+  body: Html =
+    "<p class='problem'>{message_in(coded)}</p><p>Go back, or <a href='/'>start again</a>.</p>"
   public_page("That didn't work", body, failure.status)
+}
+
+data Coded is Json { message: Text }
+
+// A refusal about an account has only a code, until `coded_errors` gives it a sentence.
+fn message_in(coded: Response) -> Text {
+  body = coded.bytes()?.utf8() else panic("an error's body is text")
+  json.try_decode<Coded>(body)?.message else panic("an error's body has a message")
 }

@@ -208,6 +208,7 @@ test "a browser is sent to log in, and then sees its member's runs" with scenari
 
     refused = visitor.post("/login", "name=ann&password=not+her+password")
     expect refused.status() == 401 and refused.contains("That didn't work")
+    expect visitor.post("/join", "name=bo&password=password123").contains("is too common")
 
     home = visitor.post("/login", "name=ann&password=ann+password")
     expect visitor.path == "/" and home.body.contains("&lt;b&gt;mine")
