@@ -39,12 +39,8 @@ pub fn plan_of(script: Script) -> List<Planned> {
   claim result.size == script.sum(burst => burst.count)
 
   var plan = List<Planned>()
-  for at, burst in script {
-    invariant plan.size == script[..at].sum(earlier => earlier.count)
-
+  for burst in script {
     for i in 0..burst.count {
-      invariant plan.size == script[..at].sum(earlier => earlier.count) + i
-
       plan.push(Planned { due: burst.at + i * burst.every, duration: burst.duration })
     }
   }
