@@ -16,3 +16,21 @@
 5. A run that was saved is kept until I delete it, and its trace is the same each time I fetch it.
 6. Nobody else can see or change my runs.
 7. One user's simulations can't keep mine from running.
+
+## Other rules
+- A run may have 1,000 bursts, 100,000 operations and 1,000,000 steps. One that would take more
+  steps gets 422 `too_long`, and isn't saved. A run's name has 1 to 100 characters.
+- A member may keep 500 runs, and gets 409 past that. Up to 20 runs can be compared at once.
+- A member may have 32 requests open, and fetch 4 traces at a time, counting a run's page. More
+  get 429.
+- A run can't be edited. Changing its setup makes a new run.
+- A trace isn't stored, but is simulated again from the run's setup. So a change to what a step
+  does has to keep the old behavior for runs that are already saved (rule 5).
+- An entry stays in a ring for at least one step, and an operation takes at least one. So the least
+  total latency is 3.
+- The backlog has no limit, and no completion is ever dropped.
+- In a run of over 256 steps, each point of a chart is the highest level of several steps.
+- A CSV cell lists all of a step's operations. If thousands pass in one step and aren't
+  consecutive, the cell can be longer than a spreadsheet keeps.
+- Someone else's run gets 404, as if it didn't exist.
+- A failure is a page if the client prefers HTML, and otherwise JSON with `error` and `message`.

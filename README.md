@@ -1,4 +1,79 @@
 # Completion Ring Simulator
 
-An HTTP service that simulates submission and completion rings, as SPEC.md describes. So far it
-saves a run's setup, at `POST /api/runs`.
+An HTTP service that shows what happens when I/O completions arrive faster than a program reaps
+them. You give it the sizes of a submission ring and a completion ring, and a scripted workload. It
+gives you a trace of every step and a summary of latencies, to compare in a browser or download.
+
+## Running it
+
+    stet build
+    tmp/main
+
+Open http://127.0.0.1:8080, make an account and press Simulate. `HOST` and `PORT` say where it
+listens, `DATA` is the folder for its data (`data` by default), and `HOSTS` lists any public names
+that it answers to. From a shell:
+
+    curl -c jar 127.0.0.1:8080/join --json '{"name": "ann", "password": "a long password"}'
+    id=$(curl -s -b jar 127.0.0.1:8080/api/runs --json '{"name": "burst", "sq_size": 8,
+      "cq_size": 4, "script": [{"count": 20, "duration": 3}], "reap_every": 5}' | cut -d'"' -f4)
+    curl -b jar 127.0.0.1:8080/api/runs/$id; echo
+    curl -b jar --compressed 127.0.0.1:8080/api/runs/$id/trace.csv
+
+| Route | What it does |
+|-|-|
+| `POST /join`, `POST /login`, `POST /logout` | Start or end a session, which is kept in a cookie |
+| `DELETE /me` | Deletes your account and its runs. Send your `password` |
+| `POST /api/runs` | Simulates a setup, saves the run, and returns its id and summary |
+| `GET /api/runs?limit=50&from=NEXT` | Lists your runs, newest first |
+| `GET /api/runs/ID`, `DELETE /api/runs/ID` | Returns a run's setup and summary, or deletes it |
+| `GET /api/runs/ID/trace`, `…/trace.csv` | Sends every step, gzipped if you accept that |
+| `GET /compare?run=ID&run=ID`, `/compare.csv?…` | Sets runs side by side |
+
+## A setup
+
+| Field | Meaning |
+|-|-|
+| `name` | What the run is called |
+| `sq_size`, `cq_size` | How many entries the submission ring and the completion ring hold |
+| `first_index` | Where each head and tail starts, 0 by default. Try 4294967290 to see them wrap |
+| `script` | A list of bursts. Each has `count` operations (1), `every` steps apart (0), from step `at` on (0). Each operation takes `duration` steps |
+| `reap_every` | The consumer reaps in each step that's a multiple of this |
+| `reap_limit`, `replay_limit`, `start_limit` | The most that one step reaps, replays or starts. There's no limit by default |
+
+Operations are numbered from 0 as they fall due, and ties keep the script's order. In each step:
+
+1. The consumer **reaps** the completion ring, if it's time to.
+2. The backlog is **replayed** into that ring, oldest first, while there's room.
+3. Operations whose time is up **complete**, lowest number first. Each is posted if the backlog is
+   empty and the ring has room, and otherwise spills to the backlog.
+4. Operations leave the submission ring and **start**.
+5. Operations that are due are **submitted**, or wait in order for room.
+
+The run ends when everything has been reaped. A row of the trace lists the operations that were
+`submitted`, `started`, `completed`, `posted` and `reaped` in that step, which CSV writes as in
+`#4 #7..9`. It counts those that were `spilled` and `replayed`, and then gives the state at the
+step's end: `waiting`, `in_flight`, `backlog`, and each ring's head, tail and entries used.
+
+The summary's latencies are in steps: `queued` (due to started), `in_flight`, `backlog`, `ring`
+(posted to reaped) and their `total`. Percentiles are by nearest rank.
+
+## What's proved, and what's tested
+
+Proved of the simulator, for every setup:
+- Heads and tails wrap at 32 bits, and their difference never exceeds the size that you asked for.
+- While the backlog isn't empty, only its oldest entry can be posted.
+- When a run ends, each operation in its script has been completed, posted and reaped exactly once.
+- The consumer sees completions in the order they were posted.
+
+Also proved: a saved run is only opened for its owner. That trusts the library's sign-in.
+
+Checked on every change to the data: you can change only your own runs, a saved run is never
+edited, and you keep to your quota.
+
+Only tested:
+- The step in which each thing happens, and that runs end. Generated setups are compared with a
+  plain model.
+- The summary and the charts, and turning steps into JSON, CSV and pages.
+- That a saved run survives a crash, a power loss or a full disk, and gives the same trace again.
+- That one user's flood of runs or stalled downloads doesn't hold up another. test/run.py tries
+  that on the built server, along with the largest run.
