@@ -6,6 +6,7 @@ It starts in an empty folder, with the program's path in PROGRAM and its address
 import contextlib
 import csv
 import gzip
+import hashlib
 import http.client
 import http.cookiejar
 import io
@@ -76,6 +77,28 @@ LARGEST = {
     "reap_limit": 1,
 }
 
+# This is the other extreme: every operation passes each stage in the same step.
+WIDEST = {
+    "name": "widest",
+    "sq_size": 2**32 - 1,
+    "cq_size": 2**32 - 1,
+    "first_index": 2**32 - 1,
+    "script": [{"count": 100_000, "duration": 1}],
+    "reap_every": 1,
+}
+
+# Digests of the downloads that the first version of the service sent. A saved run has to keep its
+# trace, so don't update these (see src/pinned.tests).
+LARGEST_DIGESTS = {
+    "trace": "3b451d4ad8fb072569d49f90c4f0e21c",
+    "trace.csv": "c811aad6eb7642b5cb9518d90314c83f",
+}
+
+WIDEST_DIGESTS = {
+    "trace": "041b5f960c3a632965cc29b9d6812758",
+    "trace.csv": "a836132ebcbb702b04407a258c60e2b0",
+}
+
 GZIP = {"accept-encoding": "gzip"}
 
 
@@ -110,6 +133,16 @@ def check_the_json_is_whole(user, run):
             lines, end = lines + chunk.count(b"\n"), (end + chunk)[-20:]
 
     assert lines == 1_000_002 and end.endswith(b'"backlog":0}\n]}\n')
+
+
+def check_the_downloads_have_not_changed(user, run, digests):
+    for path, pinned in digests.items():
+        with user.open(f"/api/runs/{run}/{path}", headers=GZIP) as response:
+            digest, body = hashlib.sha256(), gzip.open(response)
+            while chunk := body.read(1 << 20):
+                digest.update(chunk)
+
+        assert digest.hexdigest()[:32] == pinned, f"{path} is now {digest.hexdigest()[:32]}"
 
 
 def check_the_pages(user, run):
@@ -161,6 +194,7 @@ def check_a_flood_of_runs_holds_up_nobody_else(user, other):
 with server():
     ann, bo = User("ann"), User("bo")
     largest = ann.json("/api/runs", LARGEST)
+    widest = ann.json("/api/runs", WIDEST)
     small = bo.json("/api/runs", SMALL)
 
 # That server was killed, so the runs have to come from the disk.
@@ -170,6 +204,8 @@ with server() as process:
 
     check_the_csv_keeps_the_rules(ann, largest["id"])
     check_the_json_is_whole(ann, largest["id"])
+    check_the_downloads_have_not_changed(ann, largest["id"], LARGEST_DIGESTS)
+    check_the_downloads_have_not_changed(ann, widest["id"], WIDEST_DIGESTS)
     check_the_pages(ann, largest["id"])
     check_the_form_takes_the_longest_script(ann)
     check_stalled_downloads_hold_up_nobody_else(ann, largest["id"], bo, small["id"])
