@@ -4,6 +4,7 @@ import json { Json }
 import ./completions { Completions }
 import ./ring { Operation, Ring }
 import ./setup { Limit, Script, Setup }
+import ./trace_rules { History, index_after, may_follow }
 
 // One row of a trace: what happened in a step, and how things stood at its end.
 pub data Step {
@@ -64,17 +65,43 @@ pub type Simulation {
   submissions: Ring,
   in_flight: Heap<InFlight> = Heap(),
   pub readonly completions: Completions,
+
+  // Everything that has been submitted and started so far, in order.
+  submitted: ProofOnly<List<Operation>> = proof_only([]),
+  started: ProofOnly<List<Operation>> = proof_only([]),
 }
   claim @submissions.capacity == @setup.sq_size and @completions.ring.capacity == @setup.cq_size
   claim @submitted_count <= @due_count <= @plan.size
 
-  // Each operation that has been submitted is in exactly one place, and no other is anywhere.
+  // Operations are submitted and started in the order of their numbers.
+  claim @submitted.size == @submitted_count
+  claim every i, operation in @submitted { operation == i }
+  claim @submitted == @started + @submissions.items()
+
+  // Each head has moved once for each entry that was taken.
+  claim @submissions.head == index_after(@setup, @started.size)
+  claim @completions.ring.head == index_after(@setup, @completions.reaped.size)
+
+  // Each operation that has started is either in flight or completed, once, and no other is.
+  claim @in_flight.size == @started.size - @completions.completed.size
   claim every operation: Operation {
-    @submissions.items().count_of(operation)
-        + @in_flight.items().count(entry => entry.operation == operation)
+    @in_flight.items().count(entry => entry.operation == operation)
         + @completions.completed.count_of(operation)
-      == if operation < @submitted_count { 1 } else { 0 }
+      == if operation < @started.size { 1 } else { 0 }
   }
+
+// What the rows so far have listed.
+pub spec fn Simulation.history(self) -> History {
+  claim result.is_in_order()
+
+  History {
+    submitted: @submitted,
+    started: @started,
+    completed: @completions.completed,
+    posted: @completions.posted,
+    reaped: @completions.reaped,
+  }
+}
 
 pub fn Simulation.new(setup: Setup) -> Simulation {
   claim result.setup == setup and result.plan.size == setup.script.sum(burst => burst.count)
@@ -95,11 +122,12 @@ pub fn Simulation.new(setup: Setup) -> Simulation {
 pub fn Simulation.next(edit self) -> Step? {
   claim @setup == old @setup and @plan == old @plan
 
-  // The trace tells the whole of the history that Completions' claims are about.
+  // Each row lists all that happened in its step, and its numbers agree with those lists.
   claim match result {
-    some(step) => @completions.completed == old @completions.completed + step.completed
-      and @completions.posted == old @completions.posted + step.posted
-      and @completions.reaped == old @completions.reaped + step.reaped
+    some(step) => @history() == (old self).history().with_row(step)
+      and may_follow(step, @setup, (old self).history())
+      and step.step == old @now
+      and @now == old @now + 1
     none => identical(self, old self)
   }
 
@@ -166,6 +194,10 @@ fn allows_more(limit: Limit?, done: Int) -> Bool {
 }
 
 fn Simulation.reap(edit self) -> List<Operation> {
+  claim @completions.reaped == old @completions.reaped + result
+  claim @completions.posted == old @completions.posted
+  claim @completions.completed == old @completions.completed
+
   var reaped = List<Operation>()
   if @now % @setup.reap_every != 0 { return reaped }
   while allows_more(@setup.reap_limit, reaped.size) { reaped.push(@completions.reap() else break) }
@@ -174,6 +206,10 @@ fn Simulation.reap(edit self) -> List<Operation> {
 }
 
 fn Simulation.replay(edit self) -> List<Operation> {
+  claim @completions.posted == old @completions.posted + result
+  claim @completions.reaped == old @completions.reaped
+  claim @completions.completed == old @completions.completed
+
   var replayed = List<Operation>()
   while allows_more(@setup.replay_limit, replayed.size) {
     replayed.push(@completions.replay() else break)
@@ -186,6 +222,17 @@ fn Simulation.replay(edit self) -> List<Operation> {
 data Completed { operations: List<Operation> = [], posted: List<Operation> = [] }
 
 fn Simulation.complete(edit self) -> Completed {
+  claim @completions.completed == old @completions.completed + result.operations
+  claim @completions.posted == old @completions.posted + result.posted
+  claim @completions.reaped == old @completions.reaped
+  claim result.posted.is_prefix_of(result.operations)
+  claim result.posted.size
+    == if old @completions.backlog_depth() > 0 {
+      0
+    } else {
+      min(result.operations.size, @setup.cq_size - old @completions.ring.used())
+    }
+
   var completed = Completed {}
   while @in_flight.peek() is some(first) and first.completes <= @now {
     done = @in_flight.pop(completes_first) else panic("the heap has a first entry")
@@ -197,11 +244,14 @@ fn Simulation.complete(edit self) -> Completed {
 }
 
 fn Simulation.start(edit self) -> List<Operation> {
+  claim @started == old @started + result
+
   var started = List<Operation>()
   while allows_more(@setup.start_limit, started.size) {
     operation = @submissions.pop() else break
     completes = @now + @plan[operation].duration
     @in_flight.push(InFlight { completes, operation }, completes_first)
+    @started = proof_only(@started + [operation])
     started.push(operation)
   }
 
@@ -210,11 +260,14 @@ fn Simulation.start(edit self) -> List<Operation> {
 
 // An operation that's due waits, in order, for room in the submission ring.
 fn Simulation.submit(edit self) -> List<Operation> {
+  claim @submitted == old @submitted + result
+
   while @due_count < @plan.size and @plan[@due_count].due <= @now { @due_count += 1 }
 
   var submitted = List<Operation>()
   while @submitted_count < @due_count and not @submissions.is_full() {
     @submissions.push(@submitted_count)
+    @submitted = proof_only(@submitted + [@submitted_count])
     submitted.push(@submitted_count)
     @submitted_count += 1
   }

@@ -1,0 +1,79 @@
+// What has to be true of a trace. These rules look only at a setup and its rows, as someone who
+// downloaded them could, and share no code with the simulation that they judge.
+import ./ring { Operation }
+import ./setup { Setup }
+import ./simulation { Step }
+
+// The operations that some rows have listed under each stage, in order.
+pub spec data History {
+  submitted: List<Operation>,
+  started: List<Operation>,
+  completed: List<Operation>,
+  posted: List<Operation>,
+  reaped: List<Operation>,
+}
+
+pub spec fn History.with_row(self, row: Step) -> History {
+  History {
+    submitted: @submitted + row.submitted,
+    started: @started + row.started,
+    completed: @completed + row.completed,
+    posted: @posted + row.posted,
+    reaped: @reaped + row.reaped,
+  }
+}
+
+// Nothing reaches a stage twice, or before it has passed the earlier ones. Only while they're in
+// flight may operations overtake each other.
+pub spec fn History.is_in_order(self) -> Bool {
+  (every i, operation in @submitted { operation == i })
+    and @started.is_prefix_of(@submitted)
+    and (every operation: Operation {
+      @completed.count_of(operation) <= if operation < @started.size { 1 } else { 0 }
+    })
+    and @posted.is_prefix_of(@completed)  // Rule 2
+    and @reaped.is_prefix_of(@posted)     // Rule 4
+}
+
+pub spec fn index_after(setup: Setup, moves: Int) -> Int {
+  (Int(setup.first_index) + moves) % (1 << 32)
+}
+
+// Rule 1. A tail has moved once for each entry that was added, and a head once for each that was
+// taken. `history` includes the row.
+pub spec fn shows_the_rings(row: Step, setup: Setup, history: History) -> Bool {
+  row.sq_tail == index_after(setup, history.submitted.size)
+    and row.sq_head == index_after(setup, history.started.size)
+    and row.sq_used == history.submitted.size - history.started.size
+    and row.sq_used == (row.sq_tail -% row.sq_head)
+    and row.sq_used <= setup.sq_size
+    and row.cq_tail == index_after(setup, history.posted.size)
+    and row.cq_head == index_after(setup, history.reaped.size)
+    and row.cq_used == history.posted.size - history.reaped.size
+    and row.cq_used == (row.cq_tail -% row.cq_head)
+    and row.cq_used <= setup.cq_size
+}
+
+// Rule 2. A row posts the backlog's oldest entries, and then its own completions that didn't spill.
+// `earlier` doesn't include the row.
+pub spec fn shows_the_backlog(row: Step, setup: Setup, earlier: History) -> Bool {
+  backlog = earlier.completed.size - earlier.posted.size
+  unspilled = row.completed.size - row.spilled
+  0 <= row.replayed <= backlog
+    and 0 <= row.spilled <= row.completed.size
+    and row.backlog == backlog - row.replayed + row.spilled
+    and row.posted
+      == earlier.completed[earlier.posted.size..][..row.replayed] + row.completed[..unspilled]
+    // A new completion is posted only if the backlog has emptied, and spills only if it has to.
+    and (unspilled == 0 or row.replayed == backlog)
+    and (row.spilled == 0 or row.replayed < backlog or row.cq_used == setup.cq_size)
+}
+
+// Whether a row may come after rows that have this history.
+pub spec fn may_follow(row: Step, setup: Setup, earlier: History) -> Bool {
+  history = earlier.with_row(row)
+  history.is_in_order()
+    and shows_the_rings(row, setup, history)
+    and shows_the_backlog(row, setup, earlier)
+    and row.in_flight == history.started.size - history.completed.size
+}
