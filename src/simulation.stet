@@ -3,7 +3,7 @@
 import json { Json }
 import ./completions { Completions }
 import ./ring { Operation, Ring }
-import ./setup { Limit, Script, Setup }
+import ./setup { Limit, max_operations, max_steps, PositiveSteps, Script, Setup }
 import ./trace_rules { History, index_after, may_follow }
 
 // One row of a trace: what happened in a step, and how things stood at its end.
@@ -32,12 +32,17 @@ pub data Step {
 
 pub Step is Json
 
-pub data Planned { due: Int, duration: Int }
+// No script has an operation fall due after this step.
+const latest_due = max_steps * max_operations
+
+pub data Planned { due: Int where 0 <= it <= latest_due, duration: PositiveSteps }
 
 // Lists a script's operations by their numbers. Those that are due together keep the script's
 // order.
 pub fn plan_of(script: Script) -> List<Planned> {
   claim result.size == script.sum(burst => burst.count)
+  claim never panics
+  claim terminates
 
   var plan = List<Planned>()
   for burst in script {
@@ -56,6 +61,9 @@ fn completes_first(a: InFlight, b: InFlight) -> Bool {
   (a.completes, a.operation) < (b.completes, b.operation)
 }
 
+// No run gets to this step, so a step's number can't overflow.
+pub const out_of_reach = 1 << 62
+
 pub type Simulation {
   pub readonly setup: Setup,
   pub readonly plan: List<Planned>,
@@ -71,7 +79,9 @@ pub type Simulation {
   started: ProofOnly<List<Operation>> = proof_only([]),
 }
   claim @submissions.capacity == @setup.sq_size and @completions.ring.capacity == @setup.cq_size
-  claim @submitted_count <= @due_count <= @plan.size
+  claim @submitted_count <= @due_count <= @plan.size <= max_operations
+  claim @plan.size == @setup.script.sum(burst => burst.count)
+  claim @now >= 0
 
   // Operations are submitted and started in the order of their numbers.
   claim @submitted.size == @submitted_count
@@ -84,6 +94,7 @@ pub type Simulation {
 
   // Each operation that has started is either in flight or completed, once, and no other is.
   claim @in_flight.size == @started.size - @completions.completed.size
+  claim every entry in @in_flight.items() { entry.completes <= @now + max_steps }
   claim every operation: Operation {
     @in_flight.items().count(entry => entry.operation == operation)
         + @completions.completed.count_of(operation)
@@ -103,9 +114,45 @@ pub spec fn Simulation.history(self) -> History {
   }
 }
 
+// How many more times an operation will pass from one stage to the next.
+spec fn Simulation.moves_left(self) -> Int {
+  claim result >= 0
+
+  5 * @plan.size
+    - @submitted.size
+    - @started.size
+    - @completions.completed.size
+    - @completions.posted.size
+    - @completions.reaped.size
+}
+
+// The most steps that can pass before the next move. The last stage that holds an operation is
+// never blocked, and only waits for its time to come.
+spec fn Simulation.longest_wait(self) -> Int {
+  claim 0 <= result <= latest_due
+
+  if @completions.ring.used() > 0 { return (-@now).floor_mod(@setup.reap_every) }
+  if @completions.backlog_depth() > 0 { return 0 }
+  if @in_flight.size > 0 { return max(@in_flight.items()[0].completes - @now, 0) }
+  if @submissions.used() > 0 or @submitted_count == @plan.size { return 0 }
+  max(@plan[@submitted_count].due - @now, 0)
+}
+
+// A loose bound, whose only job is to fall with every step.
+pub spec fn Simulation.most_steps_left(self) -> Int {
+  claim result >= 0
+
+  @moves_left() * (latest_due + 1) + @longest_wait()
+}
+
+pub spec fn Simulation.ends_in_time(self) -> Bool { @now + @most_steps_left() < out_of_reach }
+
 pub fn Simulation.new(setup: Setup) -> Simulation {
   claim result.setup == setup and result.plan.size == setup.script.sum(burst => burst.count)
-  claim result.completions.completed == []
+  claim result.completions.completed == [] and result.history().submitted == []
+  claim result.now == 0 and result.ends_in_time()
+  claim never panics
+  claim terminates
 
   Simulation {
     setup,
@@ -115,12 +162,19 @@ pub fn Simulation.new(setup: Setup) -> Simulation {
   }
 }
 
-// Runs the next step, or returns none once every operation has been reaped.
+// Runs the next step, or returns none once every operation has been reaped. Call it through a
+// Playback, which ties the steps to the whole trace.
 //
 // The stages run from the last to the first. So an entry stays in its ring for at least one step,
 // and a step ends with the rings and the backlog at their fullest.
 pub fn Simulation.next(edit self) -> Step? {
+  require @now < out_of_reach
   claim @setup == old @setup and @plan == old @plan
+  claim never panics
+  claim terminates
+
+  // No run goes on forever.
+  claim result is none or @most_steps_left() < (old self).most_steps_left()
 
   // Each row lists all that happened in its step, and its numbers agree with those lists.
   claim match result {
@@ -138,6 +192,9 @@ pub fn Simulation.next(edit self) -> Step? {
       and (step.cq_tail -% step.cq_head) == step.cq_used
       and step.cq_used <= @setup.cq_size
   }
+
+  // The trace ends as soon as the last operation has been reaped, and no sooner.
+  claim (result is none) == (old self).history().is_complete(@setup)
 
   // When the trace ends, the consumer has seen each of the script's operations exactly once.
   claim if result is none {
@@ -179,6 +236,14 @@ pub fn Simulation.next(edit self) -> Step? {
 }
 
 fn Simulation.is_finished(self) -> Bool {
+  claim result == @history().is_complete(@setup)
+
+  prove if @completions.completed.size < @started.size { not @history().is_complete(@setup) } by {
+    entry = @in_flight.items()[0]
+    prove @in_flight.items().count(other => other.operation == entry.operation) > 0
+    prove @completions.completed.count_of(entry.operation) == 0
+  }
+
   @submitted_count == @plan.size
     and @submissions.used() == 0
     and @in_flight.is_empty()
@@ -195,6 +260,7 @@ fn allows_more(limit: Limit?, done: Int) -> Bool {
 
 fn Simulation.reap(edit self) -> List<Operation> {
   claim @completions.reaped == old @completions.reaped + result
+  claim result.is_empty() == (old @completions.ring.used() == 0 or @now % @setup.reap_every != 0)
   claim @completions.posted == old @completions.posted
   claim @completions.completed == old @completions.completed
 
@@ -207,6 +273,8 @@ fn Simulation.reap(edit self) -> List<Operation> {
 
 fn Simulation.replay(edit self) -> List<Operation> {
   claim @completions.posted == old @completions.posted + result
+  claim result.is_empty()
+    == (old @completions.backlog_depth() == 0 or old @completions.ring.is_full())
   claim @completions.reaped == old @completions.reaped
   claim @completions.completed == old @completions.completed
 
@@ -225,6 +293,11 @@ fn Simulation.complete(edit self) -> Completed {
   claim @completions.completed == old @completions.completed + result.operations
   claim @completions.posted == old @completions.posted + result.posted
   claim @completions.reaped == old @completions.reaped
+  claim if result.operations.is_empty() {
+    @in_flight.items() == (old @in_flight).items()
+      and (@in_flight.is_empty() or @in_flight.items()[0].completes > @now)
+  }
+
   claim result.posted.is_prefix_of(result.operations)
   claim result.posted.size
     == if old @completions.backlog_depth() > 0 {
@@ -244,7 +317,10 @@ fn Simulation.complete(edit self) -> Completed {
 }
 
 fn Simulation.start(edit self) -> List<Operation> {
+  require @now < out_of_reach
   claim @started == old @started + result
+  claim result.is_empty() == (old @submissions.used() == 0)
+  claim if result.is_empty() { @in_flight.items() == (old @in_flight).items() }
 
   var started = List<Operation>()
   while allows_more(@setup.start_limit, started.size) {
@@ -261,6 +337,9 @@ fn Simulation.start(edit self) -> List<Operation> {
 // An operation that's due waits, in order, for room in the submission ring.
 fn Simulation.submit(edit self) -> List<Operation> {
   claim @submitted == old @submitted + result
+  claim if result.is_empty() {
+    @submissions.is_full() or @submitted_count == @plan.size or @plan[@submitted_count].due > @now
+  }
 
   while @due_count < @plan.size and @plan[@due_count].due <= @now { @due_count += 1 }
 

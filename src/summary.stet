@@ -1,8 +1,8 @@
 // Simulates a run to its end, and sums up its trace.
 import json { Json }
+import ./playback { Playback, trace_of }
 import ./profile { Levels, Profile }
-import ./setup { max_steps, Setup }
-import ./simulation { Simulation }
+import ./setup { max_steps, Setup, Steps }
 
 pub type Mean = Decimal(2)
 
@@ -37,11 +37,17 @@ pub data TooLong {}
 // The steps in which one operation reached each stage.
 data Times { due: Int, started: Int = 0, completed: Int = 0, posted: Int = 0, reaped: Int = 0 }
 
-pub fn summarize(setup: Setup, step_limit: Int = max_steps) -> Outcome {
-  var simulation = Simulation(setup)
-  var times = simulation.plan.map(planned => Times { due: planned.due })
+pub fn summarize(setup: Setup, step_limit: Steps = max_steps) -> Outcome {
+  // A run is refused only for its length, and the count that's saved is that of its whole trace.
+  claim fails == (trace_of(setup).size > step_limit)
+  claim if succeeds { result.summary.steps == trace_of(setup).size }
+
+  var playback = Playback(setup)
+  var times = playback.simulation.plan.map(planned => Times { due: planned.due })
   var spilled = 0, profile = Profile {}
-  while simulation.next() is some(step) {
+  while playback.next() is some(step) {
+    invariant playback.simulation.now <= step_limit
+
     if step.step >= step_limit { fail TooLong {} }
     for operation in step.started { times[operation].started = step.step }
     for operation in step.completed { times[operation].completed = step.step }
@@ -58,7 +64,7 @@ pub fn summarize(setup: Setup, step_limit: Int = max_steps) -> Outcome {
 
   peak = profile.peak()
   summary = Summary {
-    steps: simulation.now,
+    steps: playback.simulation.now,
     operations: times.size,
     spilled,
     peak_sq_used: peak.sq_used,

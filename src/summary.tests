@@ -1,5 +1,6 @@
 import ./samples { Drawn, small }
 import ./setup { Burst }
+import ./simulation { Simulation }
 
 test "a summary says where the operations waited" {
   summary = summarize(small()).summary

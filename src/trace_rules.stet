@@ -77,3 +77,30 @@ pub spec fn may_follow(row: Step, setup: Setup, earlier: History) -> Bool {
     and shows_the_backlog(row, setup, earlier)
     and row.in_flight == history.started.size - history.completed.size
 }
+
+// Rule 3. The consumer has seen each of the script's operations exactly once, and nothing else.
+pub spec fn History.is_complete(self, setup: Setup) -> Bool {
+  count = setup.script.sum(burst => burst.count)
+  @submitted.size == count
+    and @started == @submitted
+    and @posted == @completed
+    and @reaped == @posted
+    and every operation: Operation {
+      @completed.count_of(operation) == if operation < count { 1 } else { 0 }
+    }
+}
+
+// Whether these rows, numbered from `number`, may be the end of a trace with that earlier history.
+pub spec fn ends_a_trace(rows: [Step], setup: Setup, earlier: History, number: Int) -> Bool {
+  row = rows.first() else return earlier.is_complete(setup)
+  row.step == number
+    and not earlier.is_complete(setup)
+    and may_follow(row, setup, earlier)
+    and ends_a_trace(rows[1..], setup, earlier.with_row(row), number + 1)
+}
+
+// Whether the rows keep rules 1 to 4, with none left out and none added after the last reap.
+pub spec fn is_whole_trace(rows: [Step], setup: Setup) -> Bool {
+  nothing = History { submitted: [], started: [], completed: [], posted: [], reaped: [] }
+  ends_a_trace(rows, setup, nothing, 0)
+}
