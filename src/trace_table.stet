@@ -14,9 +14,7 @@ pub fn section(caller: SignedIn<Text>, id: Str, run: Run, from: Steps) -> Html {
   end = min(from + steps_per_page, run.summary.steps)
 
   var rows = List<Html>()
-  traces.each_step(caller, run.setup, end, step => if step.step >= from {
-    rows.push(row_for(step))
-  })
+  traces.each_step(caller, run, end, step => if step.step >= from { rows.push(row_for(step)) })
 
   var headings = List<Html>()
   for column in Column.all { headings.push("<th>{column.name.replace("_", " ")}</th>") }

@@ -9,10 +9,12 @@ import server/http { Request, SignedIn }
 import server/sheets
 import server/slots
 import server/verbs { Verbs }
+import ./playback { Playback, trace_of }
 import ./ring { Operation }
 import ./runs
-import ./setup { Setup }
-import ./simulation { Simulation, Step }
+import ./simulation { Step }
+import ./state { Run }
+import ./trace_rules { is_whole_trace }
 
 pub fn add_routes(edit router: http.Router<Text>) {
   router.stream("GET /api/runs/:id/trace", send_json)
@@ -24,19 +26,12 @@ pub fn add_routes(edit router: http.Router<Text>) {
 const traces_at_once = slots.Limit { name: "traces", max_per_key: 4 }
 
 // Visits the steps of a run that come before step `end`.
-pub fn each_step(
-  caller: SignedIn<Text>,
-  setup: Setup,
-  end: Int,
-  visit: fn(Step) fails error.Error,
-) {
-  finished = slots.try_run(traces_at_once, caller.id, () => {
-    var simulation = Simulation(setup)
-    while simulation.now < end and simulation.next() is some(step) {
-      visit(step)
-      if not tasks.yield_now() { fail error.unavailable("the trace was canceled") }
-    }
+pub fn each_step(caller: SignedIn<Text>, run: Run, end: Int, visit: fn(Step) fails error.Error) {
+  require 0 <= end <= run.summary.steps
+  claim if succeeds { play(run: run, end: end) returned _ }
 
+  finished = slots.try_run(traces_at_once, caller.id, () => {
+    play(run, end, visit)
     true
   })
 
@@ -45,12 +40,47 @@ pub fn each_step(
   }
 }
 
+// If the steps don't end where the saved summary says, the simulation has changed since the run was
+// saved. The download then breaks off, so that nobody takes it for the run's trace.
+fn play(run: Run, end: Int, visit: fn(Step) fails error.Error) {
+  require 0 <= end <= run.summary.steps
+
+  // The trace's rows are visited in order, with none skipped or repeated.
+  claim before hand_over(step, _) { trace_of(run.setup).get(hand_over.calls.size) == step }
+  claim if succeeds { hand_over.calls.size == end and hand_over never failed }
+
+  // The rows up to the saved count are all of them.
+  claim if succeeds and end == run.summary.steps {
+    trace_of(run.setup).size == end and is_whole_trace(trace_of(run.setup), run.setup)
+  }
+
+  // A count that `summarize` gave is never taken for a change.
+  claim if run.summary.steps == trace_of(run.setup).size { trace_has_changed never called }
+
+  var playback = Playback(run.setup)
+  for _ in 0..end {
+    hand_over(playback.next() else fail trace_has_changed(), visit)
+    if not tasks.yield_now() { fail error.unavailable("the trace was canceled") }
+  }
+
+  if end == run.summary.steps and playback.next() is not none { fail trace_has_changed() }
+}
+
+// A claim can name the calls of this function, but not those of a closure.
+fn hand_over(step: Step, visit: fn(Step) fails error.Error) { visit(step) }
+
+fn trace_has_changed() -> error.Error {
+  error.other("a saved run's trace no longer has as many steps as its summary says")
+}
+
 // A trace has no text but its owner's, so its compressed length gives nothing away.
 fn send_json(caller: SignedIn<Text>, edit out: http.Stream, request: Request, id: Str) {
   run = runs.find(caller, request, id)
   compression.send_gzipped(request, edit out, http.json(200, ""), add => {
+    claim if succeeds { each_step(end: run.summary.steps) returned _ }
+
     add("\{\"name\":{json.quote(run.setup.name)},\"steps\":[\n")
-    each_step(caller, run.setup, run.summary.steps, step => {
+    each_step(caller, run, run.summary.steps, step => {
       if step.step > 0 { add(",\n") }
       add(json.encode(step))
     })
@@ -63,10 +93,12 @@ fn send_csv(caller: SignedIn<Text>, edit out: http.Stream, request: Request, id:
   run = runs.find(caller, request, id)
   headers = http.bytes(200, sheets.content_type, []).as_attachment("{run.setup.name}.csv")
   compression.send_gzipped(request, edit out, headers, add => {
+    claim if succeeds { each_step(end: run.summary.steps) returned _ }
+
     // No cell has a user's text in it, so none could run as a formula.
     var sheet = csv.Writer.for_programs(',')
     sheet.write_row(Column.all.map(column => column.name))
-    each_step(caller, run.setup, run.summary.steps, step => {
+    each_step(caller, run, run.summary.steps, step => {
       for column in Column.all { sheet.write_cell(column.cell(step)) }
       sheet.end_row()
       add(sheet.take_text())

@@ -1,4 +1,5 @@
-import ./samples { Drawn }
+import ./samples { Drawn, run_named }
+import ./simulation { Simulation }
 
 expect listed([]) == ""
 expect listed([4, 7, 8, 9, 3, 2]) == "#4 #7..9 #3 #2"
@@ -29,4 +30,13 @@ test "each cell says what the JSON field of its name does" (drawn: Drawn) {
 
     expect fields.finish() == json.encode(step)
   }
+}
+
+test "a trace that's longer or shorter than its saved summary says isn't passed off as whole" {
+  var run = run_named("small"), visited = 0
+  play(run, 9, _ => visited += 1)
+  expect visited == 9
+
+  run.summary.steps = each(8, 10)
+  expect play(run, run.summary.steps, _ => {}) fails error.Error { status: 500, .. }
 }
