@@ -1,5 +1,6 @@
 // Setups and runs for the other tests.
 import ./setup { Burst, Setup }
+import ./simulation { Simulation, Step }
 import ./state { Run }
 import ./summary { Outcome, summarize }
 
@@ -12,6 +13,13 @@ pub fn small() -> Setup {
 pub fn run_named(name: Str) -> Run {
   Outcome { summary, profile } = summarize(small()) catch _ { panic("it's a short run") }
   Run { setup: Setup { ..small(), name }, summary, profile, created_at: Moment.epoch() }
+}
+
+pub fn steps_of(setup: Setup) -> List<Step> {
+  var simulation = Simulation(setup), steps = List<Step>()
+  while simulation.next() is some(step) { steps.push(step) }
+
+  steps
 }
 
 type Few = Int where 1 <= it <= 6

@@ -1,15 +1,8 @@
-import ./samples { Drawn, small }
+import ./samples { Drawn, small, steps_of }
 import ./setup { Burst }
 
-fn trace_of(setup: Setup) -> List<Step> {
-  var simulation = Simulation(setup), steps = List<Step>()
-  while simulation.next() is some(step) { steps.push(step) }
-
-  steps
-}
-
 test "completions that don't fit spill, and are replayed as the consumer makes room" {
-  steps = trace_of(small())
+  steps = steps_of(small())
   expect steps.map(s => s.sq_used) == [3, 0, 0, 0, 0, 0, 0, 0, 0]
   expect steps.map(s => s.in_flight) == [0, 3, 0, 0, 0, 0, 0, 0, 0]
   expect steps.map(s => s.cq_used) == [0, 0, 1, 1, 1, 1, 1, 1, 0]
@@ -21,7 +14,7 @@ test "completions that don't fit spill, and are replayed as the consumer makes r
 test "a new completion spills past a ring with room, while older ones wait to be replayed" {
   script = [Burst { count: 4, duration: 1 }, Burst { duration: 2 }]
   step =
-    trace_of(Setup { ..small(), sq_size: 8, cq_size: 2, script, reap_every: 3, replay_limit: 1 })[3]
+    steps_of(Setup { ..small(), sq_size: 8, cq_size: 2, script, reap_every: 3, replay_limit: 1 })[3]
   expect step.reaped == [0, 1] and step.posted == [2]
   expect step.completed == [4] and step.spilled == 1
   expect step.cq_used == 1 and step.backlog == 2
@@ -29,12 +22,12 @@ test "a new completion spills past a ring with room, while older ones wait to be
 
 test "a script may be in any order, and a quick operation overtakes a slow one" {
   script = [Burst { at: 1, duration: 1 }, Burst { at: 0, duration: 9 }]
-  expect trace_of(Setup { ..small(), script }).flat_map(s => copy s.reaped) == [1, 0]
+  expect steps_of(Setup { ..small(), script }).flat_map(s => copy s.reaped) == [1, 0]
 }
 
 test "every trace keeps the spec's four rules" (drawn: Drawn) {
   setup = drawn.setup()
-  steps = trace_of(setup)
+  steps = steps_of(setup)
   for step in steps {
     expect (step.sq_tail -% step.sq_head) == step.sq_used and step.sq_used <= setup.sq_size
     expect (step.cq_tail -% step.cq_head) == step.cq_used and step.cq_used <= setup.cq_size
@@ -120,5 +113,5 @@ fn take_front(edit queue: List<Size>, most: Int) -> List<Size> {
 }
 
 test "every trace matches the model's" (drawn: Drawn) {
-  expect trace_of(drawn.setup()) == model_trace(drawn.setup())
+  expect steps_of(drawn.setup()) == model_trace(drawn.setup())
 }

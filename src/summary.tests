@@ -1,6 +1,6 @@
-import ./samples { Drawn, small }
+import ./samples { Drawn, small, steps_of }
 import ./setup { Burst }
-import ./simulation { Simulation }
+import ./simulation { Simulation, Step }
 
 test "a summary says where the operations waited" {
   summary = summarize(small()).summary
@@ -50,5 +50,88 @@ test "each mean latency agrees with the trace's occupancy" (drawn: Drawn) {
     (summary.latency.total, queued + in_flight + backlog + ring),
   ] {
     expect latency.mean.units == occupancy.mul_div(100, summary.operations, :half_even)
+  }
+}
+
+// The step in which each operation was listed under one stage.
+fn times_in(steps: [Step], stage: fn(Step) -> List<Size>) -> Map<Int, Int> {
+  var times = Map<Int, Int>()
+  for step in steps {
+    for operation in stage(step) { times[operation] = step.step }
+  }
+
+  times
+}
+
+// A row shows how many operations are due: those that have been submitted, and those that wait.
+fn due_times_in(steps: [Step]) -> Map<Int, Int> {
+  var times = Map<Int, Int>(), submitted = 0
+  for step in steps {
+    submitted += step.submitted.size
+    while times.size < submitted + step.waiting { times[times.size] = step.step }
+  }
+
+  times
+}
+
+// This counts where the real one sorts.
+fn model_latency(from: Map<Int, Int>, to: Map<Int, Int>) -> Latency {
+  waits = to.map((operation, time) => time - from[operation])
+  Latency {
+    min: least_covering(waits, 0),
+    mean: Mean.units(waits.sum().mul_div(100, waits.size, :half_even) else panic("it's small")),
+    p50: least_covering(waits, 50),
+    p90: least_covering(waits, 90),
+    p99: least_covering(waits, 99),
+    max: least_covering(waits, 100),
+  }
+}
+
+fn least_covering(waits: [Int], percent: Int) -> Int {
+  covering = waits.filter(wait => waits.count(other => other <= wait) * 100 >= waits.size * percent)
+  covering.min() else panic("the longest wait covers them all")
+}
+
+// What someone with only a run's trace would work out.
+fn model_summary(steps: [Step]) -> Summary {
+  due = due_times_in(steps)
+  started = times_in(steps, step => copy step.started)
+  completed = times_in(steps, step => copy step.completed)
+  posted = times_in(steps, step => copy step.posted)
+  reaped = times_in(steps, step => copy step.reaped)
+  Summary {
+    steps: steps.size,
+    operations: reaped.size,
+    spilled: posted.count((operation, time) => time > completed[operation]),
+    peak_sq_used: steps.map(step => step.sq_used).max() else panic("a run has steps"),
+    peak_cq_used: steps.map(step => step.cq_used).max() else panic("a run has steps"),
+    peak_backlog: steps.map(step => step.backlog).max() else panic("a run has steps"),
+    latency: Latencies {
+      total: model_latency(due, reaped),
+      queued: model_latency(due, started),
+      in_flight: model_latency(started, completed),
+      backlog: model_latency(completed, posted),
+      ring: model_latency(posted, reaped),
+    },
+  }
+}
+
+// It takes over 100 operations to tell p99 from the maximum, and over 256 steps for a profile to
+// merge its points, so each burst is also tried at many times its length.
+test "every number in a summary and a profile agrees with the trace" (drawn: Drawn) {
+  setup = drawn.setup()
+  for scale in [1, 12] {
+    script = setup.script.map(burst => Burst { ..burst, count: burst.count * scale })
+    steps = steps_of(Setup { ..setup, script })
+    Outcome { summary, profile } = summarize(Setup { ..setup, script })
+    expect summary == model_summary(steps)
+
+    spans = steps.chunks(profile.span).list()
+    expect profile.points.map(it => some(it.sq_used))
+      == spans.map(span => span.map(it => it.sq_used).max())
+    expect profile.points.map(it => some(it.cq_used))
+      == spans.map(span => span.map(it => it.cq_used).max())
+    expect profile.points.map(it => some(it.backlog))
+      == spans.map(span => span.map(it => it.backlog).max())
   }
 }
