@@ -41,12 +41,16 @@ pub fn summarize(setup: Setup, step_limit: Steps = max_steps) -> Outcome {
   // A run is refused only for its length, and the count that's saved is that of its whole trace.
   claim fails == (trace_of(setup).size > step_limit)
   claim if succeeds { result.summary.steps == trace_of(setup).size }
+  claim if succeeds {
+    result.summary.spilled == trace_of(setup).sum(step => step.spilled)
+  }
 
   var playback = Playback(setup)
   var times = playback.simulation.plan.map(planned => Times { due: planned.due })
   var spilled = 0, profile = Profile {}
   while playback.next() is some(step) {
     invariant playback.simulation.now <= step_limit
+    invariant spilled == trace_of(setup)[..playback.simulation.now].sum(row => row.spilled)
 
     if step.step >= step_limit { fail TooLong {} }
     for operation in step.started { times[operation].started = step.step }
@@ -84,6 +88,11 @@ pub fn summarize(setup: Setup, step_limit: Steps = max_steps) -> Outcome {
 
 fn latency_of(take waits: List<Int>) -> Latency {
   require not waits.is_empty()
+  claim (old waits).has(result.min) and (old waits).has(result.max)
+  claim every wait in old waits { result.min <= wait <= result.max }
+  claim is_percentile(result.p50, 50, old waits)
+  claim is_percentile(result.p90, 90, old waits)
+  claim is_percentile(result.p99, 99, old waits)
 
   waits.sort()
   Latency {
@@ -96,7 +105,18 @@ fn latency_of(take waits: List<Int>) -> Latency {
   }
 }
 
-// Returns the least wait that at least `percent` percent of the waits are within.
+// Whether this is the least wait that at least `percent` percent of the waits are within.
+spec fn is_percentile(wait: Int, percent: Int, waits: [Int]) -> Bool {
+  waits.count(other => other <= wait) * 100 >= waits.size * percent
+    and waits.count(other => other < wait) * 100 < waits.size * percent
+}
+
 fn percentile(sorted: [Int], percent: Int) -> Int {
+  proved require sorted.is_sorted() and not sorted.is_empty() and 1 <= percent <= 100
+  claim is_percentile(result, percent, sorted)
+
+  spec rank = (sorted.size * percent).ceil_div(100)
+  prove sorted[..rank].count(other => other <= sorted[rank - 1]) == rank
+  prove sorted[rank - 1..].count(other => other < sorted[rank - 1]) == 0
   sorted[(sorted.size * percent).ceil_div(100) - 1]
 }
