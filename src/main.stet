@@ -2,6 +2,7 @@
 // always hold, and README.md says what checks each of them.
 
 import cores
+import error
 import settings
 import system
 import server/auth
@@ -18,7 +19,10 @@ import ./compare
 import ./layout
 import ./pages
 import ./runs
+import ./setup { Setup }
+import ./simulation
 import ./state { database }
+import ./summary { Outcome }
 import ./traces
 import ./workers { Simulations }
 
@@ -30,12 +34,15 @@ import ./workers { Simulations }
 claim never uses private_rows.read_as except [access.viewer_for, access.writer_for]
 
 fn add_routes(edit router: http.Router<Text>) {
+  // No request runs a simulation itself, where it could hold up other members. It has to wait its
+  // turn for a worker, or take one of its member's places for traces.
+  claim never uses simulation.Simulation.next except [traces.each_step]
+
   accounts.add_routes(edit router)
   compare.add_routes(edit router)
   pages.add_routes(edit router)
   runs.add_routes(edit router)
   traces.add_routes(edit router)
-  workers.start(edit router)
   router.health("/healthz", () => true)
 }
 
@@ -43,8 +50,11 @@ fn sign_in(request: http.SignInRequest) -> auth.SignIn<Text> {
   members.identify_caller(request, database.members())
 }
 
-// HOSTS lists the names that the server answers to, and DATA is the folder for its data.
-fn main() {
+fn main() { serve(workers.simulate) }
+
+// HOSTS lists the names that the server answers to, and DATA is the folder for its data. `simulate`
+// is a parameter so that a test can make it take time.
+fn serve(simulate: concurrent fn(Setup) -> Outcome fails error.Error) {
   system.private_file_modes()  // so that this machine's other users can't read what it saves
   host = settings.host("HOST") else "127.0.0.1"
   port = settings.port("PORT") else 8080
@@ -69,7 +79,10 @@ fn main() {
         http_config,
         sign_in,
         layout.show_failure,
-        add_routes,
+        router => {
+          add_routes(edit router)
+          workers.start(edit router, simulate)
+        },
         store: database.upkeep(),
         order: compression.Gzipped(),
       )

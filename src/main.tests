@@ -6,7 +6,7 @@ import tasks
 import server/access_test { Customer }
 import server/request_search
 import server/scenarios {
-  BrowserClient, Reply, TestClient, anonymous, as_user, day, kill, start, wait,
+  BrowserClient, Reply, TestClient, anonymous, as_user, close, day, kill, start, wait, write,
 }
 import server/two_worlds
 import ./simulation { Step }
@@ -337,5 +337,88 @@ test "an old session needs the password to delete the account" with scenarios {
     wait(day)
     expect ann.delete("/me").status() == 403
     expect ann.call("DELETE", "/me", `{"password":"ann password"}`).status() == 204
+  })
+}
+
+// A scene's computations take no time, so a queue would never form. Here each takes a second.
+fn slow_main() -> u8 {
+  serve(setup => {
+    _ = tasks.sleep(1s)
+    workers.simulate(setup)
+  }) catch _ {
+    return 1
+  }
+
+  0
+}
+
+fn time_to_add_run(client: TestClient) -> Duration {
+  began = Clock.monotonic()
+  expect client.post("/api/runs", small).status() == 201
+  Clock.monotonic() - began
+}
+
+test "a flood of one member's runs holds up another's by one simulation at most" with scenarios {
+  scenarios.run(slow_main, () => {
+    (ann, bo) = (sign_up("ann"), sign_up("bo"))
+    (_, own_wait, others_wait) = simulate(
+      only: [],
+      () => tasks.all(
+        () => tasks.map_index(31, _ => time_to_add_run(ann)),
+        () => {
+          wait(500ms)
+          time_to_add_run(ann)
+        },
+        () => {
+          wait(500ms)
+          time_to_add_run(bo)
+        },
+      ),
+    )
+
+    // Ann's own run shows how long the queue was. Bo's waits for a worker, and then takes a second.
+    expect own_wait > 7s and others_wait < 2s
+  })
+}
+
+test "a member who has 32 requests open is refused more, and nobody else is" with scenarios {
+  scenarios.run(slow_main, () => {
+    (ann, bo) = (sign_up("ann"), sign_up("bo"))
+    (statuses, others) = tasks.all(
+      () => tasks.map_index(40, _ => ann.post("/api/runs", small).status()),
+      () => {
+        wait(500ms)
+        bo.post("/api/runs", small).status()
+      },
+    )
+
+    expect statuses.count(status => status == 201) == 32
+    expect statuses.count(status => status == 429) == 8 and others == 201
+  })
+}
+
+// Asks for a trace, and then reads no more of it.
+fn stall_download(connection: Str, client: TestClient, path: Str) {
+  cookie = client.login_cookies.map(header => copy header.cut(';').0).join("; ")
+  _ = write(connection, "GET {path} HTTP/1.1\r\nhost: 127.0.0.1\r\ncookie: {cookie}\r\n\r\n", 0s)
+}
+
+test "a member's stalled downloads hold up only their own" with scenarios {
+  with_server(() => {
+    (ann, bo) = (sign_up("ann"), sign_up("bo"))
+    id = ann.post("/api/runs", small.replace(`"duration":1`, `"duration":10000`)).text_at("id")
+    paths = ["/api/runs/{id}/trace", "/api/runs/{id}/trace.csv", "/runs/{id}"]
+    for i in 0..4 { stall_download("download {i}", ann, paths[i % 2]) }
+    wait(1s)
+    for path in paths { expect ann.get(path).text_at("error") == "too_many_traces" }
+
+    // They hold no workers, and none of Bo's places.
+    expect time_to_add_run(ann) < 1s and time_to_add_run(bo) < 1s
+    expect bo.get("/api/runs/{bo.get("/api/runs").text_at("runs.0.id")}/trace").status() == 200
+
+    // Hanging up gives a place back.
+    close("download 0")
+    wait(1s)
+    expect ann.get("/runs/{id}").status() == 200
   })
 }

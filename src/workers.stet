@@ -12,7 +12,12 @@ pub const max_waiting = 1_024
 
 pub locked port Simulations = work_queue.Queue<Setup, Outcome>
 
-pub fn start(edit router: http.Router<Text>) {
+pub fn start(
+  edit router: http.Router<Text>,
+  work: concurrent fn(Setup) -> Outcome fails error.Error,
+) {
+  from work
+
   router.background(() => {
     tasks.each_index(worker_count, _ => work_queue.worker(Simulations, work))
   })
@@ -22,7 +27,7 @@ pub fn start(edit router: http.Router<Text>) {
 pub fn simulate_in_turn(setup: Setup) -> Outcome { work_queue.call(Simulations, setup) }
 
 // A job can't keep its worker for long, since a run's steps and operations are limited.
-fn work(setup: Setup) -> Outcome {
+pub fn simulate(setup: Setup) -> Outcome {
   outcome = cores.compute(() => summarize(setup)) catch TooLong {} {
     fail error.new(422, "the run would take more than 1,000,000 steps", code: "too_long")
   }
