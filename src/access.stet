@@ -45,3 +45,28 @@ pub fn run(state: State, viewer: Viewer, id: Str) -> Run {
   stored = error.found(state.runs.get(viewer.key(id)))
   error.found(read_run(viewer, stored))
 }
+
+type Answer = found(Run) | refused(error.Error)
+
+fn answer_for(state: State, viewer: Viewer, id: Str) -> Answer {
+  :found(run(state, viewer, id) catch failure { return :refused(failure) })
+}
+
+// Whether someone else has a run, and what's in it, makes no difference to what the viewer gets for
+// any id, even a refusal. Every route that shows or deletes one run finds it by `run`. Nothing
+// calls this function, which is only here to be proved.
+pub fn keeps_runs_secret(
+  edit state: State,
+  viewer: Viewer,
+  asked_id: Str,
+  key: (Text, Text),
+  secret: Private<Run>?,
+) -> ProofOnly<Bool> fails nothing {
+  claim result
+
+  if key.0 == viewer.customer() { return proof_only(true) }
+  before = answer_for(state, viewer, asked_id)
+  if secret is some(row) { state.runs.put(key, row) } else { state.runs.remove(key) }
+  after = answer_for(state, viewer, asked_id)
+  proof_only(identical(before, after))
+}

@@ -302,10 +302,14 @@ test "runs are compared side by side, on a page and as CSV" with scenarios {
   })
 }
 
+// A CSV trace has only numbers, so this gives each customer's some long ones to be known by.
+fn first_index_of(name: Str) -> Int { 3_000_000_000 + 1_000 * name.bytes.sum(byte => Int(byte)) }
+
 // The next three tests find each route by themselves, and copy the requests that are made here.
 fn set_up_customer(name: Str) -> Customer {
   (owner, spare) = (sign_up(name), log_in(name))
-  id = owner.post("/api/runs", small.replace("small", "{name}'s run")).text_at("id")
+  setup = small.replace(`"small"`, "\"{name}'s run\",\"first_index\":{first_index_of(name)}")
+  id = owner.post("/api/runs", setup).text_at("id")
   for path in ["/compare", "/compare.csv"] { expect owner.get("{path}?run={id}").status() == 200 }
   expect owner.post("/runs", form_for(name), :form).status() == 303
   Customer { people: [owner], leavers: [(spare, spare.new_request("POST", "/logout", ""))] }
