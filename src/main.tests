@@ -6,10 +6,14 @@ import tasks
 import server/access_test { Customer }
 import server/request_search
 import server/scenarios {
-  BrowserClient, Reply, TestClient, anonymous, as_user, close, day, kill, start, wait, write,
+  BrowserClient, Reply, TestClient, anonymous, as_user, close, day, kill, move_clock, power_loss,
+  start, wait, write,
 }
 import server/two_worlds
+import ./samples { Drawn, steps_of }
 import ./simulation { Step }
+import ./summary { summarize }
+import ./traces { Column }
 
 fn with_server(scenario: fn()) { scenarios.run(main, scenario) }
 
@@ -146,6 +150,94 @@ test "a trace has every step, and is the same after a restart" with scenarios {
     kill()
     start([])
     expect ann.get(path).body == trace.body
+  })
+}
+
+type Member = ann | bo
+type Which = Int where 0 <= it <= 3
+
+type Action =
+  | add(Member, Drawn)
+  | delete(Member, Which)
+  | leave_and_rejoin(Member)
+  | lose_power
+  | come_back_in_a_year
+
+type Actions = List<Action> where it.size <= 8
+data ModelRun { id: Text, owner: Member, setup: Setup }
+
+fn add_drawn(client: TestClient, owner: Member, drawn: Drawn) -> ModelRun {
+  setup = drawn.setup()
+  ModelRun { id: client.post("/api/runs", json.encode(setup)).text_at("id"), owner, setup }
+}
+
+fn expect_served(client: TestClient, run: ModelRun) {
+  shown = client.get("/api/runs/{run.id}")
+  expect json.decode<Setup>(shown.json_at("setup")) == run.setup
+  expect shown.json_at("summary") == json.encode(summarize(run.setup).summary)
+
+  steps = steps_of(run.setup)
+  expect json.decode<List<Step>>(client.get("/api/runs/{run.id}/trace").json_at("steps")) == steps
+  rows = csv.rows(client.get("/api/runs/{run.id}/trace.csv").body, ',')
+  expect rows[1..] == steps.map(step => Column.all.map(column => column.cell(step)))
+}
+
+test "a run and its whole trace are kept until their owner deletes them" (
+  first: [Drawn; 2],
+  actions: Actions,
+) with scenarios {
+  with_server(() => {
+    var clients = Member.all.map(member => sign_up(member.name))
+    var model =
+      Member.all.map(member => add_drawn(clients[Int(member)], member, first[Int(member)]))
+    for action in actions {
+      match action {
+        :add(member, drawn) => model.push(add_drawn(clients[Int(member)], member, drawn))
+        :delete(member, which) => if model.get(which) is some(run) {
+          status = clients[Int(member)].delete("/api/runs/{run.id}").status()
+          expect status == if run.owner == member { 204 } else { 404 }
+          if run.owner == member { model.remove(which) }
+        }
+        :leave_and_rejoin(member) => {
+          expect clients[Int(member)].delete("/me").status() == 204
+          wait(5s)
+          clients[Int(member)] = sign_up(member.name)
+          model.retain(run => run.owner != member)
+        }
+        :lose_power => {
+          power_loss()
+          start([])
+        }
+        :come_back_in_a_year => {
+          move_clock(day * 365)
+          wait(5s)
+          clients = Member.all.map(member => log_in(member.name))
+        }
+      }
+
+      for member in Member.all {
+        listed =
+          json.decode<List<runs.Overview>>(clients[Int(member)].get("/api/runs").json_at("runs"))
+        expect listed.reversed().map(run => copy run.id)
+          == model.filter(run => run.owner == member).map(run => copy run.id)
+      }
+    }
+
+    for run in model { expect_served(clients[Int(run.owner)], run) }
+  })
+}
+
+test "a member with 500 runs is refused another, and loses none" with scenarios {
+  with_server(() => {
+    ann = sign_up("ann")
+    ids = List.filled_by(500, _ => ann.post("/api/runs", small).text_at("id"))
+    expect ann.post("/api/runs", small).status() == 409
+    expect sign_up("bo").post("/api/runs", small).status() == 201
+
+    home = ann.get("/").body
+    expect ids.all(id => home.contains(id))
+    expect ann.delete("/api/runs/{ids[0]}").status() == 204
+    expect ann.post("/api/runs", small).status() == 201
   })
 }
 
