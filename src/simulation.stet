@@ -266,7 +266,11 @@ fn Simulation.reap(edit self) -> List<Operation> {
 
   var reaped = List<Operation>()
   if @now % @setup.reap_every != 0 { return reaped }
-  while allows_more(@setup.reap_limit, reaped.size) { reaped.push(@completions.reap() else break) }
+  while allows_more(@setup.reap_limit, reaped.size) {
+    decreases @completions.ring.used()
+
+    reaped.push(@completions.reap() else break)
+  }
 
   reaped
 }
@@ -280,6 +284,8 @@ fn Simulation.replay(edit self) -> List<Operation> {
 
   var replayed = List<Operation>()
   while allows_more(@setup.replay_limit, replayed.size) {
+    decreases @completions.backlog_depth()
+
     replayed.push(@completions.replay() else break)
   }
 
