@@ -116,22 +116,27 @@ fn model_summary(steps: [Step]) -> Summary {
   }
 }
 
-// It takes over 100 operations to tell p99 from the maximum, and over 256 steps for a profile to
-// merge its points, so each burst is also tried at many times its length.
-test "every number in a summary and a profile agrees with the trace" (drawn: Drawn) {
-  setup = drawn.setup()
-  for scale in [1, 12] {
-    script = setup.script.map(burst => Burst { ..burst, count: burst.count * scale })
-    steps = steps_of(Setup { ..setup, script })
-    Outcome { summary, profile } = summarize(Setup { ..setup, script })
-    expect summary == model_summary(steps)
+fn expect_outcome_agrees_with_trace(setup: Setup) {
+  steps = steps_of(setup)
+  Outcome { summary, profile } = summarize(setup)
+  expect summary == model_summary(steps)
 
-    spans = steps.chunks(profile.span).list()
-    expect profile.points.map(it => some(it.sq_used))
-      == spans.map(span => span.map(it => it.sq_used).max())
-    expect profile.points.map(it => some(it.cq_used))
-      == spans.map(span => span.map(it => it.cq_used).max())
-    expect profile.points.map(it => some(it.backlog))
-      == spans.map(span => span.map(it => it.backlog).max())
-  }
+  spans = steps.chunks(profile.span).list()
+  expect profile.points.map(it => some(it.sq_used))
+    == spans.map(span => span.map(it => it.sq_used).max())
+  expect profile.points.map(it => some(it.cq_used))
+    == spans.map(span => span.map(it => it.cq_used).max())
+  expect profile.points.map(it => some(it.backlog))
+    == spans.map(span => span.map(it => it.backlog).max())
+}
+
+test "every number in a summary and a profile agrees with the trace" (drawn: Drawn) {
+  expect_outcome_agrees_with_trace(drawn.setup())
+}
+
+// It takes 100 operations to tell p99 from the maximum, and over 256 steps for a profile to merge
+// its points.
+test "a long run's summary and profile agree with its trace" (drawn: Drawn) {
+  script = drawn.setup().script.map(burst => Burst { ..burst, count: burst.count * 12 })
+  expect_outcome_agrees_with_trace(Setup { ..drawn.setup(), script })
 }
