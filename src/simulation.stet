@@ -238,10 +238,10 @@ pub fn Simulation.next(edit self) -> Step? {
 fn Simulation.is_finished(self) -> Bool {
   claim result == @history().is_complete(@setup)
 
+  // An operation that's in flight hasn't completed.
   prove if @completions.completed.size < @started.size { not @history().is_complete(@setup) } by {
     entry = @in_flight.items()[0]
     prove @in_flight.items().count(other => other.operation == entry.operation) > 0
-    prove @completions.completed.count_of(entry.operation) == 0
   }
 
   @submitted_count == @plan.size

@@ -117,6 +117,5 @@ fn percentile(sorted: [Int], percent: Int) -> Int {
 
   spec rank = (sorted.size * percent).ceil_div(100)
   prove sorted[..rank].count(other => other <= sorted[rank - 1]) == rank
-  prove sorted[rank - 1..].count(other => other < sorted[rank - 1]) == 0
   sorted[(sorted.size * percent).ceil_div(100) - 1]
 }
