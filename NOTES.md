@@ -22,10 +22,12 @@
   steps gets 422 `too_long`, and isn't saved. A run's name has 1 to 100 characters.
 - A member may keep 500 runs, and gets 409 past that. Up to 20 runs can be compared at once.
 - A member may have 32 requests open, and fetch 4 traces at a time, counting a run's page. More
-  get 429.
+  get 429. Turns and limits go by account, so someone with several accounts gets several shares.
 - A run can't be edited. Changing its setup makes a new run.
 - A trace isn't stored, but is simulated again from the run's setup. So a change to what a step
   does has to keep the old behavior for runs that are already saved (rule 5).
+- If a trace no longer has as many steps as its saved summary says, its download gets 500, or breaks
+  off if it has begun. The run's last page of steps gets 500 too.
 - An entry stays in a ring for at least one step, and an operation takes at least one. So the least
   total latency is 3.
 - The backlog has no limit, and no completion is ever dropped.

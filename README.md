@@ -59,21 +59,48 @@ The summary's latencies are in steps: `queued` (due to started), `in_flight`, `b
 
 ## What's proved, and what's tested
 
-Proved of the simulator, for every setup:
+The rules' numbers are those in NOTES.md.
+
+**Proved of the trace of every setup** (src/trace_rules.stet has the exact words):
+- The run ends, and no step panics. Its last row is the one that reaps the last operation.
 - Heads and tails wrap at 32 bits, and their difference never exceeds the size that you asked for.
-- While the backlog isn't empty, only its oldest entry can be posted.
-- When a run ends, each operation in its script has been completed, posted and reaped exactly once.
-- The consumer sees completions in the order they were posted.
+  Each moves by just the operations that a row lists as entering or leaving (rule 1).
+- While the backlog isn't empty, only its oldest entry can be posted, and a completion spills only
+  if the ring is full or others are waiting (rule 2).
+- There are as many operations as the script has, and each is submitted, started, completed, posted
+  and reaped exactly once (rule 3).
+- The consumer sees completions in the order they were posted (rule 4).
+- A row's `spilled`, `replayed`, `backlog`, `in_flight` and entries used agree with the lists.
 
-Also proved: a saved run is only opened for its owner. That trusts the library's sign-in.
+Those proofs don't say in which step each thing happens, or what `waiting` is. That's only tested,
+by comparing generated setups with a plain model.
 
-Checked on every change to the data: you can change only your own runs, a saved run is never
-edited, and you keep to your quota.
+**Proved of a download:** its writer is given that trace's rows in order, and finishes only if it was
+given all of them. Writing them as JSON, CSV or a page, and sending that, are only tested.
 
-Only tested:
-- The step in which each thing happens, and that runs end. Generated setups are compared with a
-  plain model.
-- The summary and the charts, and turning steps into JSON, CSV and pages.
-- That a saved run survives a crash, a power loss or a full disk, and gives the same trace again.
-- That one user's flood of runs or stalled downloads doesn't hold up another. test/run.py tries
-  that on the built server, along with the largest run.
+**Proved of a summary:** its counts of steps and spills are the trace's, and a run is refused as too
+long only if its trace is. Each minimum, maximum and percentile is right for the waits that were
+found. Finding those waits, the means, the peaks and the charts are only tested, as is saving the
+summary with its run. A model works out every number again from the rows of generated setups.
+
+**Proved of saved runs** (rules 5 and 6), trusting the library's sign-in and store:
+- A run is only opened for its owner.
+- Looking up a run by its id gives the same answer, or the same refusal, whatever runs other people
+  have. That lists and whole replies give nothing away is only tested, and timing isn't covered.
+- No route adds or removes someone else's run, or edits a saved one.
+
+**Checked by the compiler:** a request can only simulate by queueing for a worker, or through the
+function that limits a member's traces (rule 7).
+
+**Checked as the server runs:**
+- On every change to the data, you keep to your quota. The rules on owners and edits are checked too.
+- On every download, the trace ends at the saved count of steps. Only a change to the simulator could
+  break that, and the check misses one that keeps the count.
+
+**Only tested:**
+- That later versions give a saved run the same trace (rule 5). src/pinned.tests and test/run.py hold
+  digests of over 300 traces from the first version, which mustn't be updated.
+- That a saved run is kept through a crash, a power loss, a full disk, other deletes and a year's
+  wait (rule 5).
+- That one member's flood of runs or stalled downloads doesn't hold up another (rule 7). That's tried
+  in simulated time, and test/run.py tries it on the built server, along with the largest run.
