@@ -75,8 +75,8 @@ The rules' numbers are those in NOTES.md.
 Those proofs don't say in which step each thing happens, or what `waiting` is. That's only tested,
 by comparing generated setups with a plain model.
 
-**Proved of a download:** its writer is given that trace's rows in order, and finishes only if it was
-given all of them. Writing them as JSON, CSV or a page, and sending that, are only tested.
+**Proved of a download:** its writer is given that trace's rows in order, and finishes only if it
+was given all of them. Writing them as JSON, CSV or a page, and sending that, are only tested.
 
 **Proved of a summary:** its counts of steps and spills are the trace's, and a run is refused as too
 long only if its trace is. Each minimum, maximum and percentile is right for the waits that were
@@ -93,14 +93,14 @@ summary with its run. A model works out every number again from the rows of gene
 function that limits a member's traces (rule 7).
 
 **Checked as the server runs:**
-- On every change to the data, you keep to your quota. The rules on owners and edits are checked too.
-- On every download, the trace ends at the saved count of steps. Only a change to the simulator could
-  break that, and the check misses one that keeps the count.
+- On every change to the data, you keep to your quota, and to the rules on owners and edits.
+- On every download, the trace ends at the saved count of steps. Only a change to the simulator
+  could break that, and the check misses one that keeps the count.
 
 **Only tested:**
-- That later versions give a saved run the same trace (rule 5). src/pinned.tests and test/run.py hold
-  digests of over 300 traces from the first version, which mustn't be updated.
+- That later versions give a saved run the same trace (rule 5). src/pinned.tests and test/run.py
+  hold digests of over 300 traces from the first version, which mustn't be updated.
 - That a saved run is kept through a crash, a power loss, a full disk, other deletes and a year's
   wait (rule 5).
-- That one member's flood of runs or stalled downloads doesn't hold up another (rule 7). That's tried
-  in simulated time, and test/run.py tries it on the built server, along with the largest run.
+- That one member's flood of runs or stalled downloads doesn't hold up another (rule 7). That's
+  tried in simulated time, and test/run.py tries it on the built server, along with the largest run.
