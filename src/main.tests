@@ -10,7 +10,8 @@ import server/scenarios {
   start, wait, write,
 }
 import server/two_worlds
-import ./samples { Drawn, steps_of }
+import ./samples { Drawn, operations_in, steps_of }
+import ./setup { Burst }
 import ./simulation { Step }
 import ./summary { summarize }
 import ./traces { Column }
@@ -269,6 +270,37 @@ test "a trace downloads as CSV, with a row for each step" with scenarios {
       == "step,submitted,started,completed,posted,reaped,spilled,replayed,waiting,"
         + "sq_head,sq_tail,sq_used,in_flight,cq_head,cq_tail,cq_used,backlog"
     expect rows[3] == "2,,,#0..2,#0,,2,0,0,3,3,0,0,0,1,1,2"
+  })
+}
+
+// Quick and slow operations complete by turns, and the consumer reaps all 6,000 in one step.
+const interleaved = Setup {
+  name: "interleaved",
+  sq_size: 8,
+  cq_size: 8_192,
+  script: [
+    Burst { count: 3_000, every: 1, duration: 1 },
+    Burst { count: 3_000, every: 1, duration: 5 },
+  ],
+  reap_every: 3_010,
+}
+
+// Returns the rows below the headings. Excel keeps only 32,767 characters of a cell.
+fn open_in_a_spreadsheet(file: Str) -> List<List<Text>> {
+  rows = csv.rows(file, ',')
+  for row in rows {
+    for cell in row { expect cell.size <= 32_767 }
+  }
+
+  copy rows[1..]
+}
+
+test "a spreadsheet shows every operation of a large reap" with scenarios {
+  with_server(() => {
+    ann = sign_up("ann")
+    id = ann.post("/api/runs", json.encode(interleaved)).text_at("id")
+    rows = open_in_a_spreadsheet(ann.get("/api/runs/{id}/trace.csv").body)
+    expect rows.sum(row => operations_in(row[Int(Column.reaped)]).size) == 6_000
   })
 }
 

@@ -22,6 +22,19 @@ pub fn steps_of(setup: Setup) -> List<Step> {
   steps
 }
 
+// Reads a cell such as "#4 #7..9".
+pub fn operations_in(cell: Str) -> List<Int> {
+  var operations = List<Int>()
+  for word in cell.words() {
+    (first, last) = word.trim_prefix("#").cut_text("..")
+    for operation in number_in(first)..=number_in(last else first) { operations.push(operation) }
+  }
+
+  operations
+}
+
+fn number_in(text: Str) -> Int { text.to_int() else panic("it's a number") }
+
 type Few = Int where 1 <= it <= 6
 type Soon = Int where 0 <= it <= 12
 

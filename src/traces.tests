@@ -1,20 +1,8 @@
-import ./samples { Drawn, run_named }
+import ./samples { Drawn, operations_in, run_named }
 import ./simulation { Simulation }
 
 expect listed([]) == ""
 expect listed([4, 7, 8, 9, 3, 2]) == "#4 #7..9 #3 #2"
-
-fn read_listed(cell: Str) -> List<Int> {
-  var operations = List<Int>()
-  for word in cell.words() {
-    (first, last) = word.trim_prefix("#").cut_text("..")
-    for operation in number_in(first)..=number_in(last else first) { operations.push(operation) }
-  }
-
-  operations
-}
-
-fn number_in(text: Str) -> Int { text.to_int() else panic("it's a number") }
 
 test "each cell says what the JSON field of its name does" (drawn: Drawn) {
   var simulation = Simulation(drawn.setup())
@@ -24,7 +12,7 @@ test "each cell says what the JSON field of its name does" (drawn: Drawn) {
       cell = column.cell(step)
       fields = match cell.to_int() {
         some(number) => fields.put(column.name, number)
-        none => fields.put(column.name, read_listed(cell))
+        none => fields.put(column.name, operations_in(cell))
       }
     }
 
