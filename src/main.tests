@@ -304,6 +304,41 @@ test "a spreadsheet shows every operation of a large reap" with scenarios {
   })
 }
 
+// Joins the rows that have the same step, and reads them by the columns' names.
+fn steps_in(rows: [List<Text>]) -> List<Step> {
+  rows.chunks_by(row => copy row[0]).map(step_rows => {
+    var fields = json.object().put("step", step_rows[0][0].to_int() else panic("it's a number"))
+    for column in Column.all[1..] {
+      cells = step_rows.map(row => copy row[Int(column)]).join(" ").trim()
+      fields = match cells.to_int() {
+        some(number) => fields.put(column.name, number)
+        none => fields.put(column.name, operations_in(cells))
+      }
+    }
+
+    json.decode<Step>(fields.finish()) catch e { panic("the rows aren't a step: {e}") }
+  })
+}
+
+type Streams = Int where 2 <= it <= 24
+
+// Streams of operations overtake each other, and pile up until the consumer's first reap. That
+// step reaps thousands, and with the smaller ring it replays thousands too.
+test "a spreadsheet has the whole trace, however many operations pass in a step" (
+  streams: Streams,
+  spills: Bool,
+) with scenarios {
+  script = List.filled_by(streams, i => Burst { count: 1_000, every: 1, duration: 1 + i * 5 % 7 })
+  cq_size = if spills { 500 * streams } else { 1_000 * streams }
+  setup = Setup { name: "wide", sq_size: streams, cq_size, script, reap_every: 1_010 }
+  with_server(() => {
+    ann = sign_up("ann")
+    id = ann.post("/api/runs", json.encode(setup)).text_at("id")
+    rows = open_in_a_spreadsheet(ann.get("/api/runs/{id}/trace.csv").body)
+    expect steps_in(rows) == steps_of(setup)
+  })
+}
+
 test "nobody else gets a run or its trace" with scenarios {
   with_server(() => {
     (id, bo) = (sign_up("ann").post("/api/runs", small).text_at("id"), sign_up("bo"))
