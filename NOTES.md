@@ -32,7 +32,5 @@
   total latency is 3.
 - The backlog has no limit, and no completion is ever dropped.
 - In a run of over 256 steps, each point of a chart is the highest level of several steps.
-- A CSV cell lists all of a step's operations. If thousands pass in one step and aren't
-  consecutive, the cell can be longer than a spreadsheet keeps.
 - Someone else's run gets 404, as if it didn't exist.
 - A failure is a page if the client prefers HTML, and otherwise JSON with `error` and `message`.

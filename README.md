@@ -54,6 +54,9 @@ The run ends when everything has been reaped. A row of the trace lists the opera
 `#4 #7..9`. It counts those that were `spilled` and `replayed`, and then gives the state at the
 step's end: `waiting`, `in_flight`, `backlog`, and each ring's head, tail and entries used.
 
+A spreadsheet keeps 32,767 characters of a cell. So in CSV a longer list goes on in further rows,
+which have the same `step` and leave the other numbers blank.
+
 The summary's latencies are in steps: `queued` (due to started), `in_flight`, `backlog`, `ring`
 (posted to reaped) and their `total`. Percentiles are by nearest rank.
 

@@ -99,11 +99,35 @@ fn send_csv(caller: SignedIn<Text>, edit out: http.Stream, request: Request, id:
     var sheet = csv.Writer.for_programs(',')
     sheet.write_row(Column.all.map(column => column.name))
     each_step(caller, run, run.summary.steps, step => {
-      for column in Column.all { sheet.write_cell(column.cell(step)) }
-      sheet.end_row()
+      write_step(edit sheet, step)
       add(sheet.take_text())
     })
   })
+}
+
+// A list that's too long for its cell goes on in further rows. Those repeat the step's number and
+// leave the other numbers blank, so that a column's sum or average is still right.
+fn write_step(edit sheet: csv.Writer, step: Step) {
+  var cells = Column.all.map(column => column.cell(step))
+  loop {
+    for edit cell in cells { sheet.write_cell(take_what_fits(edit cell)) }
+    sheet.end_row()
+
+    if cells.all(cell => cell.is_empty()) { return }
+    cells[Int(Column.step)] = Column.step.cell(step)
+  }
+}
+
+// Excel keeps no more of a cell than this.
+const max_cell_size = 32_767
+
+// Removes as many of the text's first words as a cell can hold, and returns them.
+fn take_what_fits(edit text: Text) -> Text {
+  if text.size <= max_cell_size { return replace(edit text, "") }
+
+  space = text.bytes[..=max_cell_size].find_last(' ') else panic("a word is shorter than a cell")
+  whole = replace(edit text, copy text[space + 1..])
+  whole[..space]
 }
 
 // A trace's columns, which are named as a Step's fields are.
@@ -149,7 +173,7 @@ pub fn Column.cell(self, step: Step) -> Text {
 }
 
 // Writes operations as in "#4 #7..9". The # keeps a spreadsheet from taking the cell for a number
-// or a date, and the ranges keep a large burst within what a cell can hold.
+// or a date, and the ranges keep a large burst short.
 fn listed(operations: [Operation]) -> Text {
   var text = "", at = 0
   while at < operations.size {
