@@ -417,6 +417,16 @@ test "a setup that's refused comes back in its form, with the reason" with scena
   })
 }
 
+test "a script isn't lost when a number beside it is too large" with scenarios {
+  with_server(() => {
+    var ann = browser_of("ann")
+    script = `[{"count":777,"duration":1}]`
+    reply = ann.post("/runs", form_for("big", script).replace("sq_size=4", "sq_size=4294967296"))
+    expect reply.status() == 400 and reply.contains("must be 1 to 4294967295")
+    expect reply.contains(script)
+  })
+}
+
 test "a run's page shows its trace 200 steps at a time" with scenarios {
   with_server(() => {
     var ann = browser_of("ann")
