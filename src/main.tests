@@ -1,6 +1,7 @@
 // These tests run the real server on a simulated network, disk and clock.
 import csv
 import gzip
+import html
 import json
 import tasks
 import server/access_test { Customer }
@@ -424,6 +425,46 @@ test "a script isn't lost when a number beside it is too large" with scenarios {
     reply = ann.post("/runs", form_for("big", script).replace("sq_size=4", "sq_size=4294967296"))
     expect reply.status() == 400 and reply.contains("must be 1 to 4294967295")
     expect reply.contains(script)
+  })
+}
+
+// The part of `text` that's between the first `open` and the `close` after it.
+fn between(text: Str, open: Str, close: Str) -> Str {
+  (text.cut_text(open).1 else panic("there's no {open}")).cut_text(close).0
+}
+
+// What a browser would send from a page's form for a new run, or none if it has no such form.
+fn fields_in(page: Str) -> Map<Text, Text>? {
+  form = (try page.cut_text(`action="/runs"`).1).cut_text("</form>").0.replace("'", `"`)
+  var fields = Map<Text, Text>()
+  for input in form.split_text("<input ").list()[1..] {
+    fields[between(input, `name="`, `"`)] = html.unescape(between(input, `value="`, `"`))
+  }
+
+  fields["script"] = html.unescape(between(between(form, "<textarea", "textarea>"), ">", "<"))
+  fields
+}
+
+fn form_body(fields: Map<Text, Text>) -> Text {
+  fields.map((name, value) => "{name}={value.percent_encode()}").join("&")
+}
+
+test "whatever is typed in a field, a form that's refused comes back as it was sent" (
+  number: Int,
+  text: Text,
+) with scenarios {
+  with_server(() => {
+    ann = sign_up("ann")
+    example = fields_in(ann.get("/").body) else panic("the home page has the form")
+    for name in example.keys() {
+      for typed in ["{number}", text, "", "0", "1e3", "4294967296", "9".repeat(101)] {
+        var fields = copy example
+        fields[name] = typed
+        reply = ann.post("/runs", form_body(fields), :form)
+        if reply.status() == 303 { continue }
+        expect reply.status() is 400 | 422 and fields_in(reply.body) == fields
+      }
+    }
   })
 }
 
