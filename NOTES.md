@@ -32,5 +32,7 @@
   total latency is 3.
 - The backlog has no limit, and no completion is ever dropped.
 - In a run of over 256 steps, each point of a chart is the highest level of several steps.
+- A form whose setup is refused, or that would pass the quota of runs, comes back as it was typed.
+  Other failures, such as an ended session or a full disk, get a plain error page.
 - Someone else's run gets 404, as if it didn't exist.
 - A failure is a page if the client prefers HTML, and otherwise JSON with `error` and `message`.

@@ -441,7 +441,9 @@ fn fields_in(page: Str) -> Map<Text, Text>? {
     fields[between(input, `name="`, `"`)] = html.unescape(between(input, `value="`, `"`))
   }
 
-  fields["script"] = html.unescape(between(between(form, "<textarea", "textarea>"), ">", "<"))
+  // A browser ignores a newline at the start of a textarea.
+  script = between(between(form, "<textarea", "textarea>"), ">", "<").trim_prefix("\n")
+  fields["script"] = html.unescape(script)
   fields
 }
 

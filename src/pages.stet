@@ -57,7 +57,7 @@ fn run_row(run: Overview) -> Html {
 
 // A form that's refused is shown again, so that what the member typed isn't lost.
 fn create(caller: SignedIn<Text>, request: Request, form: SetupForm) -> Response {
-  setup = form.read() catch e { return ask_again(form, 400, "In the script, {e}") }
+  setup = form.read() catch e { return ask_again(form, 400, e.message) }
   runs.add(caller, request, setup, run => http.redirect("/runs/{run.id}")) catch e {
     if e.status >= 500 { fail e }
     ask_again(form, e.status, e.public_message())

@@ -2,7 +2,7 @@
 import json
 import markup
 import server/http
-import ./setup { Burst, Capacity, Limit, Name, PositiveSteps, Script, Setup }
+import ./setup { Burst, Limit, Script, Setup }
 
 // Its indices wrap in the first few steps, and a burst overflows its completion ring.
 pub const example = Setup {
@@ -15,45 +15,64 @@ pub const example = Setup {
   reap_limit: 6,
 }
 
-// A setup whose script is still the JSON that the member typed.
+// What the member typed. Every field is plain text, since the server would refuse one that didn't
+// fit its type before the handler could show the form again.
 pub data SetupForm is http.Form {
-  name: Name,
-  sq_size: Capacity,
-  cq_size: Capacity,
-  first_index: u32,
+  name: Text,
+  sq_size: Text,
+  cq_size: Text,
+  first_index: Text,
   script: Text,
-  start_limit: Limit?,
-  replay_limit: Limit?,
-  reap_every: PositiveSteps,
-  reap_limit: Limit?,
+  start_limit: Text = "",
+  replay_limit: Text = "",
+  reap_every: Text,
+  reap_limit: Text = "",
 }
 
 pub fn SetupForm.new(setup: Setup) -> SetupForm {
   SetupForm {
     name: setup.name,
-    sq_size: setup.sq_size,
-    cq_size: setup.cq_size,
-    first_index: setup.first_index,
+    sq_size: "{setup.sq_size}",
+    cq_size: "{setup.cq_size}",
+    first_index: "{setup.first_index}",
     script: "[\n{setup.script.map(burst => "  {json.encode(burst)}").join(",\n")}\n]",
-    start_limit: setup.start_limit,
-    replay_limit: setup.replay_limit,
-    reap_every: setup.reap_every,
-    reap_limit: setup.reap_limit,
+    start_limit: text_of(setup.start_limit),
+    replay_limit: text_of(setup.replay_limit),
+    reap_every: "{setup.reap_every}",
+    reap_limit: text_of(setup.reap_limit),
   }
 }
 
+fn text_of(limit: Limit?) -> Text {
+  if limit is some(most) { "{most}" } else { "" }
+}
+
+pub data Mistake { message: Text }
+
+// This reads the form as the JSON that the API takes, so the two have the same rules.
 pub fn SetupForm.read(self) -> Setup {
-  Setup {
-    name: @name,
-    sq_size: @sq_size,
-    cq_size: @cq_size,
-    first_index: @first_index,
-    script: json.decode_strict<Script>(@script),
-    start_limit: @start_limit,
-    replay_limit: @replay_limit,
-    reap_every: @reap_every,
-    reap_limit: @reap_limit,
+  script = json.decode_strict<Script>(@script) catch e {
+    fail Mistake { message: "In the script, {e}" }
   }
+
+  var fields = json.object().put("name", @name).put("script", script)
+  for (name, typed) in [
+    ("sq_size", @sq_size),
+    ("cq_size", @cq_size),
+    ("first_index", @first_index),
+    ("start_limit", @start_limit),
+    ("replay_limit", @replay_limit),
+    ("reap_every", @reap_every),
+    ("reap_limit", @reap_limit),
+  ] {
+    if typed.is_empty() { continue }
+    fields = match typed.to_int() {
+      some(whole) => fields.put(name, whole)
+      none => fields.put(name, typed)
+    }
+  }
+
+  json.decode_strict<Setup>(fields.finish()) catch e { fail Mistake { message: "{e}" } }
 }
 
 pub fn SetupForm.html(self) -> Html {
@@ -79,11 +98,10 @@ pub fn SetupForm.html(self) -> Html {
     """
 }
 
-fn number(label: Str, name: Str, value: Int, min: Int) -> Html {
+fn number(label: Str, name: Str, value: Str, min: Int) -> Html {
   "<label>{label} <input type='number' name='{name}' value='{value}' min='{min}' required></label>"
 }
 
-fn limit(label: Str, name: Str, most: Limit?) -> Html {
-  value = if most is some(n) { "{n}" } else { "" }
+fn limit(label: Str, name: Str, value: Str) -> Html {
   "<label>{label} <input type='number' name='{name}' value='{value}' min='1' placeholder='no limit'></label>"
 }
