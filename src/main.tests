@@ -470,6 +470,22 @@ test "whatever is typed in a field, a form that's refused comes back as it was s
   })
 }
 
+// Whether the page has a link to this path with a letter or a digit to click on.
+fn has_visible_link(page: Str, path: Str) -> Bool {
+  page.split_text("<a href=\"{path}\">").list()[1..].any(rest => {
+    html.unescape(rest.cut_text("</a>").0).bytes.any(byte => byte.is_letter() or byte.is_digit())
+  })
+}
+
+test "a run whose name is a space can be opened from the list" with scenarios {
+  with_server(() => {
+    var ann = browser_of("ann")
+    _ = ann.post("/runs", form_for("+"))
+    path = copy ann.path
+    expect path.starts_with("/runs/") and has_visible_link(ann.get("/").body, path)
+  })
+}
+
 test "a run's page shows its trace 200 steps at a time" with scenarios {
   with_server(() => {
     var ann = browser_of("ann")
