@@ -12,7 +12,7 @@ import server/scenarios {
 }
 import server/two_worlds
 import ./samples { Drawn, operations_in, steps_of }
-import ./setup { Burst }
+import ./setup { Burst, Name }
 import ./simulation { Step }
 import ./summary { summarize }
 import ./traces { Column }
@@ -483,6 +483,26 @@ test "a run whose name is a space can be opened from the list" with scenarios {
     _ = ann.post("/runs", form_for("+"))
     path = copy ann.path
     expect path.starts_with("/runs/") and has_visible_link(ann.get("/").body, path)
+  })
+}
+
+test "a run can be opened, compared and downloaded whatever its name is" (drawn: Name)
+    with scenarios {
+  with_server(() => {
+    ann = sign_up("ann")
+    for name in [drawn, "\n", "\u{0}", "\u{a0}", "\u{200b}", "\u{3164}"] {
+      id = ann.post("/api/runs", small.replace(`"small"`, json.quote(name))).text_at("id")
+      expect has_visible_link(ann.get("/").body, "/runs/{id}")
+      expect ann.get("/api/runs/{id}/trace").text_at("name") == name
+      for path in [
+        "/runs/{id}",
+        "/api/runs/{id}/trace.csv",
+        "/compare?run={id}",
+        "/compare.csv?run={id}",
+      ] {
+        expect ann.get(path).status() == 200
+      }
+    }
   })
 }
 
