@@ -37,7 +37,7 @@ fn run_table(overviews: [Overview]) -> Html {
     <form action="/compare">
     <table>
     <tr><th>Run</th><th>Operations</th><th>Steps</th><th>Spilled</th><th>Peak backlog</th>
-    <th>Mean latency</th></tr>
+    <th>Mean latency</th><td></td></tr>
     {rows}
     </table>
     <button>Compare the checked runs</button>
@@ -45,13 +45,15 @@ fn run_table(overviews: [Overview]) -> Html {
     """
 }
 
+// A name may be blank or invisible, so it can't be the only link to its run.
 fn run_row(run: Overview) -> Html {
   summary = run.summary
   """
     <tr><td><input type="checkbox" name="run" value="{run.id}" aria-label="Compare {run.name}">
     <a href="/runs/{run.id}">{run.name}</a></td>
     <td>{summary.operations}</td><td>{summary.steps}</td><td>{summary.spilled}</td>
-    <td>{summary.peak_backlog}</td><td>{summary.latency.total.mean.text()}</td></tr>
+    <td>{summary.peak_backlog}</td><td>{summary.latency.total.mean.text()}</td>
+    <td><a href="/runs/{run.id}">Open</a></td></tr>
     """
 }
 
