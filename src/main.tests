@@ -550,6 +550,98 @@ test "runs are compared side by side, on a page and as CSV" with scenarios {
   })
 }
 
+// The text of the cells in each table row of a page, apart from headings.
+fn table_rows_in(page: Str) -> List<List<Text>> {
+  page.split_text("<tr")
+    .list()[1..]
+    .map(row => row.split_text("<td>").list()[1..].map(cell => copy cell.cut_text("</td>").0))
+    .filter(cells => not cells.is_empty())
+}
+
+// Each label that a page shows, and where the API has its value.
+const figures: List<(Text, Text)> = [
+  ("Submission ring size", "setup.sq_size"),
+  ("Completion ring size", "setup.cq_size"),
+  ("Steps between reaps", "setup.reap_every"),
+  ("Reap limit", "setup.reap_limit"),
+  ("Start limit", "setup.start_limit"),
+  ("Replay limit", "setup.replay_limit"),
+  ("Operations", "summary.operations"),
+  ("Steps", "summary.steps"),
+  ("Completions spilled", "summary.spilled"),
+  ("Peak in submission ring", "summary.peak_sq_used"),
+  ("Peak in completion ring", "summary.peak_cq_used"),
+  ("Peak backlog", "summary.peak_backlog"),
+]
+
+const latencies: List<(Text, Text)> = [
+  ("Waiting to start", "summary.latency.queued"),
+  ("In flight", "summary.latency.in_flight"),
+  ("In the backlog", "summary.latency.backlog"),
+  ("In the completion ring", "summary.latency.ring"),
+  ("Total latency", "summary.latency.total"),
+]
+
+const statistics: List<Text> = ["min", "mean", "p50", "p90", "p99", "max"]
+
+// The API leaves out a limit that isn't set.
+fn figure_at(run: Reply, path: Str) -> Text {
+  if run.contains(path.cut_last('.').1 else path) { run.json_at(path) } else { "none" }
+}
+
+// It takes over 100 operations to tell p99 from the maximum.
+fn add_long_run(client: TestClient, drawn: Drawn) -> Reply {
+  id = client.post("/api/runs", json.encode(drawn.setup_times(20))).text_at("id")
+  client.get("/api/runs/{id}")
+}
+
+test "the list and a run's page show the API's numbers, each under its own label" (drawn: Drawn)
+    with scenarios {
+  with_server(() => {
+    ann = sign_up("ann")
+    run = add_long_run(ann, drawn)
+    listed = ["operations", "steps", "spilled", "peak_backlog", "latency.total.mean"]
+    expect table_rows_in(ann.get("/").body)[1][1..6]
+      == listed.map(name => run.json_at("summary.{name}"))
+
+    var expected = List<List<Text>>()
+    for (label, path) in figures { expected.push([label, figure_at(run, path)]) }
+    for (label, path) in latencies {
+      expected.push([label] + statistics.map(name => run.json_at("{path}.{name}")))
+    }
+
+    setup = json.decode<Setup>(run.json_at("setup"))
+    for step in steps_of(setup).first_items(200) {
+      expected.push(Column.all.map(column => column.cell(step)))
+    }
+
+    page = ann.get("/runs/{run.text_at("id")}").body
+    expect table_rows_in(page) == expected
+
+    // Sending the page's form as it is makes the same run again.
+    fields = fields_in(page) else panic("a run's page has the form")
+    again = ann.post("/runs", form_body(fields), :form).header("location")
+    expect ann.get("/api{again}").json_at("setup") == run.json_at("setup")
+  })
+}
+
+test "a comparison shows the API's numbers, each under its own label and run" (drawn: [Drawn; 2])
+    with scenarios {
+  with_server(() => {
+    ann = sign_up("ann")
+    compared = drawn.map(one => add_long_run(ann, one))
+    var labeled = copy figures
+    for (label, path) in latencies {
+      for name in statistics { labeled.push(("{label}, {name}", "{path}.{name}")) }
+    }
+
+    expected = labeled.map(((label, path)) => [label] + compared.map(run => figure_at(run, path)))
+    query = compared.map(run => "run={run.text_at("id")}").join("&")
+    expect table_rows_in(ann.get("/compare?{query}").body) == expected
+    expect open_in_a_spreadsheet(ann.get("/compare.csv?{query}").body) == expected
+  })
+}
+
 // A CSV trace has only numbers, so this gives each customer's some long ones to be known by.
 fn first_index_of(name: Str) -> Int { 3_000_000_000 + 1_000 * name.bytes.sum(byte => Int(byte)) }
 

@@ -73,3 +73,9 @@ pub fn Drawn.setup(self) -> Setup {
     reap_limit: @reap_limit,
   }
 }
+
+// The same setup, with `factor` times as many operations in each burst.
+pub fn Drawn.setup_times(self, factor: Int) -> Setup {
+  script = @setup().script.map(burst => Burst { ..burst, count: burst.count * factor })
+  Setup { ..@setup(), script }
+}

@@ -137,6 +137,5 @@ test "every number in a summary and a profile agrees with the trace" (drawn: Dra
 // It takes 100 operations to tell p99 from the maximum, and over 256 steps for a profile to merge
 // its points.
 test "a long run's summary and profile agree with its trace" (drawn: Drawn) {
-  script = drawn.setup().script.map(burst => Burst { ..burst, count: burst.count * 12 })
-  expect_outcome_agrees_with_trace(Setup { ..drawn.setup(), script })
+  expect_outcome_agrees_with_trace(drawn.setup_times(12))
 }
