@@ -10,10 +10,12 @@ pub fn small() -> Setup {
   Setup { name: "small", sq_size: 4, cq_size: 1, script, reap_every: 2 }
 }
 
-pub fn run_named(name: Str) -> Run {
-  Outcome { summary, profile } = summarize(small()) catch _ { panic("it's a short run") }
-  Run { setup: Setup { ..small(), name }, summary, profile, created_at: Moment.epoch() }
+pub fn run_of(setup: Setup) -> Run {
+  Outcome { summary, profile } = summarize(setup) catch _ { panic("it's a short run") }
+  Run { setup, summary, profile, created_at: Moment.epoch() }
 }
+
+pub fn run_named(name: Str) -> Run { run_of(Setup { ..small(), name }) }
 
 pub fn steps_of(setup: Setup) -> List<Step> {
   var simulation = Simulation(setup), steps = List<Step>()
