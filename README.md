@@ -92,8 +92,9 @@ summary with its run. A model works out every number again from the rows of gene
   have. That lists and whole replies give nothing away is only tested, and timing isn't covered.
 - No route adds or removes someone else's run, or edits a saved one.
 
-**Checked by the compiler:** a request can only simulate by queueing for a worker, or through the
-function that limits a member's traces (rule 7).
+**Proved of requests** (rule 7): one can only simulate by queueing for a worker, or while it holds a
+place for a trace. That a member has four places is only tested. Nothing checks that a worker
+computes on a helper thread, where it doesn't delay other requests.
 
 **Checked as the server runs:**
 - On every change to the data, you keep to your quota, and to the rules on owners and edits.

@@ -12,6 +12,7 @@ import server/http
 import server/members
 import server/private_rows
 import server/saved_state
+import server/slots
 import server/work_queue
 import ./access
 import ./accounts
@@ -32,6 +33,10 @@ import ./workers { Simulations }
 // - It doesn't follow a run's contents once they've been read. Nor does it hide keys, counts or
 //   what's in an index, and `==` can confirm an exact guess.
 claim never uses private_rows.read_as except [access.viewer_for, access.writer_for]
+
+// A trace is only played while a place for it is held. `add_routes` rules out other ways to play
+// one.
+claim before traces.play(_, _, _) inside slots.try_run { true }
 
 fn add_routes(edit router: http.Router<Text>) {
   // No request runs a simulation itself, where it could hold up other members. It has to wait its
