@@ -87,6 +87,15 @@ WIDEST = {
     "reap_every": 1,
 }
 
+# This has the longest list: one step reaps every operation, and hardly any are consecutive.
+INTERLEAVED = {
+    "name": "interleaved",
+    "sq_size": 2,
+    "cq_size": 100_000,
+    "script": [{"count": 50_000, "every": 1, "duration": duration} for duration in [1, 5]],
+    "reap_every": 60_000,
+}
+
 # Digests of the downloads that the first version of the service sent. A saved run has to keep its
 # trace, so don't update these (see src/pinned.tests).
 LARGEST_DIGESTS = {
@@ -123,6 +132,17 @@ def check_the_csv_keeps_the_rules(user, run):
 
     assert steps == 1_000_000 and row["cq_head"] == "50000"
     assert completed == posted == reaped and sorted(reaped) == list(range(100_000))
+
+
+def check_the_longest_list_fits_a_spreadsheet(user):
+    run = user.json("/api/runs", INTERLEAVED)["id"]
+    with user.open(f"/api/runs/{run}/trace.csv") as response:
+        rows = list(csv.DictReader(io.TextIOWrapper(response, newline="")))
+
+    assert max(len(cell) for row in rows for cell in row.values()) <= 32_767
+    posted = [operation for row in rows for operation in operations_in(row["posted"])]
+    reaped = [operation for row in rows for operation in operations_in(row["reaped"])]
+    assert reaped == posted and sorted(reaped) == list(range(100_000))
 
 
 def check_the_json_is_whole(user, run):
@@ -203,6 +223,7 @@ with server() as process:
     assert saved["setup"] == LARGEST and saved["summary"] == largest["summary"]
 
     check_the_csv_keeps_the_rules(ann, largest["id"])
+    check_the_longest_list_fits_a_spreadsheet(ann)
     check_the_json_is_whole(ann, largest["id"])
     check_the_downloads_have_not_changed(ann, largest["id"], LARGEST_DIGESTS)
     check_the_downloads_have_not_changed(ann, widest["id"], WIDEST_DIGESTS)
