@@ -7,6 +7,14 @@
   size from 1 up is accepted.
 - **May people see each other's runs?** The spec speaks of users, and not of sharing. So people
   have accounts, and compare only their own runs.
+- **May anyone make an account?** Here anyone may, 600 at once from one address, and each account
+  has its own turns and limits. So one person with many accounts can crowd out the rest (rule 7).
+  An account can store about 20 MB in memory, so nine fill a server with 256 MB, and then nobody can
+  save a run. Invitations or a lower rate of sign-ups would limit that, but a class that shares an
+  address would feel it too.
+- **Should a run keep a digest of its trace?** Here it keeps only the count of steps. So if a later
+  version changed a trace but not that count, only the tests would notice (rule 5). A digest would
+  let the server notice too, for new runs, but would make each simulation slower.
 
 ## Rules that must always hold
 1. A ring's head and tail wrap at 32 bits, and their difference never exceeds its capacity.
@@ -22,7 +30,7 @@
   steps gets 422 `too_long`, and isn't saved. A run's name has 1 to 100 characters.
 - A member may keep 500 runs, and gets 409 past that. Up to 20 runs can be compared at once.
 - A member may have 32 requests open, and fetch 4 traces at a time, counting a run's page. More
-  get 429. Turns and limits go by account, so someone with several accounts gets several shares.
+  get 429.
 - A run can't be edited. Changing its setup makes a new run.
 - A trace isn't stored, but is simulated again from the run's setup. So a change to what a step
   does has to keep the old behavior for runs that are already saved (rule 5).

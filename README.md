@@ -78,8 +78,9 @@ The rules' numbers are those in NOTES.md.
 Those proofs don't say in which step each thing happens, or what `waiting` is. That's only tested,
 by comparing generated setups with a plain model.
 
-**Proved of a download:** its writer is given that trace's rows in order, and finishes only if it
-was given all of them. Writing them as JSON, CSV or a page, and sending that, are only tested.
+**Proved of a download:** it plays that trace's rows in order, and finishes only if it has played
+all of them. Passing each row on to be written as JSON, CSV or a page, and sending that, are only
+tested.
 
 **Proved of a summary:** its counts of steps and spills are the trace's, and a run is refused as too
 long only if its trace is. Each minimum, maximum and percentile is right for the waits that were
@@ -104,6 +105,8 @@ computes on a helper thread, where it doesn't delay other requests.
 **Only tested:**
 - That later versions give a saved run the same trace (rule 5). src/pinned.tests and test/run.py
   hold digests of over 300 traces from the first version, which mustn't be updated.
+- That pages, charts and comparisons show a run's own numbers, and that a spreadsheet can hold every
+  cell of a trace.
 - That a saved run is kept through a crash, a power loss, a full disk, other deletes and a year's
   wait (rule 5).
 - That one member's flood of runs or stalled downloads doesn't hold up another (rule 7). That's

@@ -45,7 +45,7 @@ pub fn each_step(caller: SignedIn<Text>, run: Run, end: Int, visit: fn(Step) fai
 fn play(run: Run, end: Int, visit: fn(Step) fails error.Error) {
   require 0 <= end <= run.summary.steps
 
-  // The trace's rows are visited in order, with none skipped or repeated.
+  // The trace's rows are handed over in order, with none skipped or repeated.
   claim before hand_over(step, _) { trace_of(run.setup).get(hand_over.calls.size) == step }
   claim if succeeds { hand_over.calls.size == end and hand_over never failed }
 
@@ -66,7 +66,8 @@ fn play(run: Run, end: Int, visit: fn(Step) fails error.Error) {
   if end == run.summary.steps and playback.next() is not none { fail trace_has_changed() }
 }
 
-// A claim can name the calls of this function, but not those of a closure.
+// A claim can name the calls of this function, but not those of a closure. So only tests show that
+// `visit` gets each step.
 fn hand_over(step: Step, visit: fn(Step) fails error.Error) { visit(step) }
 
 fn trace_has_changed() -> error.Error {
