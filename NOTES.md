@@ -1,34 +1,35 @@
 # Notes
 
 ## Open questions
-- **When is the backlog replayed?** The spec doesn't say. Here it's in every step, after the
-  consumer has reaped and before anything newer completes.
-- **Must a ring's size be a power of two,** as in io_uring? The spec doesn't ask for that, so any
-  size from 1 up is accepted.
-- **May people see each other's runs?** The spec speaks of users, and not of sharing. So people
-  have accounts, and compare only their own runs.
-- **May anyone make an account?** Here anyone may, 600 at once from one address, and each account
-  has its own turns and limits. So one person with many accounts can crowd out the rest (rule 7).
-  An account can store about 20 MB in memory, so nine fill a server with 256 MB, and then nobody can
-  save a run. Invitations or a lower rate of sign-ups would limit that, but a class that shares an
-  address would feel it too.
-- **Should a run keep a digest of its trace?** Here it keeps only the count of steps. So if a later
-  version changed a trace but not that count, only the tests would notice (rule 5). A digest would
-  let the server notice too, for new runs, but would make each simulation slower.
+There are none.
 
 ## Rules that must always hold
 1. A ring's head and tail wrap at 32 bits, and their difference never exceeds its capacity.
 2. No completion jumps the backlog: while it isn't empty, only its oldest entry can be posted.
 3. Every operation that I submit appears as exactly one completion in the final trace.
 4. The consumer sees completions in the order they were posted.
-5. A run that was saved is kept until I delete it, and its trace is the same each time I fetch it.
-6. Nobody else can see or change my runs.
-7. One user's simulations can't keep mine from running.
+5. A run or a sweep that was saved is kept until I delete it, and a run's trace is the same each
+   time I fetch it.
+6. Nobody else can see or change my runs or my sweeps.
+7. One user's simulations can't keep mine from running. An account counts as one user.
+8. Each summary in a sweep's results is exactly what a run of that combination gives.
+9. A sweep's best meets my goal, and no earlier result does. It's null only if none does.
+10. Nobody's sweeps can keep my runs from running.
 
 ## Other rules
+The owner has decided these five, which were open questions:
+- The backlog is replayed in every step, after the consumer has reaped and before anything newer
+  completes.
+- A ring may have any size from 1 up. It needn't be a power of two.
+- People don't see each other's runs, and compare only their own.
+- Anyone may make an account, 600 at once from one address, and each has its own turns and limits.
+- A run keeps its trace's count of steps, and no digest.
+
+Runs:
 - A run may have 1,000 bursts, 100,000 operations and 1,000,000 steps. One that would take more
   steps gets 422 `too_long`, and isn't saved. A run's name has 1 to 100 characters.
-- A member may keep 500 runs, and gets 409 past that. Up to 20 runs can be compared at once.
+- A member may keep 500 runs, counting each sweep as one, and gets 409 past that. Up to 20 runs can
+  be compared at once.
 - A member may have 32 requests open, and fetch 4 traces at a time, counting a run's page. More
   get 429.
 - A run can't be edited. Changing its setup makes a new run.
@@ -40,7 +41,19 @@
   total latency is 3.
 - The backlog has no limit, and no completion is ever dropped.
 - In a run of over 256 steps, each point of a chart is the highest level of several steps.
-- A form whose setup is refused, or that would pass the quota of runs, comes back as it was typed.
-  Other failures, such as an ended session or a full disk, get a plain error page.
-- Someone else's run gets 404, as if it didn't exist.
+
+Sweeps:
+- A member may have one sweep under way, and gets 429 `sweep_under_way` for another. Its
+  combinations take their turns at the workers one at a time, and it has no time limit.
+- A sweep is saved whole, once its last combination has been simulated, even if its client has gone.
+  If the server stops first, nothing is saved. The quota is only tested then.
+- A sweep can't be edited, and has its own copy of the setup.
+- A `goal` that's left out or null bounds nothing, and reads back as null. A null bound gets 400.
+- A combination that's too long never meets the goal, even if the goal bounds nothing.
+
+Both:
+- A form that's refused for what's in it, for the quota or for a sweep under way comes back as it
+  was typed. Other failures, such as an ended session, a full disk or a sweep of a run that has been
+  deleted, get a plain error page.
+- Someone else's run or sweep gets 404, as if it didn't exist.
 - A failure is a page if the client prefers HTML, and otherwise JSON with `error` and `message`.

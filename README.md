@@ -11,7 +11,14 @@ gives you a trace of every step and a summary of latencies, to compare in a brow
 
 Open http://127.0.0.1:8080, make an account and press Simulate. `HOST` and `PORT` say where it
 listens, `DATA` is the folder for its data (`data` by default), and `HOSTS` lists any public names
-that it answers to. From a shell:
+that it answers to.
+
+**If you host it, anyone who can reach it can make many accounts,** 600 at once from one address.
+Each account counts as one user, with its own turns and limits, so one person with many can crowd
+out the rest. An account can store about 20 MB in memory, so nine fill a server with 256 MB, and
+then nobody can save anything. Let only people whom you trust reach it.
+
+From a shell:
 
     curl -c jar 127.0.0.1:8080/join --json '{"name": "ann", "password": "a long password"}'
     id=$(curl -s -b jar 127.0.0.1:8080/api/runs --json '{"name": "burst", "sq_size": 8,
