@@ -59,7 +59,7 @@ fn main() { serve(workers.simulate) }
 
 // HOSTS lists the names that the server answers to, and DATA is the folder for its data. `simulate`
 // is a parameter so that a test can make it take time.
-fn serve(simulate: concurrent fn(Setup) -> Outcome fails error.Error) {
+fn serve(simulate: concurrent fn(Setup) -> Outcome? fails error.Error) {
   system.private_file_modes()  // so that this machine's other users can't read what it saves
   host = settings.host("HOST") else "127.0.0.1"
   port = settings.port("PORT") else 8080

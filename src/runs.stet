@@ -1,4 +1,5 @@
 // Adding, finding and removing a member's runs, and the JSON routes that do so.
+import error
 import json { Json }
 import server/http { Created, Reply, Request, Response, SignedIn }
 import server/private_rows { Private }
@@ -66,6 +67,7 @@ pub fn add(
   respond: pure fn(Overview) -> Response,
 ) -> Response {
   Outcome { summary, profile } = workers.simulate_in_turn(setup)
+    else fail error.new(422, "the run would take more than 1,000,000 steps", code: "too_long")
   database.write(request, caller, (state, tx) => {
     (id, run) = (tx.new_id(), Run { setup, summary, profile, created_at: tx.now })
     state.runs.insert(access.writer_for(tx).key(id), Private(tx.user_id, run))

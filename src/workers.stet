@@ -10,11 +10,12 @@ import ./summary { Outcome, summarize, TooLong }
 const worker_count = 4
 pub const max_waiting = 1_024
 
-pub locked port Simulations = work_queue.Queue<Setup, Outcome>
+// A job's result is none if its run would take too many steps.
+pub locked port Simulations = work_queue.Queue<Setup, Outcome?>
 
 pub fn start(
   edit router: http.Router<Text>,
-  work: concurrent fn(Setup) -> Outcome fails error.Error,
+  work: concurrent fn(Setup) -> Outcome? fails error.Error,
 ) {
   from work
 
@@ -24,13 +25,10 @@ pub fn start(
 }
 
 // Waits for the caller's turn, and then for the result.
-pub fn simulate_in_turn(setup: Setup) -> Outcome { work_queue.call(Simulations, setup) }
+pub fn simulate_in_turn(setup: Setup) -> Outcome? { work_queue.call(Simulations, setup) }
 
 // A job can't keep its worker for long, since a run's steps and operations are limited.
-pub fn simulate(setup: Setup) -> Outcome {
-  outcome = cores.compute(() => summarize(setup)) catch TooLong {} {
-    fail error.new(422, "the run would take more than 1,000,000 steps", code: "too_long")
-  }
-
-  outcome else fail error.unavailable("the simulation was canceled")
+pub fn simulate(setup: Setup) -> Outcome? {
+  outcome = cores.compute(() => summarize(setup)) catch TooLong {} { return none }
+  some(outcome else fail error.unavailable("the simulation was canceled"))
 }
