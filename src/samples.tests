@@ -3,6 +3,8 @@ import ./setup { Burst, Setup }
 import ./simulation { Simulation, Step }
 import ./state { Run }
 import ./summary { Outcome, summarize }
+import ./sweep { Question, Sweep }
+import ./vary { Axis }
 
 // Three operations complete at once, and the completion ring has room for one.
 pub fn small() -> Setup {
@@ -16,6 +18,12 @@ pub fn run_of(setup: Setup) -> Run {
 }
 
 pub fn run_named(name: Str) -> Run { run_of(Setup { ..small(), name }) }
+
+pub fn sweep_named(name: Str) -> Sweep {
+  run = run_named(name)
+  question = Question { setup: run.setup, vary: [Axis { field: :cq_size, values: [1] }] }
+  Sweep { question, summaries: [run.summary], created_at: run.created_at }
+}
 
 pub fn steps_of(setup: Setup) -> List<Step> {
   var simulation = Simulation(setup), steps = List<Step>()

@@ -1,0 +1,35 @@
+// A sweep simulates a setup with each combination of some values, to find those that meet a goal.
+import json { Json }
+import ./goal { Goal }
+import ./setup { Setup }
+import ./summary { Summary }
+import ./vary { combinations, put_in, Vary }
+
+pub data Question { setup: Setup, vary: Vary, goal: Goal? = none }
+pub Question is Json { writes_null = true }
+
+// The setup of each combination, in order.
+pub fn Question.setups(self) -> List<Setup> {
+  combinations(@vary).map(combination => put_in(@setup, combination))
+}
+
+pub fn Question.bounds(self) -> Goal { @goal else Goal {} }
+
+// Each combination has a summary, which is none if its run is too long. The rest of the answer is
+// worked out from those, so it can't disagree with them.
+pub data Sweep { question: Question, summaries: List<Summary?>, created_at: Moment }
+  where summaries.size == combinations(question.vary).size
+
+pub data Result { values: List<Int?>, summary: Summary?, meets_goal: Bool }
+pub Result is Json { writes_null = true }
+
+pub fn Sweep.results(self) -> List<Result> {
+  all = combinations(@question.vary)
+  List.filled_by(all.size, at => Result {
+    values: all[at].map(setting => setting.value),
+    summary: @summaries[at],
+    meets_goal: @question.bounds().is_met_by(@summaries[at]),
+  })
+}
+
+pub fn Sweep.best(self) -> Size? { @question.bounds().best_of(@summaries) }
