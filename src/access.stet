@@ -1,13 +1,14 @@
 // Who may do what. Handlers look inside rows only through these functions, and don't test the
 // caller themselves.
 //
-// A member may do anything with their own runs, and nothing with anyone else's.
+// A member may do anything with their own runs and sweeps, and nothing with anyone else's.
 
 import error
 import server/http
 import server/private_rows { Private, Reader }
 import server/saved_state { Tx }
 import ./state { Run, State }
+import ./sweep { Sweep }
 
 // Who is asking. The field is private, so that handlers can't test a role or read a row themselves.
 pub check Viewer { reader: Reader }
@@ -44,6 +45,17 @@ pub fn read_run(viewer: Viewer, stored: Private<Run>) -> Run? {
 pub fn run(state: State, viewer: Viewer, id: Str) -> Run {
   stored = error.found(state.runs.get(viewer.key(id)))
   error.found(read_run(viewer, stored))
+}
+
+pub fn read_sweep(viewer: Viewer, stored: Private<Sweep>) -> Sweep? {
+  claim if result is not none { stored.owner == viewer.reader.owner }
+
+  stored.read(viewer.reader)
+}
+
+pub fn sweep(state: State, viewer: Viewer, id: Str) -> Sweep {
+  stored = error.found(state.sweeps.get(viewer.key(id)))
+  error.found(read_sweep(viewer, stored))
 }
 
 type Answer = found(Run) | refused(error.Error)

@@ -24,11 +24,12 @@ import ./setup { Setup }
 import ./simulation
 import ./state { database }
 import ./summary { Outcome }
+import ./sweeps
 import ./traces
 import ./workers { Simulations }
 
-// A saved run can only be read for its owner, once they've signed in or in a change that's made
-// for them. That takes this claim and the three in src/access.stet.
+// A saved run or sweep can only be read for its owner, once they've signed in or in a change that's
+// made for them. That takes this claim and the four in src/access.stet.
 // - It trusts sign-in, and doesn't cover another program that opens the same data.
 // - It doesn't follow a run's contents once they've been read. Nor does it hide keys, counts or
 //   what's in an index, and `==` can confirm an exact guess.
@@ -47,6 +48,7 @@ fn add_routes(edit router: http.Router<Text>) {
   compare.add_routes(edit router)
   pages.add_routes(edit router)
   runs.add_routes(edit router)
+  sweeps.add_routes(edit router)
   traces.add_routes(edit router)
   router.health("/healthz", () => true)
 }

@@ -8,7 +8,7 @@ import server/access_test { Customer }
 import server/request_search
 import server/scenarios {
   BrowserClient, Reply, TestClient, anonymous, as_user, close, day, kill, move_clock, power_loss,
-  start, wait, write,
+  start, stored_rows, wait, write,
 }
 import server/two_worlds
 import ./samples { Drawn, operations_in, steps_of }
@@ -652,6 +652,9 @@ fn set_up_customer(name: Str) -> Customer {
   id = owner.post("/api/runs", setup).text_at("id")
   for path in ["/compare", "/compare.csv"] { expect owner.get("{path}?run={id}").status() == 200 }
   expect owner.post("/runs", form_for(name), :form).status() == 303
+
+  vary = axis("cq_size", "1,{first_index_of(name)}")
+  expect owner.post("/api/sweeps", sweep_of(vary, setup: setup)).status() == 201
   Customer { people: [owner], leavers: [(spare, spare.new_request("POST", "/logout", ""))] }
 }
 
@@ -764,5 +767,124 @@ test "a member's stalled downloads hold up only their own" with scenarios {
     close("download 0")
     wait(1s)
     expect ann.get("/runs/{id}").status() == 200
+  })
+}
+
+const burst =
+  `{"name":"burst","sq_size":8,"cq_size":4,"script":[{"count":20,"duration":3}],"reap_every":5}`
+
+fn axis(field: Str, values: Str) -> Text { "\{\"field\":\"{field}\",\"values\":[{values}]\}" }
+
+fn one_to(last: Int) -> Text { List.filled_by(last, i => "{i + 1}").join(",") }
+
+fn sweep_of(vary: Str, goal: Str = "", setup: Str = burst) -> Text {
+  fields = json.object().raw("setup", setup).raw("vary", "[{vary}]")
+  if goal.is_empty() { fields.finish() } else { fields.raw("goal", goal).finish() }
+}
+
+const sizes_and_reaps =
+  `{"field":"cq_size","values":[4,8,16]},{"field":"reap_every","values":[5,2]}`
+
+// One part of each result, as JSON.
+fn column_of(answer: Reply, path: Str) -> Text {
+  List
+    .filled_by(answer.int_at("results.size"), at => answer.json_at("results.{at}.{path}"))
+    .join(" ")
+}
+
+test "a sweep has a result for each combination, and names the first that meets its goal"
+    with scenarios {
+  with_server(() => {
+    ann = sign_up("ann")
+    answer = ann.post("/api/sweeps", sweep_of(sizes_and_reaps, `{"p99":14}`))
+    expect answer.status() == 201 and answer.text_at("name") == "burst"
+    expect column_of(answer, "values") == "[4,5] [4,2] [8,5] [8,2] [16,5] [16,2]"
+    expect column_of(answer, "summary.steps") == "26 15 16 11 11 9"
+    expect column_of(answer, "summary.spilled") == "16 16 4 12 0 0"
+    expect column_of(answer, "summary.latency.total.p99") == "25 14 15 10 10 8"
+    expect column_of(answer, "meets_goal") == "false true false true true true"
+    expect answer.int_at("best") == 1
+
+    stricter = ann.post("/api/sweeps", sweep_of(sizes_and_reaps, `{"p99":14,"spilled":0}`))
+    expect column_of(stricter, "meets_goal") == "false false false false true true"
+    expect stricter.int_at("best") == 4
+
+    unmet = ann.post("/api/sweeps", sweep_of(sizes_and_reaps, `{"max":3}`))
+    expect not column_of(unmet, "meets_goal").contains("true") and unmet.json_at("best") == "null"
+    expect ann.get("/api/sweeps/{unmet.text_at("id")}").json_at("best") == "null"
+  })
+}
+
+test "a sweep finds a setting that meets its goal between others that don't" with scenarios {
+  with_server(() => {
+    setup = burst.replace(`"count":20,"duration":3`, `"count":1,"duration":9`)
+    question = sweep_of(axis("reap_every", "12,11,9,7,5,4"), `{"max":11}`, setup)
+    answer = sign_up("ann").post("/api/sweeps", question)
+    expect column_of(answer, "summary.latency.total.max") == "12 11 18 14 15 12"
+    expect column_of(answer, "meets_goal") == "false true false false false false"
+    expect answer.int_at("best") == 1
+  })
+}
+
+fn sweep_of_limits() -> Text {
+  setup = burst.replace(`"reap_every":5`, `"reap_every":5,"reap_limit":1`)
+  sweep_of(axis("reap_limit", "1,2,null"), setup: setup)
+}
+
+test "null lifts a setup's limit, and with no goal every result meets it" with scenarios {
+  with_server(() => {
+    ann = sign_up("ann")
+    answer = ann.post("/api/sweeps", sweep_of_limits())
+    expect column_of(answer, "values") == "[1] [2] [null]"
+    expect column_of(answer, "summary.steps") == "101 51 26"
+    expect column_of(answer, "meets_goal") == "true true true" and answer.int_at("best") == 0
+    expect ann.get("/api/sweeps/{answer.text_at("id")}").json_at("goal") == "null"
+    expect ann.post("/api/sweeps", sweep_of(sizes_and_reaps, "null")).int_at("best") == 0
+  })
+}
+
+fn sweep_that_starts_too_long() -> Text {
+  setup = burst.replace(`"reap_every":5`, `"reap_every":1000000`)
+  sweep_of(axis("reap_every", "1000000,5"), setup: setup)
+}
+
+test "a combination that's too long has no summary, and the others still count" with scenarios {
+  with_server(() => {
+    answer = sign_up("ann").post("/api/sweeps", sweep_that_starts_too_long())
+    expect answer.status() == 201
+    expect answer.json_at("results.0") == `{"values":[1000000],"summary":null,"meets_goal":false}`
+    expect answer.int_at("results.1.summary.steps") == 26 and answer.int_at("best") == 1
+  })
+}
+
+test "a sweep that's out of range is refused, with the field at fault" with scenarios {
+  with_server(() => {
+    ann = sign_up("ann")
+    sizes = axis("cq_size", "4,8")
+    for (question, field) in [
+      (sweep_of(""), "vary"),
+      (sweep_of("{sizes_and_reaps},{axis("sq_size", "1")}"), "vary"),
+      (sweep_of("{sizes},{sizes}"), "vary"),
+      (sweep_of(axis("first_index", "1")), "vary[0].field"),
+      (sweep_of(axis("cq_size", "")), "vary[0].values"),
+      (sweep_of(axis("cq_size", "4,4")), "vary[0].values"),
+      (sweep_of(axis("cq_size", "0")), "vary[0]"),
+      (sweep_of(axis("cq_size", "null")), "vary[0]"),
+      (sweep_of(axis("cq_size", one_to(101))), "vary[0].values"),
+      (sweep_of("{axis("cq_size", one_to(11))},{axis("sq_size", one_to(10))}"), "vary"),
+      (sweep_of(sizes, `{"mean":5}`), "goal.mean"),
+      (sweep_of(sizes, `{"p99":-1}`), "goal.p99"),
+      (sweep_of(sizes, `{"p99":1.5}`), "goal.p99"),
+      (sweep_of(sizes, `{"p99":null}`), "goal.p99"),
+      (sweep_of(sizes, setup: burst.replace(`"cq_size":4`, `"cq_size":0`)), "setup.cq_size"),
+    ] {
+      reply = ann.post("/api/sweeps", question)
+      expect reply.status() == 400 and reply.text_at("field") == field
+    }
+
+    expect stored_rows("sweeps").is_empty()
+    ten_by_ten = sweep_of("{axis("cq_size", one_to(10))},{axis("sq_size", one_to(10))}")
+    expect ann.post("/api/sweeps", ten_by_ten).int_at("results.size") == 100
+    expect stored_rows("sweeps").size == 1
   })
 }

@@ -1,0 +1,66 @@
+// Adding, finding and removing a member's sweeps, and the routes of the API that do so.
+import format { Flat }
+import json { Json }
+import server/http { Created, Reply, Request, Response, SignedIn }
+import server/private_rows { Private }
+import server/verbs { Verbs }
+import ./access
+import ./state { database }
+import ./summary { Summary }
+import ./sweep { Question, Result, Sweep }
+import ./workers
+
+pub fn add_routes(edit router: http.Router<Text>) {
+  router.write("POST /api/sweeps", create)
+  router.read("GET /api/sweeps/:id", show)
+}
+
+// Simulates each combination, and saves them as a new sweep. Nothing is saved until the last has
+// ended, so a crash can't leave a sweep half done.
+pub fn add(
+  caller: SignedIn<Text>,
+  request: Request,
+  question: Question,
+  respond: pure fn(Str, Sweep) -> Response,
+) -> Response {
+  summaries = simulate_each(question)
+  database.write(request, caller, (state, tx) => {
+    (id, sweep) = (tx.new_id(), Sweep { question, summaries, created_at: tx.now })
+    state.sweeps.insert(access.writer_for(tx).key(id), Private(tx.user_id, sweep))
+    respond(id, sweep)
+  })
+}
+
+// Each combination queues for a worker as a run does, so other runs get their turns in between.
+fn simulate_each(question: Question) -> List<Summary?> {
+  question.setups().map(setup => workers.simulate_in_turn(setup)?.summary)
+}
+
+data Answer { id: Text, name: Text, created_at: Moment, results: List<Result>, best: Int? }
+Answer is Json { writes_null = true }
+
+fn answer_of(id: Str, sweep: Sweep) -> Answer {
+  Answer {
+    id,
+    name: sweep.question.setup.name,
+    created_at: sweep.created_at,
+    results: sweep.results(),
+    best: sweep.best(),
+  }
+}
+
+fn create(caller: SignedIn<Text>, request: Request, question: Question) -> Response {
+  add(caller, request, question, (id, sweep) => Created(answer_of(id, sweep)).respond())
+}
+
+// Fails with 404 unless the caller has such a sweep.
+pub fn find(caller: SignedIn<Text>, request: Request, id: Str) -> Sweep {
+  database.read(request, state => access.sweep(state, access.viewer_for(caller), id))
+}
+
+data SweepDetails is Json { answer: Flat<Answer>, question: Flat<Question> }
+
+fn show(caller: SignedIn<Text>, request: Request, id: Str) -> SweepDetails {
+  sweep = find(caller, request, id)
+  SweepDetails { answer: Flat(answer_of(id, sweep)), question: Flat(sweep.question) }
+}
