@@ -7,8 +7,8 @@ import tasks
 import server/access_test { Customer }
 import server/request_search
 import server/scenarios {
-  BrowserClient, Reply, TestClient, anonymous, as_user, close, day, kill, move_clock, power_loss,
-  start, stored_rows, wait, write,
+  BrowserClient, Reply, TestClient, anonymous, as_user, checkpoint, close, day, kill, move_clock,
+  power_loss, send_sigterm, start, stored_rows, wait, write,
 }
 import server/two_worlds
 import ./samples { Drawn, operations_in, steps_of }
@@ -886,5 +886,150 @@ test "a sweep that's out of range is refused, with the field at fault" with scen
     ten_by_ten = sweep_of("{axis("cq_size", one_to(10))},{axis("sq_size", one_to(10))}")
     expect ann.post("/api/sweeps", ten_by_ten).int_at("results.size") == 100
     expect stored_rows("sweeps").size == 1
+  })
+}
+
+fn add_sweep(client: TestClient) -> Reply {
+  client.post("/api/sweeps", sweep_of(sizes_and_reaps, `{"p99":14}`))
+}
+
+test "a sweep is kept until it's deleted, and isn't a run" with scenarios {
+  with_server(() => {
+    ann = sign_up("ann")
+    answer = add_sweep(ann)
+    id = answer.text_at("id")
+    power_loss()
+    start([])
+
+    saved = ann.get("/api/sweeps/{id}")
+    for part in ["id", "name", "created_at", "results", "best"] {
+      expect saved.json_at(part) == answer.json_at(part)
+    }
+
+    expect json.decode<Setup>(saved.json_at("setup")) == json.decode<Setup>(burst)
+    expect saved.json_at("vary") == "[{sizes_and_reaps}]" and saved.json_at("goal") == `{"p99":14}`
+
+    expect ann.get("/api/runs").int_at("runs.size") == 0
+    expect ann.get("/api/runs/{id}").status() == 404
+      and ann.delete("/api/runs/{id}").status() == 404
+    expect ann.delete("/api/sweeps/{id}").status() == 204
+    expect ann.get("/api/sweeps/{id}").status() == 404
+    expect ann.delete("/api/sweeps/{id}").status() == 404
+  })
+}
+
+test "sweeps are listed newest first, in pages" with scenarios {
+  with_server(() => {
+    ann = sign_up("ann")
+    _ = ann.post("/api/runs", small)
+    answers = ["a", "b", "c"].map(name => {
+      ann.post("/api/sweeps", sweep_of(sizes_and_reaps, setup: burst.replace("burst", name)))
+    })
+
+    first = ann.get("/api/sweeps?limit=2")
+    expect first.text_at("sweeps.0.name") == "c" and first.text_at("sweeps.1.name") == "b"
+    last = ann.get("/api/sweeps?limit=2&from={first.text_at("next")}")
+    oldest = json.object()
+      .put("id", answers[0].text_at("id"))
+      .put("name", "a")
+      .put("created_at", answers[0].text_at("created_at"))
+    expect last.json_at("sweeps") == "[{oldest.finish()}]" and last.json_at("next") == "null"
+  })
+}
+
+test "nobody else gets or deletes a sweep" with scenarios {
+  with_server(() => {
+    (ann, bo) = (sign_up("ann"), sign_up("bo"))
+    id = add_sweep(ann).text_at("id")
+    expect bo.delete("/api/sweeps/{id}").status() == 404
+    expect bo.get("/api/sweeps").int_at("sweeps.size") == 0
+    for path in ["/api/sweeps/{id}"] {
+      expect bo.get(path).status() == 404 and anonymous().get(path).status() == 401
+      expect ann.get(path).status() == 200
+    }
+  })
+}
+
+test "nobody else can tell that Ann has made a sweep" with scenarios {
+  two_worlds.run(with_server, worlds => {
+    (ann, bo) = (set_up_customer("ann").people[0], set_up_customer("bo").people[0])
+    _ = worlds.secretly(owner: ann, outsiders: [bo, anonymous()], () => add_sweep(ann))
+  })
+}
+
+test "a sweep counts as one of a member's 500 runs" with scenarios {
+  with_server(() => {
+    ann = sign_up("ann")
+    for _ in 0..499 { expect ann.post("/api/runs", small).status() == 201 }
+    id = add_sweep(ann).text_at("id")
+    expect ann.post("/api/runs", small).status() == 409 and add_sweep(ann).status() == 409
+
+    // A run and a sweep both ask for the last place.
+    expect ann.delete("/api/sweeps/{id}").status() == 204
+    (sweep, run) = tasks.all(() => add_sweep(ann), () => ann.post("/api/runs", small))
+    expect [sweep.status(), run.status()].sorted() == [201, 409]
+  })
+}
+
+test "whatever fails, a sweep is saved whole or not at all, and a retry doesn't save it twice"
+    with scenarios {
+  with_server(() => {
+    ann = sign_up("ann").with_header("idempotency-key", "k")
+    reply = simulate(() => add_sweep(ann))
+    if reply.end is :status(201) {
+      expect ann.get("/api/sweeps/{reply.text_at("id")}").status() == 200
+    }
+
+    saved = ann.get("/api/sweeps/{add_sweep(ann).text_at("id")}")
+    expect column_of(saved, "summary.steps") == "26 15 16 11 11 9"
+    expect ann.get("/api/sweeps").int_at("sweeps.size") == 1
+  })
+}
+
+// Stops `slow_main` partway through a long sweep, and returns the sweep's reply.
+fn interrupted_sweep(stop: concurrent fn()) -> Reply {
+  ann = sign_up("ann")
+  (reply, _) = tasks.all(
+    () => ann.post("/api/sweeps", sweep_of(axis("cq_size", one_to(100)))),
+    () => {
+      wait(2500ms)
+      stop()
+    },
+  )
+
+  reply
+}
+
+// A scene can only restart a function that's named `main`, so these look at the disk instead.
+test "a sweep that's cut off by a crash isn't saved" with scenarios {
+  scenarios.run(slow_main, () => {
+    _ = interrupted_sweep(() => kill())
+    expect stored_rows("sweeps").is_empty()
+  })
+}
+
+test "a shutdown isn't taken for combinations that are too long" with scenarios {
+  scenarios.run(slow_main, () => {
+    since = checkpoint()
+    expect interrupted_sweep(() => _ = send_sigterm()).status() == 504
+    expect stored_rows("sweeps").is_empty()
+    expect since.exit_codes() == [1]  // That's how the server reports an interrupted write.
+  })
+}
+
+test "a member's sweeps go with their account, even one that's under way" with scenarios {
+  scenarios.run(slow_main, () => {
+    ann = sign_up("ann")
+    expect add_sweep(ann).status() == 201
+    (late, _) = tasks.all(
+      () => add_sweep(ann),
+      () => {
+        wait(2500ms)
+        expect ann.delete("/me").status() == 204
+      },
+    )
+
+    wait(5s)
+    expect late.status() == 401 and stored_rows("sweeps").is_empty()
   })
 }

@@ -43,7 +43,7 @@ data RunList { runs: List<Overview>, next: Text? }
 RunList is Json { writes_null = true }
 
 type PageSize = Int where 1 <= it <= 200
-data Wanted is http.Query { from: Text = "", limit: PageSize = 50 }
+pub data Wanted is http.Query { from: Text = "", limit: PageSize = 50 }
 
 // Lists the caller's runs, newest first.
 fn list(caller: SignedIn<Text>, request: Request, wanted: Wanted) -> RunList {

@@ -5,14 +5,39 @@ import server/http { Created, Reply, Request, Response, SignedIn }
 import server/private_rows { Private }
 import server/verbs { Verbs }
 import ./access
+import ./runs { Wanted }
 import ./state { database }
 import ./summary { Summary }
 import ./sweep { Question, Result, Sweep }
 import ./workers
 
 pub fn add_routes(edit router: http.Router<Text>) {
+  router.read("GET /api/sweeps", list)
   router.write("POST /api/sweeps", create)
   router.read("GET /api/sweeps/:id", show)
+  router.write("DELETE /api/sweeps/:id", delete)
+}
+
+pub data Overview is Json { id: Text, name: Text, created_at: Moment }
+
+fn overview_of(id: Str, sweep: Sweep) -> Overview {
+  Overview { id, name: sweep.question.setup.name, created_at: sweep.created_at }
+}
+
+data SweepList { sweeps: List<Overview>, next: Text? }
+SweepList is Json { writes_null = true }
+
+// Lists the caller's sweeps, newest first.
+fn list(caller: SignedIn<Text>, request: Request, wanted: Wanted) -> SweepList {
+  database.read(request, state => {
+    viewer = access.viewer_for(caller)
+    rows = state.sweeps.all().under(viewer.customer()).reversed()
+    page = rows.page(wanted.from, wanted.limit, ((_, id), stored) => {
+      overview_of(id, try access.read_sweep(viewer, stored))
+    })
+
+    SweepList { sweeps: page.items, next: page.next }
+  })
 }
 
 // Simulates each combination, and saves them as a new sweep. Nothing is saved until the last has
@@ -36,17 +61,11 @@ fn simulate_each(question: Question) -> List<Summary?> {
   question.setups().map(setup => workers.simulate_in_turn(setup)?.summary)
 }
 
-data Answer { id: Text, name: Text, created_at: Moment, results: List<Result>, best: Int? }
+data Answer { overview: Flat<Overview>, results: List<Result>, best: Int? }
 Answer is Json { writes_null = true }
 
 fn answer_of(id: Str, sweep: Sweep) -> Answer {
-  Answer {
-    id,
-    name: sweep.question.setup.name,
-    created_at: sweep.created_at,
-    results: sweep.results(),
-    best: sweep.best(),
-  }
+  Answer { overview: Flat(overview_of(id, sweep)), results: sweep.results(), best: sweep.best() }
 }
 
 fn create(caller: SignedIn<Text>, request: Request, question: Question) -> Response {
@@ -63,4 +82,17 @@ data SweepDetails is Json { answer: Flat<Answer>, question: Flat<Question> }
 fn show(caller: SignedIn<Text>, request: Request, id: Str) -> SweepDetails {
   sweep = find(caller, request, id)
   SweepDetails { answer: Flat(answer_of(id, sweep)), question: Flat(sweep.question) }
+}
+
+pub fn remove(caller: SignedIn<Text>, request: Request, id: Str, response: Response) -> Response {
+  database.write(request, caller, (state, tx) => {
+    viewer = access.writer_for(tx)
+    _ = access.sweep(state, viewer, id)  // This fails unless the viewer has such a sweep.
+    state.sweeps.remove(viewer.key(id))
+    response
+  })
+}
+
+fn delete(caller: SignedIn<Text>, request: Request, id: Str) -> Response {
+  remove(caller, request, id, http.empty(204))
 }
