@@ -986,11 +986,13 @@ test "whatever fails, a sweep is saved whole or not at all, and a retry doesn't 
   })
 }
 
+fn hundred_sizes() -> Text { sweep_of(axis("cq_size", one_to(100))) }
+
 // Stops `slow_main` partway through a long sweep, and returns the sweep's reply.
 fn interrupted_sweep(stop: concurrent fn()) -> Reply {
   ann = sign_up("ann")
   (reply, _) = tasks.all(
-    () => ann.post("/api/sweeps", sweep_of(axis("cq_size", one_to(100)))),
+    () => ann.post("/api/sweeps", hundred_sizes()),
     () => {
       wait(2500ms)
       stop()
@@ -1031,5 +1033,61 @@ test "a member's sweeps go with their account, even one that's under way" with s
 
     wait(5s)
     expect late.status() == 401 and stored_rows("sweeps").is_empty()
+  })
+}
+
+test "a sweep isn't timed out, however long its simulations take" with scenarios {
+  scenarios.run(slow_main, () => {
+    ann = sign_up("ann").with_timeout(2m)
+    expect ann.post("/api/sweeps", hundred_sizes()).int_at("results.size") == 100
+  })
+}
+
+test "a flood of one member's sweeps holds up nobody's runs or pages" with scenarios {
+  scenarios.run(slow_main, () => {
+    (ann, bo) = (sign_up("ann"), sign_up("bo"))
+    (replies, _) = tasks.all(
+      () => tasks.map_index(32, _ => add_sweep(ann)),
+      () => {
+        wait(500ms)
+        for client in [bo, ann] {
+          expect client.get("/").status() == 200 and time_to_add_run(client) < 1100ms
+        }
+
+        expect stored_rows("sweeps").is_empty()
+        expect add_sweep(bo).status() == 201
+      },
+    )
+
+    refused = replies.filter(reply => reply.status() != 201)
+    expect refused.size == 31
+    expect refused.all(it => it.status() == 429 and it.text_at("error") == "sweep_under_way")
+    expect add_sweep(ann).status() == 201
+  })
+}
+
+test "when sweeps have every worker, a run waits for a few simulations and not a whole sweep"
+    with scenarios {
+  scenarios.run(slow_main, () => {
+    (members, bo) = (List.filled_by(8, i => sign_up("member{i}")), sign_up("bo"))
+    (replies, waited) = simulate(
+      only: [],
+      () => tasks.all(
+        () => tasks.map_index(8, i => {
+          setup = burst.replace(`"count":20`, "\"count\":{i + 1}")
+          members[i].post("/api/sweeps", sweep_of(sizes_and_reaps, setup: setup))
+        }),
+        () => {
+          wait(500ms)
+          time_to_add_run(bo)
+        },
+      ),
+    )
+
+    // Four simulations are running and four are waiting. The sweeps take 12 s in all.
+    expect waited < 3s
+    for i, reply in replies {
+      expect column_of(reply, "summary.operations") == List.filled(6, "{i + 1}").join(" ")
+    }
   })
 }

@@ -1,8 +1,10 @@
 // Adding, finding and removing a member's sweeps, and the routes of the API that do so.
+import error
 import format { Flat }
 import json { Json }
 import server/http { Created, Reply, Request, Response, SignedIn }
 import server/private_rows { Private }
+import server/slots
 import server/verbs { Verbs }
 import ./access
 import ./runs { Wanted }
@@ -11,9 +13,12 @@ import ./summary { Summary }
 import ./sweep { Question, Result, Sweep }
 import ./workers
 
+// For a route that adds a sweep. Its work is limited, but a slow or busy server may take minutes.
+pub const untimed = http.Options { time_limit: forever }
+
 pub fn add_routes(edit router: http.Router<Text>) {
   router.read("GET /api/sweeps", list)
-  router.write("POST /api/sweeps", create)
+  router.with(untimed, group => group.write("POST /api/sweeps", create))
   router.read("GET /api/sweeps/:id", show)
   router.write("DELETE /api/sweeps/:id", delete)
 }
@@ -40,6 +45,9 @@ fn list(caller: SignedIn<Text>, request: Request, wanted: Wanted) -> SweepList {
   })
 }
 
+// So a member's sweeps hold one worker and one of their open requests at most.
+const sweeps_at_once = slots.Limit { name: "sweeps", max_per_key: 1 }
+
 // Simulates each combination, and saves them as a new sweep. Nothing is saved until the last has
 // ended, so a crash can't leave a sweep half done.
 pub fn add(
@@ -48,7 +56,8 @@ pub fn add(
   question: Question,
   respond: pure fn(Str, Sweep) -> Response,
 ) -> Response {
-  summaries = simulate_each(question)
+  summaries = slots.try_run(sweeps_at_once, caller.id, () => simulate_each(question))
+    else fail error.new(429, "wait for the sweep that you have under way", code: "sweep_under_way")
   database.write(request, caller, (state, tx) => {
     (id, sweep) = (tx.new_id(), Sweep { question, summaries, created_at: tx.now })
     state.sweeps.insert(access.writer_for(tx).key(id), Private(tx.user_id, sweep))
