@@ -24,6 +24,7 @@ import ./setup { Setup }
 import ./simulation
 import ./state { database }
 import ./summary { Outcome }
+import ./sweep_sheet
 import ./sweeps
 import ./traces
 import ./workers { Simulations }
@@ -48,6 +49,7 @@ fn add_routes(edit router: http.Router<Text>) {
   compare.add_routes(edit router)
   pages.add_routes(edit router)
   runs.add_routes(edit router)
+  sweep_sheet.add_routes(edit router)
   sweeps.add_routes(edit router)
   traces.add_routes(edit router)
   router.health("/healthz", () => true)

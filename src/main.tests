@@ -11,7 +11,7 @@ import server/scenarios {
   power_loss, send_sigterm, start, stored_rows, wait, write,
 }
 import server/two_worlds
-import ./samples { Drawn, operations_in, steps_of }
+import ./samples { Drawn, DrawnSweep, operations_in, steps_of }
 import ./setup { Burst, Name }
 import ./simulation { Step }
 import ./summary { summarize }
@@ -943,7 +943,7 @@ test "nobody else gets or deletes a sweep" with scenarios {
     id = add_sweep(ann).text_at("id")
     expect bo.delete("/api/sweeps/{id}").status() == 404
     expect bo.get("/api/sweeps").int_at("sweeps.size") == 0
-    for path in ["/api/sweeps/{id}"] {
+    for path in ["/api/sweeps/{id}", "/api/sweeps/{id}/results.csv"] {
       expect bo.get(path).status() == 404 and anonymous().get(path).status() == 401
       expect ann.get(path).status() == 200
     }
@@ -1089,5 +1089,102 @@ test "when sweeps have every worker, a run waits for a few simulations and not a
     for i, reply in replies {
       expect column_of(reply, "summary.operations") == List.filled(6, "{i + 1}").join(" ")
     }
+  })
+}
+
+// Each row of a sweep's CSV, by the names of its columns.
+fn rows_of_sweep(client: TestClient, answer: Reply) -> List<Map<Text, Text>> {
+  rows = csv.rows(client.get("/api/sweeps/{answer.text_at("id")}/results.csv").body, ',')
+  rows[1..].map(row => {
+    expect row.size == rows[0].size
+    Map.of_pairs(List.filled_by(row.size, at => (copy rows[0][at], copy row[at])))
+  })
+}
+
+test "a sweep downloads as CSV, with blanks for no limit and for a run that's too long"
+    with scenarios {
+  with_server(() => {
+    ann = sign_up("ann")
+    rows = rows_of_sweep(ann, ann.post("/api/sweeps", sweep_of_limits()))
+    expect rows.size == 3
+    expect ["reap_limit", "meets_goal", "spilled", "total_p99"].map(name => copy rows[2][name])
+      == ["", "1", "16", "25"]
+
+    too_long = rows_of_sweep(ann, ann.post("/api/sweeps", sweep_that_starts_too_long()))[0]
+    expect too_long.values() == ["1000000", "0"] + List.filled<Text>(36, "")
+  })
+}
+
+// What someone would send to try each combination by hand: its values, and its setup.
+fn runs_by_hand(question: json.Doc) -> List<(List<Text>, json.Tree)> {
+  var all: List<(List<Text>, json.Tree)> = [([], question.at("setup").tree())]
+  for varied in question.at("vary").items() {
+    var longer = List<(List<Text>, json.Tree)>()
+    for (values, setup) in all {
+      for value in varied.at("values").items() {
+        var changed = copy setup
+        _ = changed.put(varied.at("field").text(), value.tree())
+        longer.push((values + [value.json()], changed))
+      }
+    }
+
+    all = longer
+  }
+
+  all
+}
+
+// Every number of a summary, as in "spilled" and "total_p99".
+fn numbers_by_name(run: Reply) -> Map<Text, Text> {
+  var numbers = Map<Text, Text>()
+  summary = json.parse(run.json_at("summary"))
+  for member in summary.root().entries() {
+    if member.name != "latency" { numbers[member.name] = member.value.json() }
+  }
+
+  for stage in summary.at("latency").entries() {
+    for member in stage.value.entries() {
+      numbers["{stage.name}_{member.name}"] = member.value.json()
+    }
+  }
+
+  numbers
+}
+
+fn is_within(goal: json.Node, numbers: Map<Text, Text>) -> Bool {
+  goal.entries().list().all(bound => {
+    number = numbers.get(bound.name) else numbers["total_{bound.name}"]
+    (number.to_int() else panic("it's a whole number")) <= bound.value.int()
+  })
+}
+
+test "a sweep's JSON and CSV say what a run of each combination would" (drawn: DrawnSweep)
+    with scenarios {
+  with_server(() => {
+    ann = sign_up("ann")
+    question = json.parse(json.encode(drawn.question()))
+    answer = ann.post("/api/sweeps", question.json())
+    (by_hand, rows) = (runs_by_hand(question), rows_of_sweep(ann, answer))
+    expect answer.int_at("results.size") == by_hand.size and rows.size == by_hand.size
+
+    var best = "null"
+    for at, (values, setup) in by_hand {
+      run = ann.post("/api/runs", setup.json())
+      var row = numbers_by_name(run)
+      meets_goal = is_within(question.at("goal"), row)
+      if meets_goal and best == "null" { best = "{at}" }
+      expect answer.json_at("results.{at}.values") == "[{values.join(",")}]"
+      expect answer.json_at("results.{at}.summary") == run.json_at("summary")
+      expect answer.json_at("results.{at}.meets_goal") == "{meets_goal}"
+
+      row["meets_goal"] = if meets_goal { "1" } else { "0" }
+      for i, value in values {
+        row[question.at("vary").item(i).at("field").text()] = value.replace("null", "")
+      }
+
+      expect rows[at] == row
+    }
+
+    expect answer.json_at("best") == best
   })
 }

@@ -1,10 +1,11 @@
 // Setups and runs for the other tests.
+import ./goal { Goal }
 import ./setup { Burst, Setup }
 import ./simulation { Simulation, Step }
 import ./state { Run }
 import ./summary { Outcome, summarize }
 import ./sweep { Question, Sweep }
-import ./vary { Axis }
+import ./vary { Axis, Field, Values }
 
 // Three operations complete at once, and the completion ring has room for one.
 pub fn small() -> Setup {
@@ -88,4 +89,29 @@ pub fn Drawn.setup(self) -> Setup {
 pub fn Drawn.setup_times(self, factor: Int) -> Setup {
   script = @setup().script.map(burst => Burst { ..burst, count: burst.count * factor })
   Setup { ..@setup(), script }
+}
+
+pub data DrawnAxis { field: Field, first: Few, others: [Few?; 2] }
+
+// A repeated value is left out, and so is "no limit" for a field that isn't a limit.
+fn DrawnAxis.axis(self) -> Axis {
+  var values: List<Int?> = [@first]
+  for value in @others {
+    if @field.allows(value) { values.push_unique(value) }
+  }
+
+  Axis { field: @field, values }
+}
+
+type NearBound = Int where 0 <= it <= 40
+
+// A sweep to generate. Its bounds are small, so that only some combinations meet them.
+pub data DrawnSweep { setup: Drawn, down: DrawnAxis, across: DrawnAxis, bounds: [NearBound?; 6] }
+
+pub fn DrawnSweep.question(self) -> Question {
+  var vary: List<Axis> = [@down.axis()]
+  if @across.field != @down.field { vary.push(@across.axis()) }
+
+  [spilled, peak_backlog, p50, p90, p99, max] = @bounds
+  Question { setup: @setup.setup(), vary, goal: Goal { spilled, peak_backlog, p50, p90, p99, max } }
 }
