@@ -24,6 +24,7 @@ import ./setup { Setup }
 import ./simulation
 import ./state { database }
 import ./summary { Outcome }
+import ./sweep_pages
 import ./sweep_sheet
 import ./sweeps
 import ./traces
@@ -49,6 +50,7 @@ fn add_routes(edit router: http.Router<Text>) {
   compare.add_routes(edit router)
   pages.add_routes(edit router)
   runs.add_routes(edit router)
+  sweep_pages.add_routes(edit router)
   sweep_sheet.add_routes(edit router)
   sweeps.add_routes(edit router)
   traces.add_routes(edit router)

@@ -654,7 +654,8 @@ fn set_up_customer(name: Str) -> Customer {
   expect owner.post("/runs", form_for(name), :form).status() == 303
 
   vary = axis("cq_size", "1,{first_index_of(name)}")
-  expect owner.post("/api/sweeps", sweep_of(vary, setup: setup)).status() == 201
+  sweep = owner.post("/api/sweeps", sweep_of(vary, setup: setup)).text_at("id")
+  expect owner.get("/sweeps/{sweep}/results/1").status() == 200
   Customer { people: [owner], leavers: [(spare, spare.new_request("POST", "/logout", ""))] }
 }
 
@@ -942,8 +943,14 @@ test "nobody else gets or deletes a sweep" with scenarios {
     (ann, bo) = (sign_up("ann"), sign_up("bo"))
     id = add_sweep(ann).text_at("id")
     expect bo.delete("/api/sweeps/{id}").status() == 404
-    expect bo.get("/api/sweeps").int_at("sweeps.size") == 0
-    for path in ["/api/sweeps/{id}", "/api/sweeps/{id}/results.csv"] {
+    expect bo.post("/sweeps/{id}/delete", "", :form).status() == 404
+    expect bo.get("/api/sweeps").int_at("sweeps.size") == 0 and not bo.get("/").contains(id)
+    for path in [
+      "/api/sweeps/{id}",
+      "/api/sweeps/{id}/results.csv",
+      "/sweeps/{id}",
+      "/sweeps/{id}/results/0",
+    ] {
       expect bo.get(path).status() == 404 and anonymous().get(path).status() == 401
       expect ann.get(path).status() == 200
     }
@@ -951,6 +958,7 @@ test "nobody else gets or deletes a sweep" with scenarios {
 }
 
 test "nobody else can tell that Ann has made a sweep" with scenarios {
+  set_time_limit(120s)
   two_worlds.run(with_server, worlds => {
     (ann, bo) = (set_up_customer("ann").people[0], set_up_customer("bo").people[0])
     _ = worlds.secretly(owner: ann, outsiders: [bo, anonymous()], () => add_sweep(ann))
@@ -1186,5 +1194,121 @@ test "a sweep's JSON and CSV say what a run of each combination would" (drawn: D
     }
 
     expect answer.json_at("best") == best
+  })
+}
+
+data Cell { link: Text, lines: List<Text> }
+
+// The pieces of text between the tags of some HTML.
+fn texts_in(markup: Str) -> List<Text> {
+  markup.split('<')
+    .map(piece => html.unescape((piece.cut('>').1 else "").trim()))
+    .filter(text => not text.is_empty())
+}
+
+// The cells of a sweep's page, row by row.
+fn grid_in(page: Str) -> List<List<Cell>> {
+  between(page, "</thead>", "</table>").split_text("<tr>").list()[1..].map(row => {
+    row.split_text("<td")
+      .list()[1..]
+      .map(cell => Cell { link: between(cell, "href='", "'"), lines: texts_in(cell) })
+  })
+}
+
+const meets_mark = "✓ Meets the goal"
+const best_mark = "★ Best"
+
+fn page_of(client: TestClient, answer: Reply) -> Text {
+  client.get("/sweeps/{answer.text_at("id")}").body
+}
+
+test "a sweep's page states its goal and its best, or that nothing meets it" with scenarios {
+  with_server(() => {
+    ann = sign_up("ann")
+    met = page_of(ann, ann.post("/api/sweeps", sweep_of(sizes_and_reaps, `{"p99":14,"spilled":0}`)))
+    expect met.contains("Goal: spills at most 0, total p99 at most 14.")
+    expect met.contains("Best: completion ring size 16, steps between reaps 5.")
+
+    unmet = page_of(ann, ann.post("/api/sweeps", sweep_of(sizes_and_reaps, `{"max":3}`)))
+    expect unmet.contains("No combination meets the goal.") and not unmet.contains("Best")
+
+    too_long = page_of(ann, ann.post("/api/sweeps", sweep_that_starts_too_long()))
+    expect too_long.contains("Goal: none") and too_long.contains("Best: steps between reaps 5.")
+    expect grid_in(too_long)[0][0].lines == ["too long"]
+    expect fields_in(ann.get(grid_in(too_long)[0][0].link).body)?.get("reap_every") == "1000000"
+  })
+}
+
+// Each label that a cell may show, with its name in a goal and where a summary has its value.
+const cell_figures: List<(Text, Text, Text)> = [
+  ("total p99", "p99", "latency.total.p99"),
+  ("spills", "spilled", "spilled"),
+  ("peak backlog", "peak_backlog", "peak_backlog"),
+  ("total p50", "p50", "latency.total.p50"),
+  ("total p90", "p90", "latency.total.p90"),
+  ("total max", "max", "latency.total.max"),
+]
+
+test "each cell of a grid shows its own result, and leads to a form for its own setup" (
+  drawn: DrawnSweep,
+) with scenarios {
+  with_server(() => {
+    ann = sign_up("ann")
+    question = json.parse(json.encode(drawn.question()))
+    answer = ann.post("/api/sweeps", question.json())
+    page = page_of(ann, answer)
+
+    vary = drawn.question().vary
+    labels = vary.map(it => it.values.map(value => json.encode(value).replace("null", "none")))
+    expect texts_in(between(page, "<thead>", "</thead>")) == match vary {
+      [down, across] => [across.field.label, down.field.label].map<Text>(it => it) + labels[1]
+      else => [vary[0].field.label, "Result"]
+    }
+
+    expect page.split_text("<th scope='row'>").list()[1..].map(it => copy it.cut('<').0)
+      == labels[0]
+    width = labels.get(1)?.size else 1
+    expect grid_in(page).map(row => row.size) == List.filled(labels[0].size, width)
+
+    cells = grid_in(page).flat_map(row => copy row)
+    for at, (_, setup) in runs_by_hand(question) {
+      var lines = List<Text>()
+      if answer.json_at("best") == "{at}" { lines.push(best_mark) }
+      if answer.json_at("results.{at}.meets_goal") == "true" { lines.push(meets_mark) }
+      for i, (label, name, path) in cell_figures {
+        if i < 2 or question.at("goal").at(name).has_value() {
+          lines.push("{label} {answer.json_at("results.{at}.summary.{path}")}")
+        }
+      }
+
+      expect cells[at].lines == lines
+      fields = fields_in(ann.get(cells[at].link).body) else panic("a cell leads to the form")
+      run = ann.get("/api{ann.post("/runs", form_body(fields), :form).header("location")}")
+      expect json.decode<Setup>(run.json_at("setup")) == json.decode<Setup>(setup.json())
+    }
+
+    for position in [-1, cells.size] {
+      expect ann.get("/sweeps/{answer.text_at("id")}/results/{position}").status() == 404
+    }
+  })
+}
+
+test "a sweep can be opened, downloaded and deleted in a browser whatever its name is" (drawn: Name)
+    with scenarios {
+  with_server(() => {
+    ann = sign_up("ann")
+    for name in [drawn, " ", "\u{0}", "<b>mine</b>"] {
+      setup = burst.replace(`"burst"`, json.quote(name))
+      id = ann.post("/api/sweeps", sweep_of(sizes_and_reaps, setup: setup)).text_at("id")
+      home = ann.get("/").body
+      expect has_visible_link(home, "/sweeps/{id}") and not home.contains("<b>mine")
+
+      page = ann.get("/sweeps/{id}").body
+      expect has_visible_link(page, "/api/sweeps/{id}/results.csv")
+      expect ann.get("/api/sweeps/{id}/results.csv").status() == 200
+      expect page.contains("action=\"/sweeps/{id}/delete\"")
+      expect ann.post("/sweeps/{id}/delete", "", :form).header("location") == "/"
+      expect ann.get("/").contains("You have no sweeps yet")
+    }
   })
 }

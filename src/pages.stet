@@ -9,6 +9,8 @@ import ./runs { Overview }
 import ./setup { Steps }
 import ./setup_form { SetupForm }
 import ./summary { Latencies }
+import ./sweep_pages
+import ./sweeps
 import ./trace_table
 
 pub fn add_routes(edit router: http.Router<Text>) {
@@ -23,6 +25,8 @@ fn home(caller: SignedIn<Text>, request: Request) -> Response {
     "Your runs",
     """
       {run_table(runs.all(caller, request))}
+      <h2>Your sweeps</h2>
+      {sweep_pages.list(sweeps.all(caller, request))}
       <h2>New run</h2>
       {SetupForm(setup_form.example).html()}
       """,

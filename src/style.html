@@ -21,6 +21,14 @@
   .trace th, .trace td { padding: .1rem .35rem; }
   .trace th { position: sticky; top: 0; background: #f0f4f8; }
   .backlog { background: #fff3c4; }
+  .grid { overflow-x: auto; }
+  .grid th { text-align: left; white-space: nowrap; }
+  .grid td { padding: 0; border: 1px solid #d9e2ec; text-align: left; vertical-align: bottom; white-space: nowrap; }
+  .grid a { display: flex; flex-direction: column; padding: .3rem .6rem; font-size: 14px; text-decoration: none; }
+  .grid a:hover { text-decoration: underline; }
+  .grid b { color: #05400a; }
+  .meets { background: #e3f9e5; }
+  .grid .best { border: 3px solid #207227; }
   .charts { display: grid; grid-template-columns: repeat(auto-fit, minmax(18rem, 1fr)); gap: 1rem; margin: 1rem 0; }
   figure { margin: 0; }
   figcaption { font-weight: 600; }

@@ -29,6 +29,21 @@ fn overview_of(id: Str, sweep: Sweep) -> Overview {
   Overview { id, name: sweep.question.setup.name, created_at: sweep.created_at }
 }
 
+// Returns all of the caller's sweeps, newest first.
+pub fn all(caller: SignedIn<Text>, request: Request) -> List<Overview> {
+  database.read(request, state => {
+    viewer = access.viewer_for(caller)
+    var overviews = List<Overview>()
+    for row in state.sweeps.all().under(viewer.customer()).reversed() {
+      if access.read_sweep(viewer, row.value()) is some(sweep) {
+        overviews.push(overview_of(row.key().1, sweep))
+      }
+    }
+
+    overviews
+  })
+}
+
 data SweepList { sweeps: List<Overview>, next: Text? }
 SweepList is Json { writes_null = true }
 
