@@ -656,6 +656,9 @@ fn set_up_customer(name: Str) -> Customer {
   vary = axis("cq_size", "1,{first_index_of(name)}")
   sweep = owner.post("/api/sweeps", sweep_of(vary, setup: setup)).text_at("id")
   expect owner.get("/sweeps/{sweep}/results/1").status() == 200
+  form = "first_field=cq_size&first_values=2&second_field=sq_size&second_values=3"
+    + "&spilled=1&peak_backlog=1&p50=9&p90=9&p99=9&max=9"
+  expect owner.post("/runs/{id}/sweeps", form, :form).status() == 303
   Customer { people: [owner], leavers: [(spare, spare.new_request("POST", "/logout", ""))] }
 }
 
@@ -968,12 +971,17 @@ test "nobody else can tell that Ann has made a sweep" with scenarios {
 test "a sweep counts as one of a member's 500 runs" with scenarios {
   with_server(() => {
     ann = sign_up("ann")
-    for _ in 0..499 { expect ann.post("/api/runs", small).status() == 201 }
+    form = fill_sweep_form(ann)
+    for _ in 1..499 { expect ann.post("/api/runs", small).status() == 201 }
     id = add_sweep(ann).text_at("id")
     expect ann.post("/api/runs", small).status() == 409 and add_sweep(ann).status() == 409
+    refused = form.send(ann)
+    expect refused.status() == 409 and sweep_fields_in(refused.body) == form.fields
+
+    expect ann.delete("/api/sweeps/{id}").status() == 204
+    expect ann.delete("/api/sweeps/{add_sweep(ann).text_at("id")}").status() == 204
 
     // A run and a sweep both ask for the last place.
-    expect ann.delete("/api/sweeps/{id}").status() == 204
     (sweep, run) = tasks.all(() => add_sweep(ann), () => ann.post("/api/runs", small))
     expect [sweep.status(), run.status()].sorted() == [201, 409]
   })
@@ -1310,5 +1318,133 @@ test "a sweep can be opened, downloaded and deleted in a browser whatever its na
       expect ann.post("/sweeps/{id}/delete", "", :form).header("location") == "/"
       expect ann.get("/").contains("You have no sweeps yet")
     }
+  })
+}
+
+// What a browser would send from a page's form for a sweep.
+fn sweep_fields_in(page: Str) -> Map<Text, Text> {
+  form = between(page, `/sweeps" `, "</form>").replace("'", `"`)
+  var fields = Map<Text, Text>()
+  for input in form.split_text("<input ").list()[1..] {
+    fields[between(input, `name="`, `"`)] = html.unescape(between(input, `value="`, `"`))
+  }
+
+  for select in form.split_text("<select ").list()[1..] {
+    options = select.cut_text("</select>").0.split_text("<option ").list()[1..]
+    chosen = options.first_where(option => option.contains(" selected")) else options[0]
+    fields[between(select, `name="`, `"`)] = between(chosen, `value="`, `"`)
+  }
+
+  fields
+}
+
+data FilledForm { run_id: Text, fields: Map<Text, Text> }
+
+// Saves a run of `burst`, and fills in the form on its page to ask what `add_sweep` does.
+fn fill_sweep_form(client: TestClient) -> FilledForm {
+  run_id = client.post("/api/runs", burst).text_at("id")
+  var fields = sweep_fields_in(client.get("/runs/{run_id}").body)
+  for (name, typed) in [
+    ("first_field", "cq_size"),
+    ("first_values", "4, 8, 16"),
+    ("second_field", "reap_every"),
+    ("second_values", "5,2"),
+    ("p99", "14"),
+  ] {
+    expect fields.has(name)
+    fields[name] = typed
+  }
+
+  FilledForm { run_id, fields }
+}
+
+fn FilledForm.send(self, client: TestClient) -> Reply {
+  client.post("/runs/{@run_id}/sweeps", form_body(@fields), :form)
+}
+
+fn FilledForm.changed(take self, name: Str, typed: Str) -> FilledForm {
+  @fields[name] = typed
+  self
+}
+
+test "a sweep is asked for on a run's page, and outlasts that run" with scenarios {
+  with_server(() => {
+    ann = sign_up("ann")
+    form = fill_sweep_form(ann)
+    expect form.send(sign_up("bo")).status() == 404
+    path = form.send(ann).header("location")
+    expect ann.delete("/api/runs/{form.run_id}").status() == 204
+    expect ann.get("/api{path}").json_at("results") == add_sweep(ann).json_at("results")
+
+    grid = grid_in(ann.get(path).body)
+    expect grid.map(row => row.map(cell => cell.lines.has(meets_mark)))
+      == [[false, true], [false, true], [true, true]]
+    expect grid.map(row => row.map(cell => cell.lines.has(best_mark)))
+      == [[false, true], [false, false], [false, false]]
+
+    fields = fields_in(ann.get(grid[1][1].link).body) else panic("a cell leads to the form")
+    run = ann.get("/api{ann.post("/runs", form_body(fields), :form).header("location")}")
+    expect run.int_at("summary.steps") == 11 and run.int_at("summary.spilled") == 12
+  })
+}
+
+test "a sweep that's refused comes back in its form, with the reason" with scenarios {
+  with_server(() => {
+    ann = sign_up("ann")
+    filled = fill_sweep_form(ann)
+    for (name, typed, reason) in [
+      ("first_values", "4, x", `a whole number or none, and "x" isn't`),
+      ("first_values", "4,", "a whole number or none"),
+      ("first_values", "4, none", "a ring's size must be"),
+      ("first_values", "4, 04", "the same value twice"),
+      ("first_values", one_to(51), "100 combinations"),
+      ("second_values", " ", "Type the values"),
+      ("second_field", "", "Choose the field"),
+      ("second_field", "cq_size", "the same field twice"),
+      ("p50", "-1", "bound on total p50 must be"),
+    ] {
+      form = filled.changed(name, typed)
+      reply = form.send(ann)
+      expect reply.status() == 400 and reply.contains(reason)
+      expect sweep_fields_in(reply.body) == form.fields
+        and reply.contains("/runs/{form.run_id}/sweeps")
+    }
+
+    expect stored_rows("sweeps").is_empty()
+  })
+}
+
+test "whatever is typed in a sweep's form, it comes back as it was sent if it's refused" (
+  number: Int,
+  text: Text,
+) with scenarios {
+  with_server(() => {
+    ann = sign_up("ann")
+    filled = fill_sweep_form(ann)
+    for name in filled.fields.keys().filter(name => not name.ends_with("_field")) {
+      for typed in ["{number}", text, "1e3", "9".repeat(101)] {
+        form = filled.changed(name, typed)
+        reply = form.send(ann)
+        if reply.status() == 303 { continue }
+        expect reply.status() == 400 and sweep_fields_in(reply.body) == form.fields
+      }
+    }
+  })
+}
+
+test "a form waits for a long sweep, and comes back if it's sent again meanwhile" with scenarios {
+  scenarios.run(slow_main, () => {
+    ann = sign_up("ann").with_timeout(2m)
+    form = fill_sweep_form(ann).changed("first_values", one_to(50))
+    (first, second) = tasks.all(
+      () => form.send(ann),
+      () => {
+        wait(1s)
+        form.send(ann)
+      },
+    )
+
+    expect first.status() == 303
+    expect second.status() == 429 and sweep_fields_in(second.body) == form.fields
   })
 }

@@ -9,6 +9,7 @@ import ./runs { Overview }
 import ./setup { Steps }
 import ./setup_form { SetupForm }
 import ./summary { Latencies }
+import ./sweep_form
 import ./sweep_pages
 import ./sweeps
 import ./trace_table
@@ -88,6 +89,8 @@ fn show(caller: SignedIn<Text>, request: Request, id: Str, position: Position) -
     {trace_table.section(caller, id, run, position.from)}
     <h2>Change it and run again</h2>
     {SetupForm(run.setup).html()}
+    <h2>Sweep it to find the settings that meet a goal</h2>
+    {sweep_form.example.html(id)}
     <hr>
     <form method="post" action="/runs/{id}/delete"><button>Delete this run</button></form>
     """)

@@ -4,7 +4,7 @@
   header a { font-weight: 600; color: inherit; text-decoration: none; }
   h1 { overflow-wrap: anywhere; }
   a { color: #0b5cad; }
-  button, input, textarea { font: inherit; }
+  button, input, select, textarea { font: inherit; }
   button { padding: .25rem .9rem; cursor: pointer; }
   label { display: block; margin: .4rem 0; }
   table { border-collapse: collapse; font-variant-numeric: tabular-nums; margin: .6rem 0; }
@@ -16,6 +16,7 @@
   textarea { width: 100%; box-sizing: border-box; font: 14px/1.3 ui-monospace, monospace; }
   .setup label { display: flex; justify-content: space-between; gap: 1rem; margin: 0 0 .4rem; }
   .setup input { width: 50%; }
+  .setup select { width: 50%; box-sizing: content-box; padding: 1px 3px; }
   .trace { max-height: 28rem; overflow: auto; margin-top: .6rem; border: 1px solid #d9e2ec; font-size: 13px; }
   .trace table { width: 100%; margin: 0; }
   .trace th, .trace td { padding: .1rem .35rem; }

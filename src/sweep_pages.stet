@@ -5,12 +5,15 @@ import server/http { Request, Response, SignedIn }
 import server/verbs { Verbs }
 import ./goal { Figure, Goal }
 import ./layout
+import ./runs
 import ./setup_form { SetupForm }
 import ./sweep { Result, Sweep }
+import ./sweep_form { SweepForm }
 import ./sweeps { Overview }
 import ./vary { combinations, Axis, Setting }
 
 pub fn add_routes(edit router: http.Router<Text>) {
+  router.with(sweeps.untimed, group => group.write("POST /runs/:id/sweeps", create))
   router.read("GET /sweeps/:id", show)
   router.read("GET /sweeps/:id/results/:position", offer_run)
   router.write("POST /sweeps/:id/delete", delete)
@@ -30,6 +33,20 @@ fn list_row(sweep: Overview) -> Html {
     <tr><td><a href="/sweeps/{sweep.id}">{sweep.name}</a></td><td>{sweep.created_at}</td>
     <td><a href="/sweeps/{sweep.id}">Open</a></td></tr>
     """
+}
+
+// A form that's refused is shown again, so that what the member typed isn't lost.
+fn create(caller: SignedIn<Text>, request: Request, id: Str, form: SweepForm) -> Response {
+  setup = runs.find(caller, request, id).setup
+  question = form.read(setup) catch e { return ask_again(id, form, 400, e.message) }
+  sweeps.add(caller, request, question, (new_id, _) => http.redirect("/sweeps/{new_id}")) catch e {
+    if e.status >= 500 { fail e }
+    ask_again(id, form, e.status, e.public_message())
+  }
+}
+
+fn ask_again(run_id: Str, form: SweepForm, status: u16, problem: Str) -> Response {
+  layout.member_page("New sweep", "<p class='problem'>{problem}</p>{form.html(run_id)}", status)
 }
 
 fn show(caller: SignedIn<Text>, request: Request, id: Str) -> Response {
