@@ -7,75 +7,19 @@ import contextlib
 import csv
 import gzip
 import hashlib
-import http.client
-import http.cookiejar
 import io
 import json
 import os
-import subprocess
 import time
-import urllib.error
 import urllib.parse
-import urllib.request
 
-
-@contextlib.contextmanager
-def server():
-    """Runs the server, and then kills it without warning unless it has already stopped."""
-    process = subprocess.Popen([os.environ["PROGRAM"]], stdout=subprocess.PIPE)
-    try:
-        assert process.stdout.readline().startswith(b"ready"), "the server didn't start"
-        yield process
-    finally:
-        process.kill()
-        process.wait()
-
-
-class User:
-    def __init__(self, name):
-        self.jar = http.cookiejar.CookieJar()
-        cookies = urllib.request.HTTPCookieProcessor(self.jar)
-        self.opener = urllib.request.build_opener(urllib.request.ProxyHandler({}), cookies)
-        self.open("/join", {"name": name, "password": "a long password"}).close()
-
-    def open(self, path, body=None, headers={}):
-        data = None if body is None else json.dumps(body).encode()
-        headers = {"content-type": "application/json", **headers} if data else headers
-        request = urllib.request.Request(os.environ["URL"] + path, data, headers)
-        return self.opener.open(request, timeout=120)
-
-    def json(self, path, body=None):
-        with self.open(path, body) as response:
-            return json.load(response)
-
-    def start_run(self, setup):
-        """Sends a setup, and returns the connection without waiting for its response."""
-        connection = http.client.HTTPConnection("127.0.0.1", int(os.environ["PORT"]), timeout=120)
-        cookie = "; ".join(f"{cookie.name}={cookie.value}" for cookie in self.jar)
-        headers = {"content-type": "application/json", "cookie": cookie}
-        connection.request("POST", "/api/runs", json.dumps(setup), headers)
-        return connection
+from common import LARGEST, SMALL, User, server, status_of
 
 
 def id_from(connection):
     with contextlib.closing(connection):
         return json.load(connection.getresponse())["id"]
 
-
-SMALL = {"name": "small", "sq_size": 4, "cq_size": 1, "script": [{"duration": 1}], "reap_every": 2}
-
-# This is at every limit: 1,000 bursts, 100,000 operations and 1,000,000 steps. Its indices wrap
-# halfway, and nearly everything waits in the backlog.
-LARGEST = {
-    "name": "é" * 100,
-    "sq_size": 4096,
-    "cq_size": 8,
-    "first_index": 2**32 - 50_000,
-    "script": [{"at": i, "count": 100, "every": 7, "duration": 1 + i * 37 % 500} for i in range(999)]
-    + [{"at": 999_105, "count": 100, "every": 0, "duration": 1}],
-    "reap_every": 9,
-    "reap_limit": 1,
-}
 
 # This is the other extreme: every operation passes each stage in the same step.
 WIDEST = {
@@ -178,14 +122,6 @@ def check_the_form_takes_the_longest_script(user):
         assert "<td>Operations</td><td>100000</td>" in response.read().decode()
 
 
-def status_of(user, path):
-    try:
-        with user.open(path) as response:
-            return response.status
-    except urllib.error.HTTPError as error:
-        return error.code
-
-
 def check_stalled_downloads_hold_up_nobody_else(user, run, other, other_run):
     with contextlib.ExitStack() as downloads:
         for _ in range(4):
@@ -202,9 +138,9 @@ def check_stalled_downloads_hold_up_nobody_else(user, run, other, other_run):
 
 
 def check_a_flood_of_runs_holds_up_nobody_else(user, other):
-    flood = [user.start_run(LARGEST) for _ in range(30)]
+    flood = [user.start("/api/runs", LARGEST) for _ in range(30)]
     time.sleep(0.02)  # This lets them reach the queue. On a slow machine, fewer will have.
-    other_id = id_from(other.start_run(SMALL))
+    other_id = id_from(other.start("/api/runs", SMALL))
     ids = [id_from(connection) for connection in flood]
 
     # Ids sort in the order that their runs were saved. In a plain queue, this one would be last.

@@ -1,0 +1,71 @@
+"""What the scripts in this folder share: the server, its users and some setups."""
+import contextlib
+import http.client
+import http.cookiejar
+import json
+import os
+import subprocess
+import urllib.error
+import urllib.request
+
+
+@contextlib.contextmanager
+def server():
+    """Runs the server, and then kills it without warning unless it has already stopped."""
+    process = subprocess.Popen([os.environ["PROGRAM"]], stdout=subprocess.PIPE)
+    try:
+        assert process.stdout.readline().startswith(b"ready"), "the server didn't start"
+        yield process
+    finally:
+        process.kill()
+        process.wait()
+
+
+class User:
+    def __init__(self, name):
+        self.jar = http.cookiejar.CookieJar()
+        cookies = urllib.request.HTTPCookieProcessor(self.jar)
+        self.opener = urllib.request.build_opener(urllib.request.ProxyHandler({}), cookies)
+        self.open("/join", {"name": name, "password": "a long password"}).close()
+
+    def open(self, path, body=None, headers={}):
+        data = None if body is None else json.dumps(body).encode()
+        headers = {"content-type": "application/json", **headers} if data else headers
+        request = urllib.request.Request(os.environ["URL"] + path, data, headers)
+        return self.opener.open(request, timeout=120)
+
+    def json(self, path, body=None):
+        with self.open(path, body) as response:
+            return json.load(response)
+
+    def start(self, path, body):
+        """Posts a body, and returns the connection without waiting for its response."""
+        connection = http.client.HTTPConnection("127.0.0.1", int(os.environ["PORT"]), timeout=120)
+        cookie = "; ".join(f"{cookie.name}={cookie.value}" for cookie in self.jar)
+        headers = {"content-type": "application/json", "cookie": cookie}
+        connection.request("POST", path, json.dumps(body), headers)
+        return connection
+
+
+def status_of(user, path):
+    try:
+        with user.open(path) as response:
+            return response.status
+    except urllib.error.HTTPError as error:
+        return error.code
+
+
+SMALL = {"name": "small", "sq_size": 4, "cq_size": 1, "script": [{"duration": 1}], "reap_every": 2}
+
+# This is at every limit: 1,000 bursts, 100,000 operations and 1,000,000 steps. Its indices wrap
+# halfway, and nearly everything waits in the backlog.
+LARGEST = {
+    "name": "é" * 100,
+    "sq_size": 4096,
+    "cq_size": 8,
+    "first_index": 2**32 - 50_000,
+    "script": [{"at": i, "count": 100, "every": 7, "duration": 1 + i * 37 % 500} for i in range(999)]
+    + [{"at": 999_105, "count": 100, "every": 0, "duration": 1}],
+    "reap_every": 9,
+    "reap_limit": 1,
+}
