@@ -1,0 +1,80 @@
+#!/usr/bin/env python3
+"""Tries the largest sweeps on the built server, alone and in a flood."""
+import csv
+import io
+import json
+import time
+
+from common import LARGEST, SMALL, User, server, status_of
+
+# Each of its 100 runs has 100,000 operations and 900,001 steps.
+LONG_SWEEP = {
+    "setup": {
+        "name": "long",
+        "sq_size": 8,
+        "cq_size": 4,
+        "script": [{"count": 100_000, "duration": 3}],
+        "reap_every": 9,
+        "reap_limit": 1,
+    },
+    "vary": [{"field": "cq_size", "values": list(range(1, 101))}],
+}
+
+# Its first column is at every limit of a run, and the other runs are found to be too long only at
+# their last step.
+LARGEST_SWEEP = {
+    "setup": LARGEST,
+    "vary": [
+        {"field": "cq_size", "values": list(range(8, 58))},
+        {"field": "reap_every", "values": [9, 10]},
+    ],
+    "goal": {"spilled": 100_000, "peak_backlog": 100_000, "p50": 10**6, "p90": 10**6, "max": 10**6},
+}
+
+
+def check_a_flood_of_sweeps_holds_up_nobody_else(user, other):
+    flood = [user.start("/api/sweeps", LONG_SWEEP) for _ in range(32)]
+    time.sleep(0.2)  # This lets the first get under way. It takes seconds.
+    assert other.json("/api/runs", SMALL)["summary"]["operations"] == 1
+    assert status_of(other, "/") == 200
+    saved_meanwhile = user.json("/api/sweeps")["sweeps"]
+
+    responses = [connection.getresponse() for connection in flood]
+    assert saved_meanwhile == []
+    assert sorted(response.status for response in responses) == [201] + [429] * 31
+    answer = json.load(next(response for response in responses if response.status == 201))
+    assert [result["summary"]["steps"] for result in answer["results"]] == [900_001] * 100
+    for connection in flood:
+        connection.close()
+
+
+def check_the_largest_sweep(user, answer, first_summary):
+    saved = user.json(f"/api/sweeps/{answer['id']}")
+    assert saved == {**answer, **LARGEST_SWEEP}
+    assert saved["results"][0]["summary"] == first_summary and saved["best"] == 0
+    assert [result["summary"] is None for result in saved["results"]] == [False, True] * 50
+
+    with user.open(f"/api/sweeps/{answer['id']}/results.csv") as response:
+        rows = list(csv.DictReader(io.TextIOWrapper(response, newline="")))
+    assert [row["steps"] for row in rows] == ["1000000", ""] * 50
+
+    with user.open(f"/sweeps/{answer['id']}") as response:
+        assert response.read().decode().count("too long") == 50
+    assert status_of(user, f"/sweeps/{answer['id']}/results/99") == 200
+
+
+with server():
+    ann, bo = User("ann"), User("bo")
+    largest_run = bo.json("/api/runs", LARGEST)
+    largest = bo.json("/api/sweeps", LARGEST_SWEEP)
+
+    cut_off = ann.start("/api/sweeps", LONG_SWEEP)
+    time.sleep(0.2)
+
+cut_off.close()
+
+# That server was killed partway through Ann's sweep. Bo's has to come from the disk.
+with server():
+    assert ann.json("/api/sweeps")["sweeps"] == []
+    check_the_largest_sweep(bo, largest, largest_run["summary"])
+    check_a_flood_of_sweeps_holds_up_nobody_else(ann, bo)
