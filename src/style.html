@@ -25,7 +25,7 @@
   .grid { overflow-x: auto; }
   .grid th { text-align: left; white-space: nowrap; }
   .grid td { padding: 0; border: 1px solid #d9e2ec; text-align: left; vertical-align: bottom; white-space: nowrap; }
-  .grid a { display: flex; flex-direction: column; padding: .3rem .6rem; font-size: 14px; text-decoration: none; }
+  .grid a { display: block; padding: .3rem .6rem; font-size: 14px; text-decoration: none; }
   .grid a:hover { text-decoration: underline; }
   .grid b { color: #05400a; }
   .meets { background: #e3f9e5; }

@@ -115,8 +115,8 @@ fn cell(link: Url, result: Result, goal: Goal, is_best: Bool) -> Html {
   summary = result.summary else return "<td><a href='{link}'>too long</a></td>"
 
   var lines = List<Html>()
-  if is_best { lines.push("<b>★ Best</b>") }
-  if result.meets_goal { lines.push("<b>✓ Meets the goal</b>") }
+  if is_best { lines.push("<div><b>★ Best</b></div>\n") }
+  if result.meets_goal { lines.push("<div><b>✓ Meets the goal</b></div>\n") }
 
   var shown: List<Figure> = [:p99, :spilled]
   for figure in Figure.all {
@@ -124,7 +124,7 @@ fn cell(link: Url, result: Result, goal: Goal, is_best: Bool) -> Html {
   }
 
   for figure in shown {
-    lines.push("<span>{figure.label} {figure.value_in(summary)}</span>")
+    lines.push("<div>{figure.label} {figure.value_in(summary)}</div>\n")
   }
 
   look = if is_best { "meets best" } else if result.meets_goal { "meets" } else { "misses" }
