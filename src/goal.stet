@@ -48,8 +48,25 @@ pub fn Goal.bound_on(self, figure: Figure) -> Bound? {
   }
 }
 
-// A run that's too long has no summary, and meets no goal.
+// What it means to meet a goal, without the tables above. A run that's too long has no summary, and
+// meets no goal.
+pub spec fn meets(summary: Summary?, goal: Goal) -> Bool {
+  summary is some(finished)
+    and is_within(finished.spilled, goal.spilled)
+    and is_within(finished.peak_backlog, goal.peak_backlog)
+    and is_within(finished.latency.total.p50, goal.p50)
+    and is_within(finished.latency.total.p90, goal.p90)
+    and is_within(finished.latency.total.p99, goal.p99)
+    and is_within(finished.latency.total.max, goal.max)
+}
+
+spec fn is_within(value: Int, bound: Bound?) -> Bool {
+  if bound is some(most) { value <= most } else { true }
+}
+
 pub fn Goal.is_met_by(self, summary: Summary?) -> Bool {
+  claim result == meets(summary, self)
+
   finished = summary else return false
   Figure.all.all(figure => figure.value_in(finished) <= (@bound_on(figure) else return true))
 }

@@ -1,6 +1,6 @@
 // A sweep simulates a setup with each combination of some values, to find those that meet a goal.
 import json { Json }
-import ./goal { Goal }
+import ./goal { Goal, meets }
 import ./setup { Setup }
 import ./summary { Summary }
 import ./vary { combinations, put_in, Vary }
@@ -24,6 +24,13 @@ pub data Result { values: List<Int?>, summary: Summary?, meets_goal: Bool }
 pub Result is Json { writes_null = true }
 
 pub fn Sweep.results(self) -> List<Result> {
+  claim result.size == @summaries.size
+  claim every at, one in result {
+    one.summary == @summaries[at]
+      and one.meets_goal == meets(one.summary, @question.goal else Goal {})
+      and one.values == combinations(@question.vary)[at].map(setting => setting.value)
+  }
+
   all = combinations(@question.vary)
   List.filled_by(all.size, at => Result {
     values: all[at].map(setting => setting.value),
@@ -32,4 +39,15 @@ pub fn Sweep.results(self) -> List<Result> {
   })
 }
 
-pub fn Sweep.best(self) -> Size? { @question.bounds().best_of(@summaries) }
+pub fn Sweep.best(self) -> Size? {
+  // The best meets the goal, and no earlier result does. It's none only if none does.
+  claim if result is some(best) { meets(@summaries[best], @question.goal else Goal {}) }
+  claim every at in 0..(result else @summaries.size) {
+    not meets(@summaries[at], @question.goal else Goal {})
+  }
+
+  // Nobody is told to use a setting that was too long to simulate.
+  claim if result is some(best) { @summaries[best] is not none }
+
+  @question.bounds().best_of(@summaries)
+}
