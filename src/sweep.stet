@@ -3,13 +3,16 @@ import json { Json }
 import ./goal { Goal, meets }
 import ./setup { Setup }
 import ./summary { Summary }
-import ./vary { combinations, put_in, Vary }
+import ./vary { combinations, has_put_in, put_in, Vary }
 
 pub data Question { setup: Setup, vary: Vary, goal: Goal? = none }
 pub Question is Json { writes_null = true }
 
 // The setup of each combination, in order.
 pub fn Question.setups(self) -> List<Setup> {
+  claim result.size == combinations(@vary).size
+  claim every at, setup in result { has_put_in(setup, @setup, combinations(@vary)[at]) }
+
   combinations(@vary).map(combination => put_in(@setup, combination))
 }
 

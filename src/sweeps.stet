@@ -82,6 +82,19 @@ pub fn add(
 
 // Each combination queues for a worker as a run does, so other runs get their turns in between.
 fn simulate_each(question: Question) -> List<Summary?> {
+  // The workers are given each combination's setup in order, and each summary is their answer.
+  claim before workers.simulate_in_turn(setup) {
+    question.setups().get(workers.simulate_in_turn.calls.size) == setup
+  }
+
+  claim if succeeds {
+    result.size == question.setups().size
+      and result == workers.simulate_in_turn.calls.map(call => (try call.result)?.summary)
+  }
+
+  // A failure is never taken for a run that's too long.
+  claim if succeeds { workers.simulate_in_turn never failed }
+
   question.setups().map(setup => workers.simulate_in_turn(setup)?.summary)
 }
 

@@ -46,9 +46,26 @@ pub data Setting { field: Field, value: Int? } where field.allows(value)
 
 // A setting for each field that's varied.
 pub type Combination = List<Setting>
+  where it.size == 1 or (it.size == 2 and it[0].field != it[1].field)
 
-// The first field changes slowest.
+spec fn width_of(vary: Vary) -> Int {
+  if vary.size == 1 { 1 } else { vary[1].values.size }
+}
+
+// One field's value in the combination at this position. The first field changes slowest.
+spec fn value_at(vary: Vary, i: Int, at: Int) -> Int? {
+  index = if i == 0 { at / width_of(vary) } else { at % width_of(vary) }
+  (try vary.get(i)).values.get(index) else none
+}
+
 pub fn combinations(vary: Vary) -> List<Combination> {
+  claim result.size == vary[0].values.size * width_of(vary)
+  claim every at, combination in result {
+    combination.size == vary.size and every i, setting in combination {
+      setting.field == vary[i].field and setting.value == value_at(vary, i, at)
+    }
+  }
+
   firsts = vary[0].settings()
   if vary.size == 1 { return firsts.map<Combination>(first => [first]) }
 
@@ -60,8 +77,34 @@ pub fn combinations(vary: Vary) -> List<Combination> {
 
 fn Axis.settings(self) -> List<Setting> { @values.map(value => Setting { field: @field, value }) }
 
+spec fn Field.value_in(self, setup: Setup) -> Int? {
+  match self {
+    :sq_size => setup.sq_size
+    :cq_size => setup.cq_size
+    :reap_every => setup.reap_every
+    :reap_limit => setup.reap_limit
+    :replay_limit => setup.replay_limit
+    :start_limit => setup.start_limit
+  }
+}
+
+// Whether `setup` has the combination's values, and is like `base` in every other way.
+pub spec fn has_put_in(setup: Setup, base: Setup, combination: [Setting]) -> Bool {
+  (setup.name, setup.first_index, setup.script) == (base.name, base.first_index, base.script)
+    and (every setting in combination { setting.field.value_in(setup) == setting.value })
+    and every field: Field {
+      combination.any(setting => setting.field == field)
+        or field.value_in(setup) == field.value_in(base)
+    }
+}
+
 pub fn put_in(take setup: Setup, combination: Combination) -> Setup {
-  for Setting { field, value } in combination {
+  claim has_put_in(result, old setup, combination)
+  claim never panics
+
+  for at, Setting { field, value } in combination {
+    invariant has_put_in(setup, old setup, combination[..at])
+
     match field {
       :sq_size => setup.sq_size = value else panic("a ring has a size")
       :cq_size => setup.cq_size = value else panic("a ring has a size")
