@@ -58,9 +58,9 @@ pub fn sweep(state: State, viewer: Viewer, id: Str) -> Sweep {
   error.found(read_sweep(viewer, stored))
 }
 
-type Answer = found(Run) | refused(error.Error)
+type Answer<T> = found(T) | refused(error.Error)
 
-fn answer_for(state: State, viewer: Viewer, id: Str) -> Answer {
+fn answer_for(state: State, viewer: Viewer, id: Str) -> Answer<Run> {
   :found(run(state, viewer, id) catch failure { return :refused(failure) })
 }
 
@@ -80,5 +80,26 @@ pub fn keeps_runs_secret(
   before = answer_for(state, viewer, asked_id)
   if secret is some(row) { state.runs.put(key, row) } else { state.runs.remove(key) }
   after = answer_for(state, viewer, asked_id)
+  proof_only(identical(before, after))
+}
+
+fn sweep_answer_for(state: State, viewer: Viewer, id: Str) -> Answer<Sweep> {
+  :found(sweep(state, viewer, id) catch failure { return :refused(failure) })
+}
+
+// The same for sweeps, which every route finds by `sweep`.
+pub fn keeps_sweeps_secret(
+  edit state: State,
+  viewer: Viewer,
+  asked_id: Str,
+  key: (Text, Text),
+  secret: Private<Sweep>?,
+) -> ProofOnly<Bool> fails nothing {
+  claim result
+
+  if key.0 == viewer.customer() { return proof_only(true) }
+  before = sweep_answer_for(state, viewer, asked_id)
+  if secret is some(row) { state.sweeps.put(key, row) } else { state.sweeps.remove(key) }
+  after = sweep_answer_for(state, viewer, asked_id)
   proof_only(identical(before, after))
 }

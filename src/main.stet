@@ -41,10 +41,14 @@ claim never uses private_rows.read_as except [access.viewer_for, access.writer_f
 // one.
 claim before traces.play(_, _, _) inside slots.try_run { true }
 
+// A sweep is only simulated while a place for it is held.
+claim before sweeps.simulate_each(_) inside slots.try_run { true }
+
 fn add_routes(edit router: http.Router<Text>) {
   // No request runs a simulation itself, where it could hold up other members. It has to wait its
   // turn for a worker, or take one of its member's places for traces.
   claim never uses simulation.Simulation.next except [traces.each_step]
+  claim never uses workers.simulate_in_turn except [runs.add, sweeps.simulate_each]
 
   accounts.add_routes(edit router)
   compare.add_routes(edit router)
