@@ -47,6 +47,8 @@ Sweeps:
   combinations take their turns at the workers one at a time, and it has no time limit.
 - A sweep is saved whole, once its last combination has been simulated, even if its client has gone.
   If the server stops first, nothing is saved. The quota is only tested then.
+- A request that repeats an `idempotency-key` is simulated again, and gets the sweep that was saved
+  the first time, or 404 if that has been deleted.
 - A sweep can't be edited, and has its own copy of the setup.
 - A `goal` that's left out or null bounds nothing, and reads back as null. A null bound gets 400.
 - A combination that's too long never meets the goal, even if the goal bounds nothing.

@@ -7,8 +7,8 @@ import tasks
 import server/access_test { Customer }
 import server/request_search
 import server/scenarios {
-  BrowserClient, Reply, TestClient, anonymous, as_user, checkpoint, close, day, kill, move_clock,
-  power_loss, send_sigterm, start, stored_rows, wait, write,
+  BrowserClient, Reply, TestClient, anonymous, as_user, checkpoint, close, count_writes_containing,
+  day, kill, move_clock, power_loss, send_sigterm, start, stored_rows, wait, write,
 }
 import server/two_worlds
 import ./samples { Drawn, DrawnSweep, operations_in, steps_of }
@@ -1003,6 +1003,23 @@ test "whatever fails, a sweep is saved whole or not at all, and a retry doesn't 
 }
 
 fn hundred_sizes() -> Text { sweep_of(axis("cq_size", one_to(100))) }
+
+// What's kept for a repeat outlasts the sweep, and isn't under the quota. If it were the whole
+// answer, one member could fill half of the server's memory by adding and deleting sweeps.
+test "little is kept for a repeat of a sweep, which still gets the whole answer" with scenarios {
+  with_server(() => {
+    ann = sign_up("ann")
+    keyed = ann.with_header("idempotency-key", "k")
+    first = keyed.post("/api/sweeps", hundred_sizes())
+    again = keyed.post("/api/sweeps", hundred_sizes())
+    expect again.status() == 201 and again.body == first.body
+    expect add_sweep(keyed).text_at("error") == "key_reused"
+    expect count_writes_containing("burst") > 0 and count_writes_containing("meets_goal") == 0
+
+    expect ann.delete("/api/sweeps/{first.text_at("id")}").status() == 204
+    expect keyed.post("/api/sweeps", hundred_sizes()).status() == 404
+  })
+}
 
 // Stops `slow_main` partway through a long sweep, and returns the sweep's reply.
 fn interrupted_sweep(stop: concurrent fn()) -> Reply {

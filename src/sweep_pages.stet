@@ -39,10 +39,12 @@ fn list_row(sweep: Overview) -> Html {
 fn create(caller: SignedIn<Text>, request: Request, id: Str, form: SweepForm) -> Response {
   setup = runs.find(caller, request, id).setup
   question = form.read(setup) catch e { return ask_again(id, form, 400, e.message) }
-  sweeps.add(caller, request, question, (new_id, _) => http.redirect("/sweeps/{new_id}")) catch e {
+  sweep_id = sweeps.add(caller, request, question) catch e {
     if e.status >= 500 { fail e }
-    ask_again(id, form, e.status, e.public_message())
+    return ask_again(id, form, e.status, e.public_message())
   }
+
+  http.redirect("/sweeps/{sweep_id}")
 }
 
 fn ask_again(run_id: Str, form: SweepForm, status: u16, problem: Str) -> Response {

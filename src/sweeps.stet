@@ -2,7 +2,7 @@
 import error
 import format { Flat }
 import json { Json }
-import server/http { Created, Reply, Request, Response, SignedIn }
+import server/http { Created, Request, Response, SignedIn }
 import server/private_rows { Private }
 import server/slots
 import server/verbs { Verbs }
@@ -63,21 +63,21 @@ fn list(caller: SignedIn<Text>, request: Request, wanted: Wanted) -> SweepList {
 // So a member's sweeps hold one worker and one of their open requests at most.
 const sweeps_at_once = slots.Limit { name: "sweeps", max_per_key: 1 }
 
-// Simulates each combination, and saves them as a new sweep. Nothing is saved until the last has
-// ended, so a crash can't leave a sweep half done.
-pub fn add(
-  caller: SignedIn<Text>,
-  request: Request,
-  question: Question,
-  respond: pure fn(Str, Sweep) -> Response,
-) -> Response {
+// Simulates each combination, saves them as a new sweep, and returns its id. Nothing is saved until
+// the last has ended, so a crash can't leave a sweep half done.
+pub fn add(caller: SignedIn<Text>, request: Request, question: Question) -> Text {
   summaries = slots.try_run(sweeps_at_once, caller.id, () => simulate_each(question))
     else fail error.new(429, "wait for the sweep that you have under way", code: "sweep_under_way")
-  database.write(request, caller, (state, tx) => {
+
+  // The store keeps this response for a day in case the request is repeated, and the quota doesn't
+  // count it. So it has just the id, and not the results.
+  saved = database.write(request, caller, (state, tx) => {
     (id, sweep) = (tx.new_id(), Sweep { question, summaries, created_at: tx.now })
     state.sweeps.insert(access.writer_for(tx).key(id), Private(tx.user_id, sweep))
-    respond(id, sweep)
+    http.text(201, id)
   })
+
+  saved.bytes()?.utf8() else panic("an id is text")
 }
 
 // Each combination queues for a worker as a run does, so other runs get their turns in between.
@@ -105,8 +105,9 @@ fn answer_of(id: Str, sweep: Sweep) -> Answer {
   Answer { overview: Flat(overview_of(id, sweep)), results: sweep.results(), best: sweep.best() }
 }
 
-fn create(caller: SignedIn<Text>, request: Request, question: Question) -> Response {
-  add(caller, request, question, (id, sweep) => Created(answer_of(id, sweep)).respond())
+fn create(caller: SignedIn<Text>, request: Request, question: Question) -> Created<Answer> {
+  id = add(caller, request, question)
+  Created(answer_of(id, find(caller, request, id)))
 }
 
 // Fails with 404 unless the caller has such a sweep.
