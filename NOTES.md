@@ -46,7 +46,8 @@ Sweeps:
 - A member may have one sweep under way, and gets 429 `sweep_under_way` for another. Its
   combinations take their turns at the workers one at a time, and it has no time limit.
 - A sweep is saved whole, once its last combination has been simulated, even if its client has gone.
-  If the server stops first, nothing is saved. The quota is only tested then.
+  The quota is only tested then. If the server stops first, nothing is saved. A shutdown waits about
+  8 s for a sweep, and then answers 504 and exits with 1.
 - A request that repeats an `idempotency-key` is simulated again, and gets the sweep that was saved
   the first time, or 404 if that has been deleted.
 - A sweep can't be edited, and has its own copy of the setup.

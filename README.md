@@ -3,6 +3,7 @@
 An HTTP service that shows what happens when I/O completions arrive faster than a program reaps
 them. You give it the sizes of a submission ring and a completion ring, and a scripted workload. It
 gives you a trace of every step and a summary of latencies, to compare in a browser or download.
+A sweep tries one setup with up to 100 combinations of settings, to find those that meet a goal.
 
 ## Running it
 
@@ -15,8 +16,8 @@ that it answers to.
 
 **If you host it, anyone who can reach it can make many accounts,** 600 at once from one address.
 Each account counts as one user, with its own turns and limits, so one person with many can crowd
-out the rest. An account can store about 20 MB in memory, so nine fill a server with 256 MB, and
-then nobody can save anything. Let only people whom you trust reach it.
+out the rest. An account can store about 35 MB in memory, so some six fill a server with 256 MB,
+and then nobody can save anything. Let only people whom you trust reach it.
 
 From a shell:
 
@@ -29,12 +30,16 @@ From a shell:
 | Route | What it does |
 |-|-|
 | `POST /join`, `POST /login`, `POST /logout` | Start or end a session, which is kept in a cookie |
-| `DELETE /me` | Deletes your account and its runs. Send your `password` |
+| `DELETE /me` | Deletes your account, and its runs and sweeps. Send your `password` |
 | `POST /api/runs` | Simulates a setup, saves the run, and returns its id and summary |
 | `GET /api/runs?limit=50&from=NEXT` | Lists your runs, newest first |
 | `GET /api/runs/ID`, `DELETE /api/runs/ID` | Returns a run's setup and summary, or deletes it |
 | `GET /api/runs/ID/trace`, `…/trace.csv` | Sends every step, gzipped if you accept that |
 | `GET /compare?run=ID&run=ID`, `/compare.csv?…` | Sets runs side by side |
+| `POST /api/sweeps` | Simulates each combination, saves the sweep, and returns its results |
+| `GET /api/sweeps?limit=50&from=NEXT` | Lists your sweeps, newest first |
+| `GET /api/sweeps/ID`, `DELETE /api/sweeps/ID` | Returns a sweep's results and what was asked, or deletes it |
+| `GET /api/sweeps/ID/results.csv` | Sends a row for each result |
 
 ## A setup
 
@@ -67,6 +72,31 @@ which have the same `step` and leave the other numbers blank.
 The summary's latencies are in steps: `queued` (due to started), `in_flight`, `backlog`, `ring`
 (posted to reaped) and their `total`. Percentiles are by nearest rank.
 
+## A sweep
+
+In a browser, use the form on a run's page. Each cell of the sweep's grid leads to the form for a
+run of that combination. From a shell:
+
+    curl -b jar 127.0.0.1:8080/api/sweeps --json '{"setup": {"name": "burst", "sq_size": 8,
+      "cq_size": 4, "script": [{"count": 20, "duration": 3}], "reap_every": 5},
+      "vary": [{"field": "cq_size", "values": [4, 8, 16]}, {"field": "reap_every", "values": [5, 2]}],
+      "goal": {"p99": 14}}'
+
+| Field | Meaning |
+|-|-|
+| `setup` | As for a run. Its name names the sweep |
+| `vary` | One or two of `sq_size`, `cq_size`, `reap_every` and the three limits, each with distinct `values` in your order of preference. For a limit, `null` means none. There may be 100 combinations |
+| `goal` | Optional upper bounds on `spilled`, `peak_backlog`, and the total latency's `p50`, `p90`, `p99` and `max`. Equalling a bound is good enough |
+
+The answer has `results`, with the first field changing slowest. Each has its `values`, its `summary`
+and `meets_goal`. A combination that would take too many steps has a null summary, and doesn't meet
+the goal. `best` is the position, from 0, of the first result that meets it, or null.
+
+The CSV's columns are the varied fields (blank for no limit), `meets_goal` (1 or 0), and the
+summary's numbers, named like `spilled` and `total_p99` (blank if too long).
+
+The largest sweep takes about 6 s on an idle server, so a proxy in front has to allow for that.
+
 ## What's proved, and what's tested
 
 The rules' numbers are those in NOTES.md.
@@ -94,15 +124,30 @@ long only if its trace is. Each minimum, maximum and percentile is right for the
 found. Finding those waits, the means, the peaks and the charts are only tested, as is saving the
 summary with its run. A model works out every number again from the rows of generated setups.
 
-**Proved of saved runs** (rules 5 and 6), trusting the library's sign-in and store:
-- A run is only opened for its owner.
-- Looking up a run by its id gives the same answer, or the same refusal, whatever runs other people
-  have. That lists and whole replies give nothing away is only tested, and timing isn't covered.
-- No route adds or removes someone else's run, or edits a saved one.
+**Proved of a sweep:**
+- It has each combination in order. A combination's setup has those values, and is otherwise the one
+  that you sent.
+- The workers that simulate runs are given those setups, and each summary is their answer for its
+  own (rule 8). That the queue returns the right job's answer, and that the answers are saved as
+  they came, are only tested, by making a run of each combination of generated sweeps.
+- A result meets the goal just if it has a summary and every bound holds. The best meets it, no
+  earlier result does, and there's no best only if none does (rule 9).
 
-**Proved of requests** (rule 7): one can only simulate by queueing for a worker, or while it holds a
-place for a trace. That a member has four places is only tested. Nothing checks that a worker
-computes on a helper thread, where it doesn't delay other requests.
+Reading what you asked from JSON or a form, and writing the results as JSON, CSV or a page, are only
+tested.
+
+**Proved of saved runs and sweeps** (rules 5 and 6), trusting the library's sign-in and store:
+- One is only opened for its owner.
+- Looking one up by its id gives the same answer, or the same refusal, whatever others of its kind
+  other people have. That lists and whole replies give nothing away is only tested, and timing isn't
+  covered.
+- No route adds or removes someone else's, or edits a saved one.
+
+**Proved of requests** (rules 7 and 10): one can only simulate by queueing for a worker, or while it
+holds a place for a trace. A sweep only queues while it holds a place too. That a member has four
+places for traces and one for sweeps, and that a sweep queues one combination at a time, are only
+tested. Nothing checks that a worker computes on a helper thread, where it doesn't delay other
+requests.
 
 **Checked as the server runs:**
 - On every change to the data, you keep to your quota, and to the rules on owners and edits.
@@ -118,3 +163,7 @@ computes on a helper thread, where it doesn't delay other requests.
   wait (rule 5).
 - That one member's flood of runs or stalled downloads doesn't hold up another (rule 7). That's
   tried in simulated time, and test/run.py tries it on the built server, along with the largest run.
+- That a sweep is saved whole or not at all, is kept through a power loss, and goes with its account.
+- That a flood of sweeps doesn't hold up anyone's runs or pages (rule 10), and that a long sweep
+  isn't timed out. That's tried in simulated time, and test/sweeps.py tries it on the built server,
+  along with the largest sweep.
