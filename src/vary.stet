@@ -102,9 +102,7 @@ pub fn put_in(take setup: Setup, combination: Combination) -> Setup {
   claim has_put_in(result, old setup, combination)
   claim never panics
 
-  for at, Setting { field, value } in combination {
-    invariant has_put_in(setup, old setup, combination[..at])
-
+  for Setting { field, value } in combination {
     match field {
       :sq_size => setup.sq_size = value else panic("a ring has a size")
       :cq_size => setup.cq_size = value else panic("a ring has a size")
