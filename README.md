@@ -79,7 +79,8 @@ run of that combination. From a shell:
 
     curl -b jar 127.0.0.1:8080/api/sweeps --json '{"setup": {"name": "burst", "sq_size": 8,
       "cq_size": 4, "script": [{"count": 20, "duration": 3}], "reap_every": 5},
-      "vary": [{"field": "cq_size", "values": [4, 8, 16]}, {"field": "reap_every", "values": [5, 2]}],
+      "vary": [{"field": "cq_size", "values": [4, 8, 16]},
+               {"field": "reap_every", "values": [5, 2]}],
       "goal": {"p99": 14}}'
 
 | Field | Meaning |
@@ -88,9 +89,9 @@ run of that combination. From a shell:
 | `vary` | One or two of `sq_size`, `cq_size`, `reap_every` and the three limits, each with distinct `values` in your order of preference. For a limit, `null` means none. There may be 100 combinations |
 | `goal` | Optional upper bounds on `spilled`, `peak_backlog`, and the total latency's `p50`, `p90`, `p99` and `max`. Equalling a bound is good enough |
 
-The answer has `results`, with the first field changing slowest. Each has its `values`, its `summary`
-and `meets_goal`. A combination that would take too many steps has a null summary, and doesn't meet
-the goal. `best` is the position, from 0, of the first result that meets it, or null.
+The answer has `results`, with the first field changing slowest. Each has its `values`, its
+`summary` and `meets_goal`. A combination that would take too many steps has a null summary, and
+doesn't meet the goal. `best` is the position, from 0, of the first result that does, or null.
 
 The CSV's columns are the varied fields (blank for no limit), `meets_goal` (1 or 0), and the
 summary's numbers, named like `spilled` and `total_p99` (blank if too long).
@@ -163,7 +164,8 @@ requests.
   wait (rule 5).
 - That one member's flood of runs or stalled downloads doesn't hold up another (rule 7). That's
   tried in simulated time, and test/run.py tries it on the built server, along with the largest run.
-- That a sweep is saved whole or not at all, is kept through a power loss, and goes with its account.
+- That a sweep is saved whole or not at all, is kept through a power loss, and goes with its
+  account.
 - That a flood of sweeps doesn't hold up anyone's runs or pages (rule 10), and that a long sweep
   isn't timed out. That's tried in simulated time, and test/sweeps.py tries it on the built server,
   along with the largest sweep.
