@@ -1,7 +1,9 @@
 # Notes
 
 ## Open questions
-There are none.
+- Should an urgent completion get a free place in the completion ring ahead of the backlog? Urgent
+  operations are meant to reach the consumer as early as they can, but SPEC.md and rule 2 forbid
+  that. So for now it spills behind the older completions, and is replayed in its turn.
 
 ## Rules that must always hold
 1. A ring's head and tail wrap at 32 bits, and their difference never exceeds its capacity.
@@ -15,6 +17,9 @@ There are none.
 8. Each summary in a sweep's results is exactly what a run of that combination gives.
 9. A sweep's best meets my goal, and no earlier result does. It's null only if none does.
 10. Nobody's sweeps can keep my runs from running.
+11. No ordinary operation is submitted in a step that leaves an urgent one waiting to be submitted.
+12. A script with no urgent burst, or with only urgent bursts, gives the trace that the same bursts
+    gave before a burst could be urgent.
 
 ## Other rules
 The owner has decided these five, which were open questions:
@@ -39,6 +44,8 @@ Runs:
   off if it has begun. The run's last page of steps gets 500 too.
 - An entry stays in a ring for at least one step, and an operation takes at least one. So the least
   total latency is 3.
+- A setup that's read back or put into a form has `urgent` in every burst, as it has the other
+  defaults. It's false in those that were saved before a burst could be urgent.
 - The backlog has no limit, and no completion is ever dropped.
 - In a run of over 256 steps, each point of a chart is the highest level of several steps.
 
