@@ -4,6 +4,8 @@
 //
 // If one of these tests fails, don't update its digest. Keep the old behavior for saved setups, as
 // by putting the new one behind a new field of Setup.
+//
+// A script whose bursts are all urgent has to give the same trace (rule 12).
 import codec
 import json
 import random { Rng }
@@ -20,7 +22,7 @@ fn draw_limit(edit rng: Rng, bounds: Bounds) -> Limit? {
 }
 
 // A seed gives the same numbers in every release of Stet. Changing a draw changes the digests.
-fn draw_setup(edit rng: Rng, bounds: Bounds) -> Setup {
+fn draw_setup(edit rng: Rng, bounds: Bounds, urgent: Bool) -> Setup {
   var script = List<Burst>()
   for _ in 0..rng.between(1, bounds.bursts) {
     script.push(Burst {
@@ -28,6 +30,7 @@ fn draw_setup(edit rng: Rng, bounds: Bounds) -> Setup {
       count: rng.between(1, bounds.count),
       every: rng.below(2) * rng.between(1, bounds.gap),
       duration: rng.between(1, bounds.gap),
+      urgent,
     })
   }
 
@@ -45,10 +48,10 @@ fn draw_setup(edit rng: Rng, bounds: Bounds) -> Setup {
 }
 
 // Covers each step's JSON, and the cells that CSV and pages show for it.
-fn digest_of_traces(count: Int, bounds: Bounds) -> Text {
+fn digest_of_traces(count: Int, bounds: Bounds, urgent: Bool) -> Text {
   var rng = random.new(1), hash = Sha256()
   for _ in 0..count {
-    var simulation = Simulation(draw_setup(edit rng, bounds))
+    var simulation = Simulation(draw_setup(edit rng, bounds, urgent))
     while simulation.next() is some(step) {
       hash.add(json.encode(step))
       hash.add(Column.all.map(column => column.cell(step)).join(","))
@@ -60,20 +63,24 @@ fn digest_of_traces(count: Int, bounds: Bounds) -> Text {
 
 test "runs that are full of ties keep their traces" {
   bounds = Bounds { ring_size: 4, limit: 3, bursts: 6, count: 4, at: 3, gap: 3 }
-  expect digest_of_traces(300, bounds) == "fb2802d888b34b6bcae49f0d9d9456c1"
+  expect digest_of_traces(300, bounds, urgent: each(false, true))
+    == "fb2802d888b34b6bcae49f0d9d9456c1"
 }
 
 test "runs with long scripts keep their traces" {
   bounds = Bounds { ring_size: 64, limit: 32, bursts: 1_000, count: 3, at: 40, gap: 8 }
-  expect digest_of_traces(8, bounds) == "759bbe30f9f158b1c733ca02a1215907"
+  expect digest_of_traces(8, bounds, urgent: each(false, true))
+    == "759bbe30f9f158b1c733ca02a1215907"
 }
 
 test "runs with large rings, limits and bursts keep their traces" {
   bounds = Bounds { ring_size: 9_000, limit: 5_000, bursts: 4, count: 9_000, at: 5, gap: 4 }
-  expect digest_of_traces(12, bounds) == "e527e68afcfc72ec8982ed152cf11f54"
+  expect digest_of_traces(12, bounds, urgent: each(false, true))
+    == "e527e68afcfc72ec8982ed152cf11f54"
 }
 
 test "runs with long quiet stretches keep their traces" {
   bounds = Bounds { ring_size: 3, limit: 3, bursts: 3, count: 3, at: 2_000, gap: 400 }
-  expect digest_of_traces(6, bounds) == "086bac95caf8c3eec32b539c21f9f79f"
+  expect digest_of_traces(6, bounds, urgent: each(false, true))
+    == "086bac95caf8c3eec32b539c21f9f79f"
 }

@@ -49,7 +49,7 @@ fn number_in(text: Str) -> Int { text.to_int() else panic("it's a number") }
 type Few = Int where 1 <= it <= 6
 type Soon = Int where 0 <= it <= 12
 
-pub data DrawnBurst { at: Soon, count: Few, every: Soon, duration: Few }
+pub data DrawnBurst { at: Soon, count: Few, every: Soon, duration: Few, urgent: Bool }
 
 // A setup to generate. Its numbers are small, so that rings fill and operations tie, and its
 // indices start on either side of the wrap.
@@ -77,6 +77,7 @@ pub fn Drawn.setup(self) -> Setup {
       count: b.count,
       every: b.every,
       duration: b.duration,
+      urgent: b.urgent,
     }),
     start_limit: @start_limit,
     replay_limit: @replay_limit,

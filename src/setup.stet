@@ -24,6 +24,7 @@ pub data Burst {
   count: OperationCount = 1,
   every: Steps = 0,
   duration: PositiveSteps,
+  urgent: Bool = false,
 }
 
 pub Burst is Json

@@ -35,7 +35,7 @@ pub Step is Json
 // No script has an operation fall due after this step.
 const latest_due = max_steps * max_operations
 
-pub data Planned { due: Int where 0 <= it <= latest_due, duration: PositiveSteps }
+pub data Planned { due: Int where 0 <= it <= latest_due, duration: PositiveSteps, urgent: Bool }
 
 // Lists a script's operations by their numbers. Those that are due together keep the script's
 // order.
@@ -47,7 +47,8 @@ pub fn plan_of(script: Script) -> List<Planned> {
   var plan = List<Planned>()
   for burst in script {
     for i in 0..burst.count {
-      plan.push(Planned { due: burst.at + i * burst.every, duration: burst.duration })
+      due = burst.at + i * burst.every
+      plan.push(Planned { due, duration: burst.duration, urgent: burst.urgent })
     }
   }
 
@@ -69,7 +70,8 @@ pub type Simulation {
   pub readonly plan: List<Planned>,
   pub readonly now: Int = 0,  // The step that's next.
   due_count: Size = 0,
-  submitted_count: Size = 0,
+  urgent_waiting: Deque<Operation> = Deque(),
+  ordinary_waiting: Deque<Operation> = Deque(),
   submissions: Ring,
   in_flight: Heap<InFlight> = Heap(),
   pub readonly completions: Completions,
@@ -79,13 +81,20 @@ pub type Simulation {
   started: ProofOnly<List<Operation>> = proof_only([]),
 }
   claim @submissions.capacity == @setup.sq_size and @completions.ring.capacity == @setup.cq_size
-  claim @submitted_count <= @due_count <= @plan.size <= max_operations
+  claim @due_count <= @plan.size <= max_operations
   claim @plan.size == @setup.script.sum(burst => burst.count)
   claim @now >= 0
 
-  // Operations are submitted and started in the order of their numbers.
-  claim @submitted.size == @submitted_count
-  claim every i, operation in @submitted { operation == i }
+  // Each operation that's due is either waiting or submitted, once, and no other is.
+  claim @submitted.size + @urgent_waiting.size + @ordinary_waiting.size == @due_count
+  claim every operation: Operation {
+    @submitted.count_of(operation)
+        + @urgent_waiting.items().count_of(operation)
+        + @ordinary_waiting.items().count_of(operation)
+      == if operation < @due_count { 1 } else { 0 }
+  }
+
+  // Operations start in the order that they were submitted.
   claim @submitted == @started + @submissions.items()
 
   // Each head has moved once for each entry that was taken.
@@ -98,7 +107,7 @@ pub type Simulation {
   claim every operation: Operation {
     @in_flight.items().count(entry => entry.operation == operation)
         + @completions.completed.count_of(operation)
-      == if operation < @started.size { 1 } else { 0 }
+      == @started.count_of(operation)
   }
 
 // What the rows so far have listed.
@@ -134,8 +143,8 @@ spec fn Simulation.longest_wait(self) -> Int {
   if @completions.ring.used() > 0 { return (-@now).floor_mod(@setup.reap_every) }
   if @completions.backlog_depth() > 0 { return 0 }
   if @in_flight.size > 0 { return max(@in_flight.items()[0].completes - @now, 0) }
-  if @submissions.used() > 0 or @submitted_count == @plan.size { return 0 }
-  max(@plan[@submitted_count].due - @now, 0)
+  if @submissions.used() > 0 or @waiting() > 0 or @due_count == @plan.size { return 0 }
+  max(@plan[@due_count].due - @now, 0)
 }
 
 // A loose bound, whose only job is to fall with every step.
@@ -223,7 +232,7 @@ pub fn Simulation.next(edit self) -> Step? {
     completed,
     posted: replayed + posted,
     reaped,
-    waiting: @due_count - @submitted_count,
+    waiting: @waiting(),
     sq_head: @submissions.head,
     sq_tail: @submissions.tail,
     sq_used: @submissions.used(),
@@ -235,6 +244,8 @@ pub fn Simulation.next(edit self) -> Step? {
   }
 }
 
+fn Simulation.waiting(self) -> Int { @urgent_waiting.size + @ordinary_waiting.size }
+
 fn Simulation.is_finished(self) -> Bool {
   claim result == @history().is_complete(@setup)
 
@@ -244,7 +255,8 @@ fn Simulation.is_finished(self) -> Bool {
     prove @in_flight.items().count(other => other.operation == entry.operation) > 0
   }
 
-  @submitted_count == @plan.size
+  @due_count == @plan.size
+    and @waiting() == 0
     and @submissions.used() == 0
     and @in_flight.is_empty()
     and @completions.backlog_depth() == 0
@@ -340,21 +352,27 @@ fn Simulation.start(edit self) -> List<Operation> {
   started
 }
 
-// An operation that's due waits, in order, for room in the submission ring.
+// An operation that's due waits for room in the submission ring, in order among those of its kind.
+// Ordinary ones only get the room that urgent ones leave.
 fn Simulation.submit(edit self) -> List<Operation> {
   claim @submitted == old @submitted + result
   claim if result.is_empty() {
-    @submissions.is_full() or @submitted_count == @plan.size or @plan[@submitted_count].due > @now
+    @submissions.is_full()
+      or (@waiting() == 0 and (@due_count == @plan.size or @plan[@due_count].due > @now))
   }
 
-  while @due_count < @plan.size and @plan[@due_count].due <= @now { @due_count += 1 }
+  while @due_count < @plan.size and @plan[@due_count].due <= @now {
+    edit queue = if @plan[@due_count].urgent { @urgent_waiting } else { @ordinary_waiting }
+    queue.push_back(@due_count)
+    @due_count += 1
+  }
 
   var submitted = List<Operation>()
-  while @submitted_count < @due_count and not @submissions.is_full() {
-    @submissions.push(@submitted_count)
-    @submitted = proof_only(@submitted + [@submitted_count])
-    submitted.push(@submitted_count)
-    @submitted_count += 1
+  while not @submissions.is_full() {
+    operation = @urgent_waiting.pop_front() else @ordinary_waiting.pop_front() else break
+    @submissions.push(operation)
+    @submitted = proof_only(@submitted + [operation])
+    submitted.push(operation)
   }
 
   submitted

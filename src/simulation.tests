@@ -25,6 +25,33 @@ test "a script may be in any order, and a quick operation overtakes a slow one" 
   expect steps_of(Setup { ..small(), script }).flat_map(s => copy s.reaped) == [1, 0]
 }
 
+fn setup_for(sq_size: Int, script: List<Burst>) -> Setup {
+  Setup { name: "urgent", sq_size, cq_size: 16, script, reap_every: 1 }
+}
+
+test "urgent operations are submitted first, and each kind goes lowest number first" {
+  steps = steps_of(setup_for(1, [
+    Burst { count: 2, duration: 1 },
+    Burst { count: 2, duration: 1, urgent: true },
+    Burst { at: 1, duration: 1, urgent: true },
+  ]))
+  expect steps[..5].map(s => copy s.submitted) == [[2], [3], [4], [0], [1]]
+  expect steps[3..].map(s => copy s.reaped) == [[2], [3], [4], [0], [1]]
+}
+
+test "an urgent operation doesn't pass those that are already in the submission ring" {
+  script = [Burst { count: 6, duration: 1 }, Burst { at: 1, duration: 1, urgent: true }]
+  steps = steps_of(Setup { ..setup_for(4, script), start_limit: 1 })
+  expect steps[0].submitted == [0, 1, 2, 3] and steps[1].submitted == [6]
+  expect steps[1..8].map(s => copy s.started) == [[0], [1], [2], [3], [6], [4], [5]]
+}
+
+test "an ordinary operation waits for as long as urgent ones keep coming" {
+  script = [Burst { duration: 1 }, Burst { count: 500, every: 1, duration: 1, urgent: true }]
+  steps = steps_of(setup_for(1, script))
+  expect steps[..500].all(s => s.waiting == 1) and steps[500].submitted == [0]
+}
+
 test "every trace keeps the spec's four rules" (drawn: Drawn) {
   setup = drawn.setup()
   steps = steps_of(setup)
@@ -41,7 +68,7 @@ test "every trace keeps the spec's four rules" (drawn: Drawn) {
 
 // A slow model, which follows README.md's words with plain lists and counts that never wrap.
 fn model_trace(setup: Setup) -> List<Step> {
-  var durations = List<Int>(), steps = List<Step>()
+  var durations = List<Int>(), is_urgent = List<Bool>(), steps = List<Step>()
   var waiting = List<Size>(), sq = List<Size>(), cq = List<Size>(), backlog = List<Size>()
   var running = List<(Size, Int)>()  // Each operation, with the steps that it has left.
   var start_count = 0, reap_count = 0
@@ -76,9 +103,11 @@ fn model_trace(setup: Setup) -> List<Step> {
         if burst.at + i * burst.every != now { continue }
         waiting.push(durations.size)
         durations.push(burst.duration)
+        is_urgent.push(burst.urgent)
       }
     }
 
+    waiting = urgent_first(waiting, is_urgent)
     submitted = take_front(edit waiting, setup.sq_size - sq.size)
     sq.extend(submitted)
 
@@ -105,6 +134,11 @@ fn model_trace(setup: Setup) -> List<Step> {
   }
 
   steps
+}
+
+fn urgent_first(operations: [Size], is_urgent: [Bool]) -> List<Size> {
+  operations.filter(it => is_urgent[it]).sorted()
+    + operations.filter(it => not is_urgent[it]).sorted()
 }
 
 fn take_front(edit queue: List<Size>, most: Int) -> List<Size> {

@@ -55,6 +55,11 @@ def status_of(user, path):
         return error.code
 
 
+def read_back(setup):
+    """A burst that was sent without `urgent` is read back as not urgent."""
+    return {**setup, "script": [{"urgent": False, **burst} for burst in setup["script"]]}
+
+
 SMALL = {"name": "small", "sq_size": 4, "cq_size": 1, "script": [{"duration": 1}], "reap_every": 2}
 
 # This is at every limit: 1,000 bursts, 100,000 operations and 1,000,000 steps. Its indices wrap

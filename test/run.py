@@ -13,7 +13,7 @@ import os
 import time
 import urllib.parse
 
-from common import LARGEST, SMALL, User, server, status_of
+from common import LARGEST, SMALL, User, read_back, server, status_of
 
 
 def id_from(connection):
@@ -156,7 +156,7 @@ with server():
 # That server was killed, so the runs have to come from the disk.
 with server() as process:
     saved = ann.json(f"/api/runs/{largest['id']}")
-    assert saved["setup"] == LARGEST and saved["summary"] == largest["summary"]
+    assert saved["setup"] == read_back(LARGEST) and saved["summary"] == largest["summary"]
 
     check_the_csv_keeps_the_rules(ann, largest["id"])
     check_the_longest_list_fits_a_spreadsheet(ann)

@@ -5,7 +5,7 @@ import io
 import json
 import time
 
-from common import LARGEST, SMALL, User, server, status_of
+from common import LARGEST, SMALL, User, read_back, server, status_of
 
 # Each of its 100 runs has 100,000 operations and 900,001 steps.
 LONG_SWEEP = {
@@ -50,7 +50,7 @@ def check_a_flood_of_sweeps_holds_up_nobody_else(user, other):
 
 def check_the_largest_sweep(user, answer, first_summary):
     saved = user.json(f"/api/sweeps/{answer['id']}")
-    assert saved == {**answer, **LARGEST_SWEEP}
+    assert saved == {**answer, **LARGEST_SWEEP, "setup": read_back(LARGEST)}
     assert saved["results"][0]["summary"] == first_summary and saved["best"] == 0
     assert [result["summary"] is None for result in saved["results"]] == [False, True] * 50
 
