@@ -56,10 +56,11 @@ pub fn plan_of(script: Script) -> List<Planned> {
   plan
 }
 
-data InFlight { completes: Int, operation: Operation }
+data InFlight { completes: Int, urgent: Bool, operation: Operation }
 
+// Urgency only breaks a tie, so nothing in flight is hurried.
 fn completes_first(a: InFlight, b: InFlight) -> Bool {
-  (a.completes, a.operation) < (b.completes, b.operation)
+  (a.completes, not a.urgent, a.operation) < (b.completes, not b.urgent, b.operation)
 }
 
 // No run gets to this step, so a step's number can't overflow.
@@ -343,8 +344,8 @@ fn Simulation.start(edit self) -> List<Operation> {
   var started = List<Operation>()
   while allows_more(@setup.start_limit, started.size) {
     operation = @submissions.pop() else break
-    completes = @now + @plan[operation].duration
-    @in_flight.push(InFlight { completes, operation }, completes_first)
+    Planned { duration, urgent, .. } = @plan[operation]
+    @in_flight.push(InFlight { completes: @now + duration, urgent, operation }, completes_first)
     @started = proof_only(@started + [operation])
     started.push(operation)
   }

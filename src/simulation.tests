@@ -52,6 +52,25 @@ test "an ordinary operation waits for as long as urgent ones keep coming" {
   expect steps[..500].all(s => s.waiting == 1) and steps[500].submitted == [0]
 }
 
+test "of those that complete in the same step, an urgent one gets the ring's free place" {
+  script = [Burst { count: 2, duration: 3 }, Burst { at: 1, duration: 2, urgent: true }]
+  steps = steps_of(Setup { ..setup_for(4, script), cq_size: 1 })
+  expect steps[4].completed == [2, 0, 1] and steps[4].posted == [2] and steps[4].spilled == 2
+  expect steps[5..].map(s => copy s.reaped) == [[2], [0], [1]]
+}
+
+test "an urgent completion doesn't jump the backlog, even if the ring has room" {
+  script = [Burst { count: 4, duration: 1 }, Burst { at: 1, duration: 1, urgent: true }]
+  steps = steps_of(Setup { ..setup_for(8, script), cq_size: 2, replay_limit: 1 })
+  expect steps[3].completed == [4] and steps[3].spilled == 1 and steps[3].cq_used == 1
+  expect steps.flat_map(s => copy s.reaped) == [0, 1, 2, 3, 4]
+}
+
+test "an urgent operation takes its whole time in flight" {
+  script = [Burst { duration: 3, urgent: true }, Burst { duration: 2 }]
+  expect steps_of(setup_for(2, script))[3..5].map(s => copy s.completed) == [[1], [0]]
+}
+
 test "every trace keeps the spec's four rules" (drawn: Drawn) {
   setup = drawn.setup()
   steps = steps_of(setup)
@@ -86,7 +105,7 @@ fn model_trace(setup: Setup) -> List<Step> {
     cq.extend(posted)
 
     for edit entry in running { entry.1 -= 1 }
-    completed = running.filter(entry => entry.1 == 0).map(entry => entry.0).sorted()
+    completed = urgent_first(running.filter(entry => entry.1 == 0).map(entry => entry.0), is_urgent)
     running.retain(entry => entry.1 > 0)
     var spilling = copy completed
     direct = take_front(edit spilling, if backlog.is_empty() { setup.cq_size - cq.size } else { 0 })
