@@ -48,23 +48,30 @@ From a shell:
 | `name` | What the run is called |
 | `sq_size`, `cq_size` | How many entries the submission ring and the completion ring hold |
 | `first_index` | Where each head and tail starts, 0 by default. Try 4294967290 to see them wrap |
-| `script` | A list of bursts. Each has `count` operations (1), `every` steps apart (0), from step `at` on (0). Each operation takes `duration` steps |
+| `script` | A list of bursts. Each has `count` operations (1), `every` steps apart (0), from step `at` on (0). Each operation takes `duration` steps. A burst may be `urgent` (false) |
 | `reap_every` | The consumer reaps in each step that's a multiple of this |
 | `reap_limit`, `replay_limit`, `start_limit` | The most that one step reaps, replays or starts. There's no limit by default |
 
-Operations are numbered from 0 as they fall due, and ties keep the script's order. In each step:
+Operations are numbered from 0 as they fall due, urgent or not, and ties keep the script's order. In
+each step:
 
 1. The consumer **reaps** the completion ring, if it's time to.
 2. The backlog is **replayed** into that ring, oldest first, while there's room.
-3. Operations whose time is up **complete**, lowest number first. Each is posted if the backlog is
-   empty and the ring has room, and otherwise spills to the backlog.
+3. Operations whose time is up **complete**. Each is posted if the backlog is empty and the ring has
+   room, and otherwise spills to the backlog.
 4. Operations leave the submission ring and **start**.
-5. Operations that are due are **submitted**, or wait in order for room.
+5. Operations that are due are **submitted**, or wait for room.
+
+In stages 3 and 5, the operations of bursts with `"urgent": true` go first, and each kind goes
+lowest number first. So ordinary ones may wait for as long as urgent ones keep coming. An urgent
+operation doesn't pass anything that's already in a ring or the backlog, and isn't hurried in
+flight.
 
 The run ends when everything has been reaped. A row of the trace lists the operations that were
-`submitted`, `started`, `completed`, `posted` and `reaped` in that step, which CSV writes as in
-`#4 #7..9`. It counts those that were `spilled` and `replayed`, and then gives the state at the
-step's end: `waiting`, `in_flight`, `backlog`, and each ring's head, tail and entries used.
+`submitted`, `started`, `completed`, `posted` and `reaped` in that step, in the order that it
+happened, which CSV writes as in `#7..9 #4`. It counts those that were `spilled` and `replayed`, and
+then gives the state at the step's end: `waiting` (urgent or not), `in_flight`, `backlog`, and each
+ring's head, tail and entries used.
 
 A spreadsheet keeps 32,767 characters of a cell. So in CSV a longer list goes on in further rows,
 which have the same `step` and leave the other numbers blank.

@@ -1465,3 +1465,120 @@ test "a form waits for a long sweep, and comes back if it's sent again meanwhile
     expect second.status() == 429 and sweep_fields_in(second.body) == form.fields
   })
 }
+
+// Operation 6 falls due while four bulk ones are waiting to be submitted.
+const mixed_script = `[{"count": 6, "duration": 2}, {"at": 1, "duration": 2, "urgent": true}]`
+
+fn mixed() -> Text {
+  "\{\"name\":\"mixed\",\"sq_size\":2,\"cq_size\":16,\"reap_every\":1,\"script\":{mixed_script}\}"
+}
+
+fn served_steps(client: TestClient, id: Str) -> List<Step> {
+  json.decode<List<Step>>(client.get("/api/runs/{id}/trace").json_at("steps"))
+}
+
+test "an urgent operation passes the bulk ones that wait, and the trace shows that order"
+    with scenarios {
+  with_server(() => {
+    ann = sign_up("ann")
+    run = ann.post("/api/runs", mixed())
+    expect run.int_at("summary.steps") == 8 and run.int_at("summary.latency.total.max") == 7
+
+    id = run.text_at("id")
+    steps = served_steps(ann, id)
+    expect steps[..4].map(step => copy step.submitted) == [[0, 1], [6, 2], [3, 4], [5]]
+    expect steps[..4].map(step => step.waiting) == [4, 3, 1, 0]
+    expect steps[4].completed == [6, 2] and steps[4].posted == [6, 2] and steps[5].reaped == [6, 2]
+
+    row = open_in_a_spreadsheet(ann.get("/api/runs/{id}/trace.csv").body)[4]
+    expect row[Int(Column.completed)] == "#6 #2" and row[Int(Column.posted)] == "#6 #2"
+    expect table_rows_in(ann.get("/runs/{id}").body).has(row)
+  })
+}
+
+test "a burst that says it isn't urgent waits its turn" with scenarios {
+  with_server(() => {
+    ann = sign_up("ann")
+    run = ann.post("/api/runs", mixed().replace("true", "false"))
+    expect run.int_at("summary.latency.total.max") == 6
+    steps = served_steps(ann, run.text_at("id"))
+    expect steps[3].submitted == [6] and steps[7].reaped == [6]
+  })
+}
+
+fn burst_with_urgent(value: Str) -> Text {
+  burst.replace(`"duration":3`, "\"duration\":3,\"urgent\":{value}")
+}
+
+test "a script that's all urgent has the trace that it has without" with scenarios {
+  with_server(() => {
+    ann = sign_up("ann")
+    urgent = served_steps(ann, ann.post("/api/runs", burst_with_urgent("true")).text_at("id"))
+    expect urgent.size == 26
+    expect urgent == served_steps(ann, ann.post("/api/runs", burst).text_at("id"))
+  })
+}
+
+test "`urgent` is refused unless it's true or false, wherever a script is sent" with scenarios {
+  with_server(() => {
+    ann = sign_up("ann")
+    for value in ["1", `"yes"`, `"true"`, "null"] {
+      run = ann.post("/api/runs", burst_with_urgent(value))
+      expect run.status() == 400 and run.text_at("field") == "script[0].urgent"
+
+      sweep = ann.post("/api/sweeps", sweep_of(sizes_and_reaps, setup: burst_with_urgent(value)))
+      expect sweep.status() == 400 and sweep.text_at("field") == "setup.script[0].urgent"
+
+      script = mixed_script.replace("true", value)
+      page = ann.post("/runs", form_for("bad", script), :form)
+      expect page.status() == 400 and page.contains("[1].urgent") and page.contains(script)
+    }
+
+    expect stored_rows("runs").is_empty() and stored_rows("sweeps").is_empty()
+  })
+}
+
+// Sends the form for a new run, and returns the run's id.
+fn run_from_form(client: TestClient, fields: Map<Text, Text>) -> Text {
+  client.post("/runs", form_body(fields), :form).header("location").trim_prefix("/runs/")
+}
+
+test "a burst that's typed as urgent stays so through a restart, a sweep and its cell's form"
+    with scenarios {
+  with_server(() => {
+    ann = sign_up("ann")
+    expected = served_steps(ann, ann.post("/api/runs", mixed()).text_at("id"))
+    home = ann.get("/").body
+    expect between(home, "</textarea>", "<button>").contains(`<code>"urgent": true</code>`)
+
+    var typed = fields_in(home) else panic("the home page has the form")
+    for (name, value) in [
+      ("sq_size", "2"),
+      ("cq_size", "16"),
+      ("first_index", "0"),
+      ("reap_every", "1"),
+      ("reap_limit", ""),
+      ("script", mixed_script),
+    ] {
+      typed[name] = value
+    }
+
+    id = run_from_form(ann, typed)
+    kill()
+    start([])
+    expect served_steps(ann, id) == expected
+    saved = ann.get("/api/runs/{id}")
+    expect saved.json_at("setup.script.0.urgent") == "false"
+    expect saved.json_at("setup.script.1.urgent") == "true"
+
+    asked = ann.post("/runs/{id}/sweeps", "first_field=sq_size&first_values=1,2,8", :form)
+    sweep = ann.get("/api{asked.header("location")}")
+    expect sweep.json_at("setup") == saved.json_at("setup")
+    expect column_of(sweep, "summary.steps") == "11 8 6"
+    expect column_of(sweep, "summary.latency.total.max") == "10 7 4"
+
+    cell = grid_in(page_of(ann, sweep))[1][0]
+    filled = fields_in(ann.get(cell.link).body) else panic("a cell leads to the form")
+    expect served_steps(ann, run_from_form(ann, filled)) == expected
+  })
+}

@@ -92,6 +92,9 @@ pub fn SetupForm.html(self) -> Html {
       <textarea name="script" aria-label="Script" rows="9" spellcheck="false">{@script}</textarea>
       <p>Each line of the script submits <code>count</code> operations, <code>every</code> steps apart,
       from step <code>at</code> on. Each takes <code>duration</code> steps once it has started.</p>
+      <p>With <code>"urgent": true</code>, a line's operations are submitted ahead of ordinary ones that
+      are waiting, and complete first among those of the same step. They don't pass anything that's
+      already in a ring or the backlog.</p>
       <button>Simulate</button>
     </div>
     </form>
