@@ -56,11 +56,17 @@ pub fn plan_of(script: Script) -> List<Planned> {
   plan
 }
 
-data InFlight { completes: Int, urgent: Bool, operation: Operation }
+// An urgent operation's rank is its number, and ordinary ones rank after all of those. A separate
+// field for urgency would make the heap slower.
+data InFlight { completes: Int, rank: Size }
+
+fn InFlight.operation(self) -> Operation {
+  if @rank < max_operations { @rank } else { @rank - max_operations }
+}
 
 // Urgency only breaks a tie, so nothing in flight is hurried.
 fn completes_first(a: InFlight, b: InFlight) -> Bool {
-  (a.completes, not a.urgent, a.operation) < (b.completes, not b.urgent, b.operation)
+  (a.completes, a.rank) < (b.completes, b.rank)
 }
 
 // No run gets to this step, so a step's number can't overflow.
@@ -106,7 +112,7 @@ pub type Simulation {
   claim @in_flight.size == @started.size - @completions.completed.size
   claim every entry in @in_flight.items() { entry.completes <= @now + max_steps }
   claim every operation: Operation {
-    @in_flight.items().count(entry => entry.operation == operation)
+    @in_flight.items().count(entry => entry.operation() == operation)
         + @completions.completed.count_of(operation)
       == @started.count_of(operation)
   }
@@ -253,7 +259,7 @@ fn Simulation.is_finished(self) -> Bool {
   // An operation that's in flight hasn't completed.
   prove if @completions.completed.size < @started.size { not @history().is_complete(@setup) } by {
     entry = @in_flight.items()[0]
-    prove @in_flight.items().count(other => other.operation == entry.operation) > 0
+    prove @in_flight.items().count(other => other.operation() == entry.operation()) > 0
   }
 
   @due_count == @plan.size
@@ -327,9 +333,9 @@ fn Simulation.complete(edit self) -> Completed {
 
   var completed = Completed {}
   while @in_flight.peek() is some(first) and first.completes <= @now {
-    done = @in_flight.pop(completes_first) else panic("the heap has a first entry")
-    completed.operations.push(done.operation)
-    if @completions.complete(done.operation) is :posted { completed.posted.push(done.operation) }
+    done = (@in_flight.pop(completes_first) else panic("the heap has a first entry")).operation()
+    completed.operations.push(done)
+    if @completions.complete(done) is :posted { completed.posted.push(done) }
   }
 
   completed
@@ -345,7 +351,8 @@ fn Simulation.start(edit self) -> List<Operation> {
   while allows_more(@setup.start_limit, started.size) {
     operation = @submissions.pop() else break
     Planned { duration, urgent, .. } = @plan[operation]
-    @in_flight.push(InFlight { completes: @now + duration, urgent, operation }, completes_first)
+    rank = if urgent { operation } else { max_operations + operation }
+    @in_flight.push(InFlight { completes: @now + duration, rank }, completes_first)
     @started = proof_only(@started + [operation])
     started.push(operation)
   }
@@ -369,8 +376,9 @@ fn Simulation.submit(edit self) -> List<Operation> {
   }
 
   var submitted = List<Operation>()
-  while not @submissions.is_full() {
-    operation = @urgent_waiting.pop_front() else @ordinary_waiting.pop_front() else break
+  while @waiting() > 0 and not @submissions.is_full() {
+    operation =
+      @urgent_waiting.pop_front() else @ordinary_waiting.pop_front() else panic("one is waiting")
     @submissions.push(operation)
     @submitted = proof_only(@submitted + [operation])
     submitted.push(operation)
