@@ -4,7 +4,7 @@ import json { Json }
 import ./completions { Completions }
 import ./ring { Operation, Ring }
 import ./setup { Limit, max_operations, max_steps, PositiveSteps, Script, Setup }
-import ./trace_rules { History, index_after, may_follow }
+import ./trace_rules { History, index_after, may_follow, shows_the_backlog, shows_the_rings }
 
 // One row of a trace: what happened in a step, and how things stood at its end.
 pub data Step {
@@ -230,7 +230,7 @@ pub fn Simulation.next(edit self) -> Step? {
   submitted = @submit()
   @now += 1
 
-  Step {
+  row = Step {
     step: @now - 1,
     submitted,
     started,
@@ -249,6 +249,12 @@ pub fn Simulation.next(edit self) -> Step? {
     cq_used: @completions.ring.used(),
     backlog: @completions.backlog_depth(),
   }
+
+  prove @history() == (old self).history().with_row(row)
+  prove shows_the_rings(row, @setup, @history())
+  prove shows_the_backlog(row, @setup, (old self).history())
+  prove (old self).history().with_row(row).is_in_order()
+  row
 }
 
 fn Simulation.waiting(self) -> Int { @urgent_waiting.size + @ordinary_waiting.size }
@@ -260,6 +266,9 @@ fn Simulation.is_finished(self) -> Bool {
   prove if @completions.completed.size < @started.size { not @history().is_complete(@setup) } by {
     entry = @in_flight.items()[0]
     prove @in_flight.items().count(other => other.operation() == entry.operation()) > 0
+    prove @completions.completed.count_of(entry.operation()) < @started.count_of(entry.operation())
+    prove @started.count_of(entry.operation()) <= 1 and entry.operation() < @plan.size
+    prove @completions.completed.count_of(entry.operation()) == 0
   }
 
   @due_count == @plan.size

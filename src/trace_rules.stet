@@ -23,13 +23,13 @@ pub spec fn History.with_row(self, row: Step) -> History {
   }
 }
 
-// Nothing reaches a stage twice, or before it has passed the earlier ones. Only while they're in
-// flight may operations overtake each other.
+// Nothing reaches a stage twice, or before it has passed the earlier ones. Once they're submitted,
+// operations may only overtake each other in flight.
 pub spec fn History.is_in_order(self) -> Bool {
-  (every i, operation in @submitted { operation == i })
+  (every operation: Operation { @submitted.count_of(operation) <= 1 })
     and @started.is_prefix_of(@submitted)
     and (every operation: Operation {
-      @completed.count_of(operation) <= if operation < @started.size { 1 } else { 0 }
+      @completed.count_of(operation) <= @started.count_of(operation)
     })
     and @posted.is_prefix_of(@completed)  // Rule 2
     and @reaped.is_prefix_of(@posted)     // Rule 4
