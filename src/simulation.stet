@@ -3,8 +3,11 @@
 import json { Json }
 import ./completions { Completions }
 import ./ring { Operation, Ring }
-import ./setup { Limit, max_operations, max_steps, PositiveSteps, Script, Setup }
-import ./trace_rules { History, index_after, may_follow, shows_the_backlog, shows_the_rings }
+import ./setup { Burst, Limit, max_operations, max_steps, PositiveSteps, Script, Setup }
+import ./trace_rules {
+  History, index_after, may_follow, shows_the_backlog, shows_the_rings, shows_urgency,
+  submits_in_turn, leaves_no_urgent_behind, take_turns, goes_before,
+}
 
 // One row of a trace: what happened in a step, and how things stood at its end.
 pub data Step {
@@ -37,16 +40,33 @@ const latest_due = max_steps * max_operations
 
 pub data Planned { due: Int where 0 <= it <= latest_due, duration: PositiveSteps, urgent: Bool }
 
+spec fn is_by_due(plan: [Planned]) -> Bool {
+  every i in 0..plan.size {
+    every j in 0..i { plan[j].due <= plan[i].due }
+  }
+}
+
+spec fn urgent_count(bursts: [Burst]) -> Int {
+  bursts.sum(burst => if burst.urgent { burst.count } else { 0 })
+}
+
 // Lists a script's operations by their numbers. Those that are due together keep the script's
 // order.
 pub fn plan_of(script: Script) -> List<Planned> {
   claim result.size == script.sum(burst => burst.count)
+  claim result.count(planned => planned.urgent) == urgent_count(script)
+  claim is_by_due(result)
   claim never panics
   claim terminates
 
   var plan = List<Planned>()
-  for burst in script {
+  for at, burst in script {
+    invariant plan.count(planned => planned.urgent) == urgent_count(script[..at])
+
     for i in 0..burst.count {
+      invariant plan.count(planned => planned.urgent)
+        == urgent_count(script[..at]) + if burst.urgent { i } else { 0 }
+
       due = burst.at + i * burst.every
       plan.push(Planned { due, duration: burst.duration, urgent: burst.urgent })
     }
@@ -67,6 +87,16 @@ fn InFlight.operation(self) -> Operation {
 // Urgency only breaks a tie, so nothing in flight is hurried.
 fn completes_first(a: InFlight, b: InFlight) -> Bool {
   (a.completes, a.rank) < (b.completes, b.rank)
+}
+
+// Whether a queue has only operations of one kind that are among the first `due_count`, in order.
+spec fn is_queue_of(queue: [Operation], urgent: Bool, due_count: Int, plan: [Planned]) -> Bool {
+  (every operation in queue {
+    operation < due_count <= plan.size and plan[operation].urgent == urgent
+  })
+    and every i in 0..queue.size {
+      every j in 0..i { queue[j] < queue[i] }
+    }
 }
 
 // No run gets to this step, so a step's number can't overflow.
@@ -91,6 +121,10 @@ pub type Simulation {
   claim @due_count <= @plan.size <= max_operations
   claim @plan.size == @setup.script.sum(burst => burst.count)
   claim @now >= 0
+  claim @plan == plan_of(@setup.script) and is_by_due(@plan)
+  claim every operation in 0..@due_count { @plan[operation].due <= @now }
+  claim is_queue_of(@urgent_waiting.items(), true, @due_count, @plan)
+  claim is_queue_of(@ordinary_waiting.items(), false, @due_count, @plan)
 
   // Each operation that's due is either waiting or submitted, once, and no other is.
   claim @submitted.size + @urgent_waiting.size + @ordinary_waiting.size == @due_count
@@ -253,6 +287,7 @@ pub fn Simulation.next(edit self) -> Step? {
   prove @history() == (old self).history().with_row(row)
   prove shows_the_rings(row, @setup, @history())
   prove shows_the_backlog(row, @setup, (old self).history())
+  prove shows_urgency(row, @setup, @history())
   prove (old self).history().with_row(row).is_in_order()
   row
 }
@@ -373,6 +408,8 @@ fn Simulation.start(edit self) -> List<Operation> {
 // Ordinary ones only get the room that urgent ones leave.
 fn Simulation.submit(edit self) -> List<Operation> {
   claim @submitted == old @submitted + result
+  claim submits_in_turn(result, @submitted, @now, @setup.sq_size, @submissions.used(), @plan)
+  claim leaves_no_urgent_behind(result, @submitted, @now, @plan)
   claim if result.is_empty() {
     @submissions.is_full()
       or (@waiting() == 0 and (@due_count == @plan.size or @plan[@due_count].due > @now))
@@ -386,11 +423,27 @@ fn Simulation.submit(edit self) -> List<Operation> {
 
   var submitted = List<Operation>()
   while @waiting() > 0 and not @submissions.is_full() {
+    invariant take_turns(submitted, @plan)
+    invariant every sent in submitted { sent < @due_count }
+    invariant every sent in submitted {
+      every left in @urgent_waiting.items() { goes_before(sent, left, @plan) }
+    }
+
+    invariant every sent in submitted {
+      every left in @ordinary_waiting.items() { goes_before(sent, left, @plan) }
+    }
+
     operation =
       @urgent_waiting.pop_front() else @ordinary_waiting.pop_front() else panic("one is waiting")
     @submissions.push(operation)
     @submitted = proof_only(@submitted + [operation])
     submitted.push(operation)
+  }
+
+  prove every left: Operation {
+    if left < @plan.size and @plan[left].due <= @now and @submitted.count_of(left) == 0 {
+      @urgent_waiting.items().has(left) or @ordinary_waiting.items().has(left)
+    }
   }
 
   submitted

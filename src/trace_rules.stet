@@ -1,8 +1,9 @@
 // What has to be true of a trace. These rules look only at a setup and its rows, as someone who
-// downloaded them could, and share no code with the simulation that they judge.
+// downloaded them could. All that they share with the simulation that they judge is `plan_of`,
+// which numbers a script's operations.
 import ./ring { Operation }
 import ./setup { Setup }
-import ./simulation { Step }
+import ./simulation { plan_of, Planned, Step }
 
 // The operations that some rows have listed under each stage, in order.
 pub spec data History {
@@ -69,12 +70,73 @@ pub spec fn shows_the_backlog(row: Step, setup: Setup, earlier: History) -> Bool
     and (row.spilled == 0 or row.replayed < backlog or row.cq_used == setup.cq_size)
 }
 
+// Urgent operations go before ordinary ones, and each kind goes lowest number first.
+pub spec fn goes_before(a: Int, b: Int, plan: [Planned]) -> Bool {
+  0 <= a < plan.size
+    and 0 <= b < plan.size
+    and if plan[a].urgent == plan[b].urgent { a < b } else { plan[a].urgent }
+}
+
+pub spec fn take_turns(operations: [Operation], plan: [Planned]) -> Bool {
+  every i in 0..operations.size {
+    every j in 0..i { goes_before(operations[j], operations[i], plan) }
+  }
+}
+
+spec fn is_due(operation: Int, step: Int, plan: [Planned]) -> Bool {
+  0 <= operation < plan.size and plan[operation].due <= step
+}
+
+// A step submits operations that are due, in their turns. One is left waiting only if the ring is
+// full and those all go before it. `so_far` includes this step's.
+pub spec fn submits_in_turn(
+  submitted: [Operation],
+  so_far: [Operation],
+  step: Int,
+  sq_size: Int,
+  sq_used: Int,
+  plan: [Planned],
+) -> Bool {
+  opaque
+
+  take_turns(submitted, plan)
+    and (every operation in submitted { is_due(operation, step, plan) })
+    and every left: Operation {
+      if is_due(left, step, plan) and so_far.count_of(left) == 0 {
+        sq_used == sq_size and every operation in submitted { goes_before(operation, left, plan) }
+      }
+    }
+}
+
+// Rule 11. If a step submits an ordinary operation, no urgent one that's due is left unsubmitted.
+pub spec fn leaves_no_urgent_behind(
+  submitted: [Operation],
+  so_far: [Operation],
+  step: Int,
+  plan: [Planned],
+) -> Bool {
+  opaque
+
+  (every operation in submitted { operation < plan.size and plan[operation].urgent })
+    or every operation: Operation {
+      if is_due(operation, step, plan) and plan[operation].urgent { so_far.count_of(operation) > 0 }
+    }
+}
+
+// `history` includes the row.
+pub spec fn shows_urgency(row: Step, setup: Setup, history: History) -> Bool {
+  plan = plan_of(setup.script)
+  submits_in_turn(row.submitted, history.submitted, row.step, setup.sq_size, row.sq_used, plan)
+    and leaves_no_urgent_behind(row.submitted, history.submitted, row.step, plan)
+}
+
 // Whether a row may come after rows that have this history.
 pub spec fn may_follow(row: Step, setup: Setup, earlier: History) -> Bool {
   history = earlier.with_row(row)
   history.is_in_order()
     and shows_the_rings(row, setup, history)
     and shows_the_backlog(row, setup, earlier)
+    and shows_urgency(row, setup, history)
     and row.in_flight == history.started.size - history.completed.size
 }
 
@@ -99,7 +161,7 @@ pub spec fn ends_a_trace(rows: [Step], setup: Setup, earlier: History, number: I
     and ends_a_trace(rows[1..], setup, earlier.with_row(row), number + 1)
 }
 
-// Whether the rows keep rules 1 to 4, with none left out and none added after the last reap.
+// Whether the rows keep rules 1 to 4 and 11, with none left out and none added after the last reap.
 pub spec fn is_whole_trace(rows: [Step], setup: Setup) -> Bool {
   nothing = History { submitted: [], started: [], completed: [], posted: [], reaped: [] }
   ends_a_trace(rows, setup, nothing, 0)
