@@ -84,6 +84,10 @@ fn InFlight.operation(self) -> Operation {
   if @rank < max_operations { @rank } else { @rank - max_operations }
 }
 
+spec fn InFlight.is_ranked_by(self, plan: [Planned]) -> Bool {
+  @operation() < plan.size and plan[@operation()].urgent == (@rank < max_operations)
+}
+
 // Urgency only breaks a tie, so nothing in flight is hurried.
 fn completes_first(a: InFlight, b: InFlight) -> Bool {
   (a.completes, a.rank) < (b.completes, b.rank)
@@ -150,6 +154,10 @@ pub type Simulation {
         + @completions.completed.count_of(operation)
       == @started.count_of(operation)
   }
+
+  // Nothing in flight is overdue, so those that complete in a step leave the heap by their ranks.
+  claim is_heap(@in_flight.items(), completes_first)
+  claim every entry in @in_flight.items() { entry.completes >= @now and entry.is_ranked_by(@plan) }
 
 // What the rows so far have listed.
 pub spec fn Simulation.history(self) -> History {
@@ -367,6 +375,8 @@ fn Simulation.complete(edit self) -> Completed {
       and (@in_flight.is_empty() or @in_flight.items()[0].completes > @now)
   }
 
+  claim take_turns(result.operations, @plan)
+  claim every entry in @in_flight.items() { entry.completes > @now }
   claim result.posted.is_prefix_of(result.operations)
   claim result.posted.size
     == if old @completions.backlog_depth() > 0 {
@@ -377,16 +387,34 @@ fn Simulation.complete(edit self) -> Completed {
 
   var completed = Completed {}
   while @in_flight.peek() is some(first) and first.completes <= @now {
+    invariant is_heap(@in_flight.items(), completes_first)
+    invariant take_turns(completed.operations, @plan)
+    invariant every earlier in completed.operations {
+      every entry in @in_flight.items() {
+        if entry.completes <= @now { goes_before(earlier, entry.operation(), @plan) }
+      }
+    }
+
+    proof heap_root_is_minimum(@in_flight.items(), completes_first)
+    spec before = @in_flight.items()
     done = (@in_flight.pop(completes_first) else panic("the heap has a first entry")).operation()
+    prove @started.count_of(done) <= 1 by { prove @submitted.count_of(done) <= 1 }
+    prove before.count(entry => entry.operation() == done) <= 1
+    prove before.count(entry => entry.operation() == done)
+      == @in_flight.items().count(entry => entry.operation() == done) + 1
+    prove every entry in @in_flight.items() { entry.operation() != done }
     completed.operations.push(done)
     if @completions.complete(done) is :posted { completed.posted.push(done) }
   }
 
+  proof heap_root_is_minimum(@in_flight.items(), completes_first)
   completed
 }
 
 fn Simulation.start(edit self) -> List<Operation> {
   require @now < out_of_reach
+  proved require every entry in @in_flight.items() { entry.completes > @now }
+  claim every entry in @in_flight.items() { entry.completes > @now }
   claim @started == old @started + result
   claim result.is_empty() == (old @submissions.used() == 0)
   claim if result.is_empty() { @in_flight.items() == (old @in_flight).items() }

@@ -128,6 +128,7 @@ pub spec fn shows_urgency(row: Step, setup: Setup, history: History) -> Bool {
   plan = plan_of(setup.script)
   submits_in_turn(row.submitted, history.submitted, row.step, setup.sq_size, row.sq_used, plan)
     and leaves_no_urgent_behind(row.submitted, history.submitted, row.step, plan)
+    and take_turns(row.completed, plan)
 }
 
 // Whether a row may come after rows that have this history.
