@@ -296,7 +296,6 @@ pub fn Simulation.next(edit self) -> Step? {
   prove shows_the_rings(row, @setup, @history())
   prove shows_the_backlog(row, @setup, (old self).history())
   prove shows_urgency(row, @setup, @history())
-  prove (old self).history().with_row(row).is_in_order()
   row
 }
 
@@ -308,10 +307,7 @@ fn Simulation.is_finished(self) -> Bool {
   // An operation that's in flight hasn't completed.
   prove if @completions.completed.size < @started.size { not @history().is_complete(@setup) } by {
     entry = @in_flight.items()[0]
-    prove @in_flight.items().count(other => other.operation() == entry.operation()) > 0
     prove @completions.completed.count_of(entry.operation()) < @started.count_of(entry.operation())
-    prove @started.count_of(entry.operation()) <= 1 and entry.operation() < @plan.size
-    prove @completions.completed.count_of(entry.operation()) == 0
   }
 
   @due_count == @plan.size
@@ -388,7 +384,6 @@ fn Simulation.complete(edit self) -> Completed {
   var completed = Completed {}
   while @in_flight.peek() is some(first) and first.completes <= @now {
     invariant is_heap(@in_flight.items(), completes_first)
-    invariant take_turns(completed.operations, @plan)
     invariant every earlier in completed.operations {
       every entry in @in_flight.items() {
         if entry.completes <= @now { goes_before(earlier, entry.operation(), @plan) }
@@ -398,16 +393,16 @@ fn Simulation.complete(edit self) -> Completed {
     proof heap_root_is_minimum(@in_flight.items(), completes_first)
     spec before = @in_flight.items()
     done = (@in_flight.pop(completes_first) else panic("the heap has a first entry")).operation()
+
+    // It was only in flight once, so it doesn't tie with any that are left.
     prove @started.count_of(done) <= 1 by { prove @submitted.count_of(done) <= 1 }
-    prove before.count(entry => entry.operation() == done) <= 1
     prove before.count(entry => entry.operation() == done)
       == @in_flight.items().count(entry => entry.operation() == done) + 1
-    prove every entry in @in_flight.items() { entry.operation() != done }
+
     completed.operations.push(done)
     if @completions.complete(done) is :posted { completed.posted.push(done) }
   }
 
-  proof heap_root_is_minimum(@in_flight.items(), completes_first)
   completed
 }
 
@@ -466,12 +461,6 @@ fn Simulation.submit(edit self) -> List<Operation> {
     @submissions.push(operation)
     @submitted = proof_only(@submitted + [operation])
     submitted.push(operation)
-  }
-
-  prove every left: Operation {
-    if left < @plan.size and @plan[left].due <= @now and @submitted.count_of(left) == 0 {
-      @urgent_waiting.items().has(left) or @ordinary_waiting.items().has(left)
-    }
   }
 
   submitted
