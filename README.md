@@ -16,7 +16,7 @@ that it answers to.
 
 **If you host it, anyone who can reach it can make many accounts,** 600 at once from one address.
 Each account counts as one user, with its own turns and limits, so one person with many can crowd
-out the rest. An account can store about 35 MB in memory, so some six fill a server with 256 MB,
+out the rest. An account can store about 40 MB in memory, so five or six fill a server with 256 MB,
 and then nobody can save anything. Let only people whom you trust reach it.
 
 From a shell:
@@ -119,9 +119,16 @@ The rules' numbers are those in NOTES.md.
   and reaped exactly once (rule 3).
 - The consumer sees completions in the order they were posted (rule 4).
 - A row's `spilled`, `replayed`, `backlog`, `in_flight` and entries used agree with the lists.
+- No ordinary operation is submitted in a step that leaves an urgent one waiting (rule 11). Nothing is
+  submitted before it's due, and one that's due is left waiting only if the ring is full.
+- Of the operations that are due, urgent ones are submitted first, and each kind goes lowest number
+  first. Those that complete in one step do so in that order too.
+- Operations start in the order that they were submitted, urgent or not.
 
-Those proofs don't say in which step each thing happens, or what `waiting` is. That's only tested,
-by comparing generated setups with a plain model.
+Those proofs take each operation's number, due step and urgency from the simulator's own list, which
+is proved to be in the order that they fall due, and to have as many urgent ones as the script. They
+don't say which burst an operation comes from, in which step it starts, completes, is replayed or is
+reaped, or what `waiting` is. That's only tested, by comparing generated setups with a plain model.
 
 **Proved of a download:** it plays that trace's rows in order, and finishes only if it has played
 all of them. Passing each row on to be written as JSON, CSV or a page, and sending that, are only
@@ -165,6 +172,9 @@ requests.
 **Only tested:**
 - That later versions give a saved run the same trace (rule 5). src/pinned.tests and test/run.py
   hold digests of over 300 traces from the first version, which mustn't be updated.
+- That a script with no urgent burst, or only urgent ones, has the trace that it had before (rule
+  12). src/pinned.tests tries each of its setups both ways.
+- That a burst stays urgent when it's saved, read back or put into a form.
 - That pages, charts and comparisons show a run's own numbers, and that a spreadsheet can hold every
   cell of a trace.
 - That a saved run is kept through a crash, a power loss, a full disk, other deletes and a year's

@@ -41,7 +41,8 @@ def check_a_sweep_of_a_long_queue(user):
 
 
 def check_the_form_takes_the_longest_script(user):
-    script = json.dumps(ALTERNATING["script"], indent=4).replace("\n", "\r\n")  # as a browser sends it
+    # A browser ends each line with CR LF.
+    script = json.dumps(ALTERNATING["script"], indent=4).replace("\n", "\r\n")
     form = urllib.parse.urlencode({**ALTERNATING, "script": script})
     with user.opener.open(os.environ["URL"] + "/runs", form.encode()) as response:
         path = urllib.parse.urlparse(response.url).path
