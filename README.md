@@ -118,56 +118,68 @@ The rules' numbers are those in NOTES.md.
 - There are as many operations as the script has, and each is submitted, started, completed, posted
   and reaped exactly once (rule 3).
 - The consumer sees completions in the order they were posted (rule 4).
-- A row's `spilled`, `replayed`, `backlog`, `in_flight` and entries used agree with the lists.
-- No ordinary operation is submitted in a step that leaves an urgent one waiting (rule 11). Nothing is
-  submitted before it's due, and one that's due is left waiting only if the ring is full.
+- A row's `spilled`, `replayed`, `backlog`, `in_flight` and entries used agree with its lists.
+- Nothing is submitted before it's due, and one that's due is left waiting only if the ring is full.
+- No ordinary operation is submitted in a step that leaves an urgent one waiting (rule 11).
 - Of the operations that are due, urgent ones are submitted first, and each kind goes lowest number
   first. Those that complete in one step do so in that order too.
 - Operations start in the order that they were submitted, urgent or not.
 
-Those proofs take each operation's number, due step and urgency from the simulator's own list, which
-is proved to be in the order that they fall due, and to have as many urgent ones as the script. They
-don't say which burst an operation comes from, in which step it starts, completes, is replayed or is
-reaped, or what `waiting` is. That's only tested, by comparing generated setups with a plain model.
+That a trace keeps to your script's timing isn't proved. These are only tested, by comparing
+generated setups with a plain model:
+- Which operations are urgent, and when each falls due by `at` and `every`. The proofs above take
+  those as given. It's proved only that the right number are urgent, and that operations are
+  numbered in the order that they fall due.
+- That each takes its `duration`, and that `reap_every` and the three limits are obeyed.
+- A row's `waiting`.
 
-**Proved of a download:** it plays that trace's rows in order, and finishes only if it has played
-all of them. Passing each row on to be written as JSON, CSV or a page, and sending that, are only
-tested.
+**Proved of a download:** it goes through the trace's rows in order, and finishes only after the
+last. Writing each row as JSON, CSV or a page, and sending it, are only tested.
 
-**Proved of a summary:** its counts of steps and spills are the trace's, and a run is refused as too
-long only if its trace is. Each minimum, maximum and percentile is right for the waits that were
-found. Finding those waits, the means, the peaks and the charts are only tested, as is saving the
-summary with its run. A model works out every number again from the rows of generated setups.
+**Proved of a summary:**
+- Its counts of steps and spills are the trace's.
+- The simulator finds a run too long exactly when its trace is over the limit.
+- Each minimum, maximum and percentile is right for the latencies that were found.
+
+Finding each operation's latencies is only tested, as are the count of operations, the means, the
+peaks and the charts. For runs and sweeps alike, it's also only tested that a worker passes on the
+simulator's answer, whether that's a summary or "too long", and that it's saved as it came.
 
 **Proved of a sweep:**
 - It has each combination in order. A combination's setup has those values, and is otherwise the one
   that you sent.
-- The workers that simulate runs are given those setups, and each summary is their answer for its
-  own (rule 8). That the queue returns the right job's answer, and that the answers are saved as
-  they came, are only tested, by making a run of each combination of generated sweeps.
-- A result meets the goal just if it has a summary and every bound holds. The best meets it, no
-  earlier result does, and there's no best only if none does (rule 9).
+- Each combination's setup is sent to the workers that simulate runs, and its result has the answer
+  that comes back. That this is just what a run of it gives (rule 8) is only tested, by making those
+  runs for generated sweeps.
+- A result meets the goal exactly when it has a summary and every bound holds. The best is the first
+  that meets it, and is null only if none does (rule 9).
 
 Reading what you asked from JSON or a form, and writing the results as JSON, CSV or a page, are only
 tested.
 
-**Proved of saved runs and sweeps** (rules 5 and 6), trusting the library's sign-in and store:
-- One is only opened for its owner.
-- Looking one up by its id gives the same answer, or the same refusal, whatever others of its kind
-  other people have. That lists and whole replies give nothing away is only tested, and timing isn't
-  covered.
-- No route adds or removes someone else's, or edits a saved one.
+**Proved of saved runs and sweeps,** trusting the library's sign-in and store:
+- Only its owner can open one (rule 6).
+- Looking up a run by its id gives you the same answer, or the same refusal, whatever runs other
+  people have, and likewise for sweeps. That lists and whole replies give nothing away is only
+  tested, and how long a reply takes isn't covered.
+- Nobody else can add or remove yours, and no route edits a saved one. That it's kept until you
+  delete it (rule 5) is only tested.
 
-**Proved of requests** (rules 7 and 10): one can only simulate by queueing for a worker, or while it
-holds a place for a trace. A sweep only queues while it holds a place too. That a member has four
-places for traces and one for sweeps, and that a sweep queues one combination at a time, are only
-tested. Nothing checks that a worker computes on a helper thread, where it doesn't delay other
-requests.
+**That other people can't hold you up (rules 7 and 10) isn't proved.** Only these parts are:
+- New runs and sweeps are simulated through the workers' queue.
+- Outside that queue, only the code that fetches a trace may simulate.
+- A sweep is simulated, and a trace's rows are sent, only while its request holds a place under a
+  limit.
+
+It's only tested that members take turns, that each has four places for traces and one for a sweep,
+and that a sweep queues one combination at a time. Nothing checks that a worker computes on a helper
+thread, where it doesn't delay other requests. No proof limits the memory that an account takes, and
+REVIEWS.md shows how one account can break rule 7 that way.
 
 **Checked as the server runs:**
-- On every change to the data, you keep to your quota, and to the rules on owners and edits.
-- On every download, the trace ends at the saved count of steps. Only a change to the simulator
-  could break that, and the check misses one that keeps the count.
+- Every change to the data has to keep to your quota, and to the rules on owners and edits.
+- On every download, the trace ends at the saved count of steps. That catches a later simulator
+  that changes a saved run's trace, unless the count stays the same.
 
 **Only tested:**
 - That later versions give a saved run the same trace (rule 5). src/pinned.tests and test/run.py
