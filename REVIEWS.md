@@ -69,3 +69,56 @@ These aren't counted as bugs. Each was seen, and could hurt a user.
   replaced while in use, reached through a link or opened by a second server.
 
 No page was seen in a browser. Only their HTML was read.
+
+## 2027-01-07, of d9c9642
+
+No new bug was found. This review looked where the one above didn't. The code is the same as it was
+then, so that review's bug is still open.
+
+### For the owner to decide
+
+These aren't counted as bugs. Each was seen, and could hurt a user.
+
+- **A wrong password deletes an account, for ten minutes after logging in.** Join, save a run, and
+  send `DELETE /me` with `{"password": "not my password"}`, or with no body. It gets 204, and the
+  account is gone for good. After ten minutes both get 403. The code means to allow that time, but
+  README.md only says "Send your `password`". Should it always be checked?
+- **A full server also withholds what's already saved.** README.md says only that nobody can save
+  anything. With `STET_MEMORY=256M`, other accounts saved runs of 1,000 bursts until they got 507.
+  Bob's largest run then got 503, for its page and its CSV. After a restart the page opened, but the
+  CSV broke off. His small run's page still opened, and all was well once one of those accounts had
+  been deleted.
+- **Upgrading a nearly full server to this version can stop people from logging in.** With 256 MB,
+  the version before urgent bursts (e282a5b) held 4,500 runs of 1,000 bursts in 171 MB, and logging
+  in and saving worked. This version needs 206 MB for the same data. Saving then gets 507 and
+  logging in gets 503, even after a restart, so only a member who's still logged in can make room.
+  Should README.md tell a host to allow a fifth more memory?
+- **Many members who page through long runs hold up a small run's page.** While 30 accounts each
+  kept opening the last page of the largest run, another member's page for a run of 26 steps took up
+  to 6 s on four cores, and 17 s on one. New runs weren't held up, and one account alone couldn't do
+  it.
+- **Setting `HOSTS` as README.md says isn't enough to host it.** With `HOSTS=rings.example` the
+  server refuses to start. Its error says to set `STET_BEHIND_PROXY`, which README.md leaves out.
+- **A comparison doesn't show that two runs' scripts differ.** Compare the ticket's case 1 with and
+  without `urgent`. Their latencies differ, but their setups look the same.
+
+### What was tried, on the built server
+
+- Real data from the first version (0fb35ee) and from the one with sweeps (e282a5b), opened by this
+  one: 101 runs, 50 sweeps, a session and idempotency keys. Setups, summaries and traces were
+  unchanged, even when the upgrade was killed at eight different times. Going back a version is
+  refused, and loses nothing.
+- Accounts: leaving and then joining with the same name, a deleted account's sessions and keys,
+  names that differ by case, spaces or accents, odd passwords, guessing, and a proxy's headers.
+- Downloads that were cut off by a shutdown, a crash, a logout or leaving, over HTTP/1.1 and 1.0.
+  Each ended in an error, so none could pass for a whole trace. One whose run was deleted finished.
+  Also `HEAD`, a range, ten kinds of `accept-encoding`, and odd names in file names and in CSV.
+- Forms, read from the HTML and sent back as a browser would: odd names, limits up to 2^63 - 1, and
+  the longest script with indents. Only a line break in a name was lost.
+- Every point of the charts of 20 runs against their traces, alone and compared, around the lengths
+  where points merge. For 13 of them, every page of steps against the CSV.
+- With 256 MB: one account's unread pages of 3.6 MB and half-sent bodies, and a stranger's 600
+  half-sent logins. None held up another member. Making and deleting 20,000 large runs without keys
+  left 2 MB on disk, and an account's 500 large sweeps took about what README.md says.
+
+No page has yet been seen in a browser, since there was none to use.
