@@ -10,9 +10,10 @@ import urllib.request
 
 
 @contextlib.contextmanager
-def server():
+def server(**settings):
     """Runs the server, and then kills it without warning unless it has already stopped."""
-    process = subprocess.Popen([os.environ["PROGRAM"]], stdout=subprocess.PIPE)
+    environment = {**os.environ, **settings}
+    process = subprocess.Popen([os.environ["PROGRAM"]], stdout=subprocess.PIPE, env=environment)
     try:
         assert process.stdout.readline().startswith(b"ready"), "the server didn't start"
         yield process
@@ -38,13 +39,26 @@ class User:
         with self.open(path, body) as response:
             return json.load(response)
 
-    def start(self, path, body):
-        """Posts a body, and returns the connection without waiting for its response."""
+    def start(self, path, body, method="POST", headers={}):
+        """Sends a request, and returns the connection without waiting for its response."""
         connection = http.client.HTTPConnection("127.0.0.1", int(os.environ["PORT"]), timeout=120)
         cookie = "; ".join(f"{cookie.name}={cookie.value}" for cookie in self.jar)
-        headers = {"content-type": "application/json", "cookie": cookie}
-        connection.request("POST", path, json.dumps(body), headers)
+        headers = {"content-type": "application/json", "cookie": cookie, **headers}
+        connection.request(method, path, None if body is None else json.dumps(body), headers)
         return connection
+
+    def send(self, method, path, body=None, headers={}):
+        """Returns the response's status and body, even if it's a refusal or a redirect."""
+        with contextlib.closing(self.start(path, body, method, headers)) as connection:
+            response = connection.getresponse()
+            return response.status, response.read()
+
+    def save_until_refused(self, path, body):
+        """Returns how many were saved, and the status of the refusal."""
+        saved = 0
+        while (status := self.send("POST", path, body)[0]) == 201:
+            saved += 1
+        return saved, status
 
 
 def status_of(user, path):
@@ -61,6 +75,20 @@ def read_back(setup):
 
 
 SMALL = {"name": "small", "sq_size": 4, "cq_size": 1, "script": [{"duration": 1}], "reap_every": 2}
+
+BURST = {
+    "name": "burst",
+    "sq_size": 8,
+    "cq_size": 4,
+    "script": [{"count": 20, "duration": 3}],
+    "reap_every": 5,
+}
+
+# This takes 900,001 steps, and much memory to simulate.
+LARGE = {**BURST, "script": [{"count": 100_000, "duration": 3}], "reap_every": 9, "reap_limit": 1}
+
+# This takes much memory to keep.
+LONG = {**BURST, "script": [{"duration": 1}] * 1_000}
 
 # This is at every limit: 1,000 bursts, 100,000 operations and 1,000,000 steps. Its indices wrap
 # halfway, and nearly everything waits in the backlog.
