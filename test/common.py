@@ -6,6 +6,7 @@ import json
 import os
 import subprocess
 import urllib.error
+import urllib.parse
 import urllib.request
 
 
@@ -20,6 +21,10 @@ def server(**settings):
     finally:
         process.kill()
         process.wait()
+
+
+class Form(dict):
+    """A body that's sent as a browser sends a form."""
 
 
 class User:
@@ -40,11 +45,14 @@ class User:
             return json.load(response)
 
     def start(self, path, body, method="POST", headers={}):
-        """Sends a request, and returns the connection without waiting for its response."""
+        """Sends JSON or a Form, and returns the connection without waiting for its response."""
         connection = http.client.HTTPConnection("127.0.0.1", int(os.environ["PORT"]), timeout=120)
         cookie = "; ".join(f"{cookie.name}={cookie.value}" for cookie in self.jar)
-        headers = {"content-type": "application/json", "cookie": cookie, **headers}
-        connection.request(method, path, None if body is None else json.dumps(body), headers)
+        if isinstance(body, Form):
+            kind, text = "application/x-www-form-urlencoded", urllib.parse.urlencode(body)
+        else:
+            kind, text = "application/json", None if body is None else json.dumps(body)
+        connection.request(method, path, text, {"content-type": kind, "cookie": cookie, **headers})
         return connection
 
     def send(self, method, path, body=None, headers={}):
@@ -89,6 +97,12 @@ LARGE = {**BURST, "script": [{"count": 100_000, "duration": 3}], "reap_every": 9
 
 # This takes much memory to keep.
 LONG = {**BURST, "script": [{"duration": 1}] * 1_000}
+
+# No row is larger than this sweep: it has the longest name, the longest script and 100 summaries.
+HEAVIEST_SWEEP = {
+    "setup": {**LONG, "name": "😀" * 100, "sq_size": 1_000, "reap_every": 1},
+    "vary": [{"field": "cq_size", "values": list(range(1_000, 1_100))}],
+}
 
 # This is at every limit: 1,000 bursts, 100,000 operations and 1,000,000 steps. Its indices wrap
 # halfway, and nearly everything waits in the backlog.

@@ -1,0 +1,56 @@
+#!/usr/bin/env python3
+"""Has one account leave all that it can in the server's memory, and measures how much that is."""
+import json
+import pathlib
+import uuid
+
+from common import BURST, HEAVIEST_SWEEP, LARGE, Form, User, server
+
+MOST_MEGABYTES = 45  # README.md tells a host this.
+
+# JSON takes six bytes for each of these characters, so no name makes a longer response.
+SETUP = {**BURST, "name": "\x01" * 100}
+SETUP_FORM = Form(SETUP, first_index=0, script=json.dumps(SETUP["script"]))
+SWEEP = {"setup": SETUP, "vary": [{"field": "cq_size", "values": [1]}]}
+SWEEP_FORM = Form(first_field="cq_size", first_values="1")
+
+
+def megabytes_held(process):
+    status = pathlib.Path(f"/proc/{process.pid}/status").read_text()
+    return int(status.split("RssAnon:")[1].split()[0]) / 1024
+
+
+def leave_keys(user, table, path, body):
+    """Saves and deletes until that's refused, or has been done 10,000 times."""
+    for _ in range(10_000):
+        status = user.send("POST", path, body, {"idempotency-key": uuid.uuid4().hex * 100})[0]
+        if status == 429:
+            return
+        assert status in [201, 303], status
+
+        newest = user.json(f"/api/{table}?limit=1")[table][0]["id"]
+        assert user.send("DELETE", f"/api/{table}/{newest}")[0] == 204
+
+
+with server(STET_MEMORY="256M"):
+    ann, bob = User("ann"), User("bob")
+
+# A server that has just started holds only what's stored.
+with server(STET_MEMORY="256M") as process:
+    at_first = megabytes_held(process)
+
+    # The route that leaves the most goes first, in case they share a limit.
+    run = ann.json("/api/runs", SETUP)["id"]
+    leave_keys(ann, "runs", "/api/runs", SETUP)
+    leave_keys(ann, "runs", "/runs", SETUP_FORM)
+    leave_keys(ann, "sweeps", "/api/sweeps", SWEEP)
+    leave_keys(ann, "sweeps", f"/runs/{run}/sweeps", SWEEP_FORM)
+    assert ann.send("DELETE", f"/api/runs/{run}")[0] == 204
+    assert ann.save_until_refused("/api/sweeps", HEAVIEST_SWEEP) == (500, 409)
+
+    assert bob.send("POST", "/api/runs", LARGE)[0] == 201
+    User("cy")
+
+with server(STET_MEMORY="256M") as process:
+    taken = megabytes_held(process) - at_first
+    assert taken <= MOST_MEGABYTES, f"one account takes {taken:.0f} MB"
