@@ -13,7 +13,8 @@
 5. A run or a sweep that was saved is kept until I delete it, and a run's trace is the same each
    time I fetch it.
 6. Nobody else can see or change my runs or my sweeps.
-7. One user's simulations can't keep mine from running. An account counts as one user.
+7. One user's simulations can't keep mine from running, and nor can anything that they save, delete
+   or repeat. An account counts as one user.
 8. Each summary in a sweep's results is exactly what a run of that combination gives.
 9. A sweep's best meets my goal, and no earlier result does. It's null only if none does.
 10. Nobody's sweeps can keep my runs from running.

@@ -16,7 +16,7 @@ that it answers to.
 
 **If you host it, anyone who can reach it can make many accounts,** 600 at once from one address.
 Each account counts as one user, with its own turns and limits, so one person with many can crowd
-out the rest. An account can store about 40 MB in memory, so five or six fill a server with 256 MB,
+out the rest. An account can keep up to 45 MB in memory, so four or five fill a server with 256 MB,
 and then nobody can save anything. Let only people whom you trust reach it.
 
 From a shell:
@@ -40,6 +40,10 @@ From a shell:
 | `GET /api/sweeps?limit=50&from=NEXT` | Lists your sweeps, newest first |
 | `GET /api/sweeps/ID`, `DELETE /api/sweeps/ID` | Returns a sweep's results and what was asked, or deletes it |
 | `GET /api/sweeps/ID/results.csv` | Sends a row for each result |
+
+To make a save or a delete safe to retry, send an `idempotency-key` header. For a day, a repeat isn't
+done again. An account may use 2,000 keys in any 24 hours, and gets 429 for a new one past that.
+Repeats and requests with no key still work.
 
 ## A setup
 
@@ -173,8 +177,8 @@ tested.
 
 It's only tested that members take turns, that each has four places for traces and one for a sweep,
 and that a sweep queues one combination at a time. Nothing checks that a worker computes on a helper
-thread, where it doesn't delay other requests. No proof limits the memory that an account takes, and
-REVIEWS.md shows how one account can break rule 7 that way.
+thread, where it doesn't delay other requests. No proof limits the memory that an account takes.
+test/one_account.py measures the most that one can keep, and slow/keys.py tries 100,000 keys.
 
 **Checked as the server runs:**
 - Every change to the data has to keep to your quota, and to the rules on owners and edits.

@@ -82,7 +82,13 @@ fn serve(simulate: concurrent fn(Setup) -> Outcome? fails error.Error) {
 
   // Check the settings first, since opening the data may upgrade it, and that can't be undone.
   http_config.validate(host)
-  options = saved_state.Options { members: members.Options { token_transport: :cookie } }
+  options = saved_state.Options {
+    members: members.Options { token_transport: :cookie },
+
+    // A key's response stays in memory for a day, even if its run is deleted.
+    max_idempotency_keys_per_caller: 2_000,
+  }
+
   with saved_state.Store = database.open(options),
       Simulations = work_queue.new(workers.max_waiting) {
     // Up to four cores serve requests. They share what's provided above, and each has its own

@@ -138,6 +138,42 @@ test "whatever fails, an acknowledged run is kept and a retry doesn't save it tw
   })
 }
 
+test "a member may save 500 runs under keys, and a repeat saves nothing more" with scenarios {
+  with_server(() => {
+    ann = sign_up("ann")
+    (first, again) = (add_run(ann, 0), add_run(ann, 0))
+    expect first.status() == 201 and again.status() == 201
+    expect again.text_at("id") == first.text_at("id")
+    expect ann.get("/api/runs").int_at("runs.size") == 1
+    for i in 1..500 { expect add_run(ann, i).status() == 201 }
+  })
+}
+
+test "a member's new keys are refused past 2,000 in a day, and nothing else is" with scenarios {
+  set_time_limit(120s)
+  with_server(() => {
+    (ann, bo) = (sign_up("ann"), sign_up("bo"))
+    kept = add_run(ann, 0).text_at("id")
+    for i in 1..1_000 {
+      path = "/api/runs/{add_run(ann, i).text_at("id")}"
+      expect ann.with_header("idempotency-key", "delete-{i}").delete(path).status() == 204
+    }
+
+    expect add_run(ann, 1_000).status() == 201
+    kill()
+    start([])
+    expect add_run(ann, 1_001).status() == 429
+    expect add_sweep(ann.with_header("idempotency-key", "sweep")).status() == 429
+
+    expect add_run(ann, 0).text_at("id") == kept
+    expect ann.get("/api/runs").int_at("runs.size") == 2 and stored_rows("sweeps").is_empty()
+    expect ann.post("/api/runs", small).status() == 201 and add_run(bo, 1_001).status() == 201
+
+    wait(day + 1h)
+    expect add_run(ann, 1_001).status() == 201
+  })
+}
+
 test "a trace has every step, and is the same after a restart" with scenarios {
   with_server(() => {
     ann = sign_up("ann")
