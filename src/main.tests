@@ -728,6 +728,19 @@ test "an old session needs the password to delete the account" with scenarios {
   })
 }
 
+test "a new session needs the password too" with scenarios {
+  with_server(() => {
+    ann = sign_up("ann")
+    path = "/api/runs/{ann.post("/api/runs", burst).text_at("id")}"
+    expect ann.call("DELETE", "/me", `{"password":"not my password"}`).status() == 403
+    expect ann.delete("/me").status() == 403
+    expect ann.get(path).status() == 200
+
+    expect ann.call("DELETE", "/me", `{"password":"ann password"}`).status() == 204
+    expect anonymous().post("/login", "name=ann&password=ann+password", :form).status() == 401
+  })
+}
+
 // A scene's computations take no time, so a queue would never form. Here each takes a second.
 fn slow_main() -> u8 {
   serve(setup => {
