@@ -44,6 +44,10 @@ claim before traces.play(_, _, _) inside slots.try_run { true }
 // A sweep is only simulated while a place for it is held.
 claim before sweeps.simulate_each(_) inside slots.try_run { true }
 
+// An account is only deleted by a call that asks for its password, however new the session is.
+claim never uses members.remove_account except [accounts.leave]
+claim before members.delete_account(_, _, _, _, grace) { grace == 0s }
+
 fn add_routes(edit router: http.Router<Text>) {
   // No request runs a simulation itself, where it could hold up other members. It has to wait its
   // turn for a worker, or take one of its member's places for traces.

@@ -741,6 +741,32 @@ test "a new session needs the password too" with scenarios {
   })
 }
 
+type Seconds = Int where -3_600 <= it <= 3_600
+
+// The clock may have been set back, so that a session seems to be from the future.
+test "whenever I logged in, only my own password deletes my account" (
+  since_login: Seconds,
+  guess: Text,
+  has_logged_in_again: Bool,
+) with scenarios {
+  if guess == "ann password" { return }
+  with_server(() => {
+    (joined, _) = (sign_up("ann"), sign_up("bo"))
+    ann = if has_logged_in_again { log_in("ann") } else { joined }
+    path = "/api/runs/{ann.post("/api/runs", small).text_at("id")}"
+    move_clock(Duration.from_seconds(since_login))
+
+    for body in ["", "\{\}", `{"password":"bo password"}`, "\{\"password\":{json.quote(guess)}\}"] {
+      expect ann.call("DELETE", "/me", body).status() == 403
+    }
+
+    expect ann.call("DELETE", "/me", "password={guess.percent_encode()}", :form).status() == 403
+    wait(5s)
+    expect ann.get(path).status() == 200
+    expect ann.call("DELETE", "/me", "password=ann+password", :form).status() == 204
+  })
+}
+
 // A scene's computations take no time, so a queue would never form. Here each takes a second.
 fn slow_main() -> u8 {
   serve(setup => {
