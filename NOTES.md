@@ -21,6 +21,7 @@
 11. No ordinary operation is submitted in a step that leaves an urgent one waiting to be submitted.
 12. A script with no urgent burst, or with only urgent bursts, gives the trace that the same bursts
     gave before a burst could be urgent.
+13. My account is deleted only by a request that has my password.
 
 ## Other rules
 The owner has decided these five, which were open questions:

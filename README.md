@@ -30,7 +30,7 @@ From a shell:
 | Route | What it does |
 |-|-|
 | `POST /join`, `POST /login`, `POST /logout` | Start or end a session, which is kept in a cookie |
-| `DELETE /me` | Deletes your account, and its runs and sweeps. Send your `password` |
+| `DELETE /me` | Deletes your account, and its runs and sweeps. Send your `password`, or you get 403 |
 | `POST /api/runs` | Simulates a setup, saves the run, and returns its id and summary |
 | `GET /api/runs?limit=50&from=NEXT` | Lists your runs, newest first |
 | `GET /api/runs/ID`, `DELETE /api/runs/ID` | Returns a run's setup and summary, or deletes it |
@@ -168,6 +168,9 @@ tested.
   tested, and how long a reply takes isn't covered.
 - Nobody else can add or remove yours, and no route edits a saved one. That it's kept until you
   delete it (rule 5) is only tested.
+
+**Proved of deleting an account** (rule 13): only `DELETE /me` can, and it always has the library ask
+for your password. That the library then refuses a wrong one is only tested.
 
 **That other people can't hold you up (rules 7 and 10) isn't proved.** Only these parts are:
 - New runs and sweeps are simulated through the workers' queue.

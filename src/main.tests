@@ -28,6 +28,10 @@ fn log_in(name: Str) -> TestClient {
     .with_login(anonymous().post("/login", "name={name}&password={name}+password", :form))
 }
 
+fn leave(client: TestClient, name: Str) -> Reply {
+  client.call("DELETE", "/me", "password={name}+password", :form)
+}
+
 // Three operations finish at once, and the completion ring has room for one.
 const small =
   `{"name":"small","sq_size":4,"cq_size":1,"script":[{"count":3,"duration":1}],"reap_every":2}`
@@ -237,7 +241,7 @@ test "a run and its whole trace are kept until their owner deletes them" (
           if run.owner == member { model.remove(which) }
         }
         :leave_and_rejoin(member) => {
-          expect clients[Int(member)].delete("/me").status() == 204
+          expect leave(clients[Int(member)], member.name).status() == 204
           wait(5s)
           clients[Int(member)] = sign_up(member.name)
           model.retain(run => run.owner != member)
@@ -683,6 +687,7 @@ fn first_index_of(name: Str) -> Int { 3_000_000_000 + 1_000 * name.bytes.sum(byt
 
 // The next three tests find each route by themselves, and copy the requests that are made here.
 fn set_up_customer(name: Str) -> Customer {
+  expect leave(sign_up(name), name).status() == 204
   (owner, spare) = (sign_up(name), log_in(name))
   setup = small.replace(`"small"`, "\"{name}'s run\",\"first_index\":{first_index_of(name)}")
   id = owner.post("/api/runs", setup).text_at("id")
@@ -763,7 +768,7 @@ test "whenever I logged in, only my own password deletes my account" (
     expect ann.call("DELETE", "/me", "password={guess.percent_encode()}", :form).status() == 403
     wait(5s)
     expect ann.get(path).status() == 200
-    expect ann.call("DELETE", "/me", "password=ann+password", :form).status() == 204
+    expect leave(ann, "ann").status() == 204
   })
 }
 
@@ -1136,7 +1141,7 @@ test "a member's sweeps go with their account, even one that's under way" with s
       () => add_sweep(ann),
       () => {
         wait(2500ms)
-        expect ann.delete("/me").status() == 204
+        expect leave(ann, "ann").status() == 204
       },
     )
 
