@@ -32,7 +32,12 @@ class User:
         self.jar = http.cookiejar.CookieJar()
         cookies = urllib.request.HTTPCookieProcessor(self.jar)
         self.opener = urllib.request.build_opener(urllib.request.ProxyHandler({}), cookies)
-        self.open("/join", {"name": name, "password": "a long password"}).close()
+        self.login = {"name": name, "password": "a long password"}
+        self.open("/join", self.login).close()
+
+    def log_in(self):
+        self.jar.clear()
+        self.open("/login", self.login).close()
 
     def open(self, path, body=None, headers={}):
         data = None if body is None else json.dumps(body).encode()
