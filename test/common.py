@@ -27,6 +27,10 @@ class Form(dict):
     """A body that's sent as a browser sends a form."""
 
 
+def form_for(setup):
+    return Form({"first_index": 0, **setup, "script": json.dumps(setup["script"])})
+
+
 class User:
     def __init__(self, name):
         self.jar = http.cookiejar.CookieJar()
@@ -120,4 +124,14 @@ LARGEST = {
     + [{"at": 999_105, "count": 100, "every": 0, "duration": 1}],
     "reap_every": 9,
     "reap_limit": 1,
+}
+
+# This is the other extreme: every operation passes each stage in the same step.
+WIDEST = {
+    "name": "widest",
+    "sq_size": 2**32 - 1,
+    "cq_size": 2**32 - 1,
+    "first_index": 2**32 - 1,
+    "script": [{"count": 100_000, "duration": 1}],
+    "reap_every": 1,
 }

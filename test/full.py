@@ -1,8 +1,13 @@
 #!/usr/bin/env python3
 """Has other accounts fill a server, whose members then still get what they've saved."""
 import hashlib
+import random
+import time
+import uuid
+from concurrent.futures import ThreadPoolExecutor
 
-from common import LARGE, LONG, User, server, status_of
+from common import HEAVIEST_SWEEP, LARGE, LARGEST, LONG, WIDEST, Form, User
+from common import form_for, server, status_of
 
 
 def download(user, path):
@@ -50,4 +55,73 @@ def check_a_server_full_of_long_runs():
         assert bob.send("DELETE", f"/api/runs/{run}")[0] == 204
 
 
+def ways_to_save(setup, run, sizes):
+    """A request for each route that saves. `run` is the id of a run of `setup`."""
+    return [
+        ("/api/runs", setup),
+        ("/runs", form_for(setup)),
+        ("/api/sweeps", {"setup": setup, "vary": [{"field": "cq_size", "values": sizes}]}),
+        (f"/runs/{run}/sweeps", Form(first_field="cq_size", first_values=str(sizes)[1:-1])),
+    ]
+
+
+def save_anything_until_refused(user, run, seed):
+    draw = random.Random(seed)
+    while True:
+        sizes = list(range(1_000, 1_000 + draw.choice([1, 2, 100])))
+        path, body = draw.choice(ways_to_save(HEAVIEST_SWEEP["setup"], run, sizes))
+        key = draw.choice([{}, {"idempotency-key": uuid.uuid4().hex}])
+        status = user.send("POST", path, body, key)[0]
+        if status not in [201, 303]:
+            return status
+
+
+def check_a_server_that_many_fill_at_once():
+    with server(STET_MEMORY="256M", DATA="crowded"):
+        # These take the most memory to play.
+        bob = User("bob")
+        largest, widest = (bob.json("/api/runs", setup)["id"] for setup in [LARGEST, WIDEST])
+        sweep = bob.json("/api/sweeps", HEAVIEST_SWEEP)["id"]
+        paths = [
+            f"/api/runs/{largest}/trace.csv",
+            f"/api/runs/{widest}/trace.csv",
+            f"/api/runs/{widest}/trace",
+            f"/runs/{largest}?from=999900",
+            f"/runs/{widest}",
+            f"/compare?{'&'.join([f'run={largest}'] * 20)}",
+            f"/sweeps/{sweep}",
+            f"/sweeps/{sweep}/results/99",
+            f"/api/sweeps/{sweep}/results.csv",
+            "/",
+        ]
+        before = [download(bob, path) for path in paths]
+
+        others = [User(f"other{number}") for number in range(16)]
+        runs = [user.json("/api/runs", HEAVIEST_SWEEP["setup"])["id"] for user in others]
+        with ThreadPoolExecutor(16) as pool:
+            refusals = list(pool.map(save_anything_until_refused, others, runs, range(16)))
+        assert refusals == [507] * 16, refusals
+
+        bob.log_in()
+        with ThreadPoolExecutor(3) as pool:
+            assert list(pool.map(lambda path: download(bob, path), paths)) == before
+
+        for path, body in ways_to_save(WIDEST, widest, [1]):
+            while (status := bob.send("POST", path, body)[0]) in [201, 303]:
+                pass
+            assert status == 507, f"{path} got {status}"
+
+        for path in [f"/api/runs/{largest}", f"/api/sweeps/{sweep}"]:
+            assert bob.send("DELETE", path)[0] == 204
+
+        # Leaving makes room again.
+        for user in others[:8]:
+            assert user.send("DELETE", "/me", {"password": user.login["password"]})[0] == 204
+        deadline = time.monotonic() + 30
+        while (status := bob.send("POST", "/api/runs", LARGEST)[0]) != 201:
+            assert status == 507 and time.monotonic() < deadline
+            time.sleep(0.05)
+
+
+check_a_server_that_many_fill_at_once()
 check_a_server_full_of_long_runs()

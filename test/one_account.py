@@ -1,16 +1,14 @@
 #!/usr/bin/env python3
 """Has one account leave all that it can in the server's memory, and measures how much that is."""
-import json
 import pathlib
 import uuid
 
-from common import BURST, HEAVIEST_SWEEP, LARGE, Form, User, server
+from common import BURST, HEAVIEST_SWEEP, LARGE, Form, User, form_for, server
 
 MOST_MEGABYTES = 45  # README.md tells a host this.
 
 # JSON takes six bytes for each of these characters, so no name makes a longer response.
 SETUP = {**BURST, "name": "\x01" * 100}
-SETUP_FORM = Form(SETUP, first_index=0, script=json.dumps(SETUP["script"]))
 SWEEP = {"setup": SETUP, "vary": [{"field": "cq_size", "values": [1]}]}
 SWEEP_FORM = Form(first_field="cq_size", first_values="1")
 
@@ -42,7 +40,7 @@ with server(STET_MEMORY="256M") as process:
     # The route that leaves the most goes first, in case they share a limit.
     run = ann.json("/api/runs", SETUP)["id"]
     leave_keys(ann, "runs", "/api/runs", SETUP)
-    leave_keys(ann, "runs", "/runs", SETUP_FORM)
+    leave_keys(ann, "runs", "/runs", form_for(SETUP))
     leave_keys(ann, "sweeps", "/api/sweeps", SWEEP)
     leave_keys(ann, "sweeps", f"/runs/{run}/sweeps", SWEEP_FORM)
     assert ann.send("DELETE", f"/api/runs/{run}")[0] == 204

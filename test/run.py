@@ -13,23 +13,13 @@ import os
 import time
 import urllib.parse
 
-from common import LARGEST, SMALL, User, read_back, server, status_of
+from common import LARGEST, SMALL, WIDEST, User, read_back, server, status_of
 
 
 def id_from(connection):
     with contextlib.closing(connection):
         return json.load(connection.getresponse())["id"]
 
-
-# This is the other extreme: every operation passes each stage in the same step.
-WIDEST = {
-    "name": "widest",
-    "sq_size": 2**32 - 1,
-    "cq_size": 2**32 - 1,
-    "first_index": 2**32 - 1,
-    "script": [{"count": 100_000, "duration": 1}],
-    "reap_every": 1,
-}
 
 # This has the longest list: one step reaps every operation, and hardly any are consecutive.
 INTERLEAVED = {
