@@ -16,7 +16,7 @@ that it answers to.
 
 **If you host it, anyone who can reach it can make many accounts,** 600 at once from one address.
 Each account counts as one user, with its own turns and limits, so one person with many can crowd
-out the rest. An account can keep up to 45 MB in memory, so four or five fill a server with 256 MB,
+out the rest. An account can keep up to 40 MB in memory, so five or six fill a server with 256 MB,
 and then nobody can save anything. Let only people whom you trust reach it.
 
 From a shell:

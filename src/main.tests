@@ -87,6 +87,13 @@ test "a run that would take too many steps is refused" with scenarios {
   })
 }
 
+test "a script whose last operation is due after step 2^31 is too long" with scenarios {
+  with_server(() => {
+    setup = small.replace(`"count":3`, `"at":1000000,"count":3000,"every":1000000`)
+    expect sign_up("ann").post("/api/runs", setup).text_at("error") == "too_long"
+  })
+}
+
 test "members who ask at the same time each get their own results" with scenarios {
   with_server(() => {
     members = [sign_up("ann"), sign_up("bo")]
@@ -369,7 +376,8 @@ test "a spreadsheet has the whole trace, however many operations pass in a step"
   streams: Streams,
   spills: Bool,
 ) with scenarios {
-  script = List.filled_by(streams, i => Burst { count: 1_000, every: 1, duration: 1 + i * 5 % 7 })
+  script =
+    List.filled_by(streams, i => Burst { count: 1_000, every: 1, duration: i32(1 + i * 5 % 7) })
   cq_size = if spills { 500 * streams } else { 1_000 * streams }
   setup = Setup { name: "wide", sq_size: streams, cq_size, script, reap_every: 1_010 }
   with_server(() => {

@@ -26,10 +26,10 @@ fn draw_setup(edit rng: Rng, bounds: Bounds, urgent: Bool) -> Setup {
   var script = List<Burst>()
   for _ in 0..rng.between(1, bounds.bursts) {
     script.push(Burst {
-      at: rng.between(0, bounds.at),
-      count: rng.between(1, bounds.count),
-      every: rng.below(2) * rng.between(1, bounds.gap),
-      duration: rng.between(1, bounds.gap),
+      at: i32(rng.between(0, bounds.at)),
+      count: i32(rng.between(1, bounds.count)),
+      every: i32(rng.below(2) * rng.between(1, bounds.gap)),
+      duration: i32(rng.between(1, bounds.gap)),
       urgent,
     })
   }

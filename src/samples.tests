@@ -73,10 +73,10 @@ pub fn Drawn.setup(self) -> Setup {
     cq_size: @cq_size,
     first_index: u32.wrap(-@before_wrap),
     script: bursts.map(b => Burst {
-      at: b.at,
-      count: b.count,
-      every: b.every,
-      duration: b.duration,
+      at: i32(b.at),
+      count: i32(b.count),
+      every: i32(b.every),
+      duration: i32(b.duration),
       urgent: b.urgent,
     }),
     start_limit: @start_limit,
@@ -88,7 +88,7 @@ pub fn Drawn.setup(self) -> Setup {
 
 // The same setup, with `factor` times as many operations in each burst.
 pub fn Drawn.setup_times(self, factor: Int) -> Setup {
-  script = @setup().script.map(burst => Burst { ..burst, count: burst.count * factor })
+  script = @setup().script.map(burst => Burst { ..burst, count: i32(burst.count * factor) })
   Setup { ..@setup(), script }
 }
 

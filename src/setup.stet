@@ -12,18 +12,19 @@ pub type Capacity = Int where 1 <= it <= 4_294_967_295
 // A step's number, or a number of steps.
 pub type Steps = Int where 0 <= it <= max_steps
 pub type PositiveSteps = Int where 1 <= it <= max_steps
-pub type OperationCount = Int where 1 <= it <= max_operations
 
 // The most entries that a stage handles in one step.
 pub type Limit = Int where it >= 1
 
 // A line of the script: `count` operations, which are `every` steps apart from step `at` on, and
 // which each take `duration` steps once they've started.
+//
+// Bursts are most of what a server keeps in memory, and Ints would make them twice as large.
 pub data Burst {
-  at: Steps = 0,
-  count: OperationCount = 1,
-  every: Steps = 0,
-  duration: PositiveSteps,
+  at: i32 where 0 <= it <= max_steps = 0,
+  count: i32 where 1 <= it <= max_operations = 1,
+  every: i32 where 0 <= it <= max_steps = 0,
+  duration: i32 where 1 <= it <= max_steps,
   urgent: Bool = false,
 }
 

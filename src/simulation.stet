@@ -67,7 +67,7 @@ pub fn plan_of(script: Script) -> List<Planned> {
       invariant plan.count(planned => planned.urgent)
         == urgent_count(script[..at]) + if burst.urgent { i } else { 0 }
 
-      due = burst.at + i * burst.every
+      due = burst.at + Int(i) * burst.every
       plan.push(Planned { due, duration: burst.duration, urgent: burst.urgent })
     }
   }

@@ -5,7 +5,7 @@ import uuid
 
 from common import BURST, HEAVIEST_SWEEP, LARGE, Form, User, form_for, server
 
-MOST_MEGABYTES = 45  # README.md tells a host this.
+MOST_MEGABYTES = 40  # README.md tells a host this.
 
 # JSON takes six bytes for each of these characters, so no name makes a longer response.
 SETUP = {**BURST, "name": "\x01" * 100}
