@@ -22,6 +22,7 @@
 12. A script with no urgent burst, or with only urgent bursts, gives the trace that the same bursts
     gave before a burst could be urgent.
 13. My account is deleted only by a request that has my password.
+14. However much others save, I can still fetch the whole trace of a run that I saved.
 
 ## Other rules
 The owner has decided these five, which were open questions:
@@ -64,8 +65,11 @@ Sweeps:
 - A combination that's too long never meets the goal, even if the goal bounds nothing.
 
 Both:
+- Whether the server is full is tested before a run or a sweep is simulated. So its 507 comes ahead
+  of 409, 422 and `sweep_under_way`, and one that's under way when the server fills is still saved.
+  A repeat of one that was saved gets its first response even then, and isn't simulated again.
 - A form that's refused for what's in it, for the quota or for a sweep under way comes back as it
-  was typed. Other failures, such as an ended session, a full disk or a sweep of a run that has been
-  deleted, get a plain error page.
+  was typed. Other failures, such as an ended session, a full server or disk, or a sweep of a run
+  that has been deleted, get a plain error page.
 - Someone else's run or sweep gets 404, as if it didn't exist.
 - A failure is a page if the client prefers HTML, and otherwise JSON with `error` and `message`.

@@ -16,8 +16,19 @@ that it answers to.
 
 **If you host it, anyone who can reach it can make many accounts,** 600 at once from one address.
 Each account counts as one user, with its own turns and limits, so one person with many can crowd
-out the rest. An account can keep up to 40 MB in memory, so five or six fill a server with 256 MB,
-and then nobody can save anything. Let only people whom you trust reach it.
+out the rest. Let only people whom you trust reach it.
+
+**Its data is kept in memory.** `STET_MEMORY` sets the limit, as in `STET_MEMORY=256M`, and otherwise
+that's the container's or the machine's. Give it at least 256 MB.
+- One account can keep up to 40 MB there, counting its runs, its sweeps and its idempotency keys.
+  If it floods the server with the largest requests, they take about 110 MB more while they run.
+- The server is full once what it keeps takes 40% of the limit. With 256 MB, that's about 3,300 runs
+  of 1,000 bursts, or three accounts that keep all that they can. The rest is for serving requests.
+- A full server answers each new run or sweep with 507. People can still join, log in, and open,
+  download and delete what they have. Saving works again once enough is deleted, or you restart it
+  with more memory.
+- Data that's already fuller than that opens, and loses nothing. If it takes over about 70% of the
+  limit, raise that, or long traces and logging in may fail.
 
 From a shell:
 
@@ -173,7 +184,8 @@ tested.
 for your password. That the library then refuses a wrong one is only tested.
 
 **That other people can't hold you up (rules 7 and 10) isn't proved.** Only these parts are:
-- New runs and sweeps are simulated through the workers' queue.
+- New runs and sweeps are simulated through the workers' queue, and only after the server was found
+  not to be full.
 - Outside that queue, only the code that fetches a trace may simulate.
 - A sweep is simulated, and a trace's rows are sent, only while its request holds a place under a
   limit.
@@ -200,6 +212,8 @@ test/one_account.py measures the most that one can keep, and slow/keys.py tries 
   wait (rule 5).
 - That one member's flood of runs or stalled downloads doesn't hold up another (rule 7). That's
   tried in simulated time, and test/run.py tries it on the built server, along with the largest run.
+- That a full server answers 507 and still serves what's saved (rule 14). test/full.py tries that on
+  the built server, with 256 MB. Many accounts' downloads at once can still use up its memory.
 - That a sweep is saved whole or not at all, is kept through a power loss, and goes with its
   account.
 - That a flood of sweeps doesn't hold up anyone's runs or pages (rule 10), and that a long sweep

@@ -19,6 +19,7 @@ import ./accounts
 import ./compare
 import ./layout
 import ./pages
+import ./room
 import ./runs
 import ./setup { Setup }
 import ./simulation
@@ -43,6 +44,9 @@ claim before traces.play(_, _, _) inside slots.try_run { true }
 
 // A sweep is only simulated while a place for it is held.
 claim before sweeps.simulate_each(_) inside slots.try_run { true }
+
+// A new run or sweep is only simulated, and so can only be saved, if the server had room for it.
+claim before workers.simulate_in_turn(_) { room.is_full returned false }
 
 // An account is only deleted by a call that asks for its password, however new the session is.
 claim never uses members.remove_account except [accounts.leave]

@@ -3,6 +3,7 @@ import csv
 import gzip
 import html
 import json
+import runtime
 import tasks
 import server/access_test { Customer }
 import server/request_search
@@ -1107,6 +1108,35 @@ test "little is kept for a repeat of a sweep, which still gets the whole answer"
 
     expect ann.delete("/api/sweeps/{first.text_at("id")}").status() == 204
     expect keyed.post("/api/sweeps", hundred_sizes()).status() == 404
+  })
+}
+
+test "a full server refuses new runs and sweeps at once, and still answers repeats and deletes"
+    with scenarios {
+  scenarios.run(slow_main, () => {
+    ann = sign_up("ann")
+    keyed = ann.with_header("idempotency-key", "k")
+    (run, sweep, form) = (add_run(ann, 0), add_sweep(keyed), fill_sweep_form(ann))
+
+    runtime.simulate_memory_shortage(true)
+    began = Clock.monotonic()
+    for reply in [
+      add_run(ann, 1),
+      add_sweep(ann),
+      ann.post("/runs", form_for("small"), :form),
+      form.send(ann),
+    ] {
+      expect reply.status() == 507 and reply.text_at("message") == "there's no room to save it"
+    }
+
+    expect Clock.monotonic() - began < 1s  // So nothing was simulated.
+    expect stored_rows("runs").size == 2 and stored_rows("sweeps").size == 1
+    expect add_run(ann, 0).body == run.body and add_sweep(keyed).body == sweep.body
+    expect ann.delete("/api/runs/{form.run_id}").status() == 204
+
+    // The refusal didn't use up its key.
+    runtime.simulate_memory_shortage(false)
+    expect add_run(ann, 1).status() == 201
   })
 }
 

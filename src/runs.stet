@@ -5,6 +5,7 @@ import server/http { Created, Reply, Request, Response, SignedIn }
 import server/private_rows { Private }
 import server/verbs { Verbs }
 import ./access
+import ./room
 import ./setup { Setup }
 import ./state { database, Run }
 import ./summary { Outcome, Summary }
@@ -66,6 +67,8 @@ pub fn add(
   setup: Setup,
   respond: pure fn(Overview) -> Response,
 ) -> Response {
+  if room.is_full() { return room.refuse_unless_repeat(caller, request) }
+
   Outcome { summary, profile } = workers.simulate_in_turn(setup)
     else fail error.new(422, "the run would take more than 1,000,000 steps", code: "too_long")
   database.write(request, caller, (state, tx) => {

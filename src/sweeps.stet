@@ -7,6 +7,7 @@ import server/private_rows { Private }
 import server/slots
 import server/verbs { Verbs }
 import ./access
+import ./room
 import ./runs { Wanted }
 import ./state { database }
 import ./summary { Summary }
@@ -66,6 +67,8 @@ const sweeps_at_once = slots.Limit { name: "sweeps", max_per_key: 1 }
 // Simulates each combination, saves them as a new sweep, and returns its id. Nothing is saved until
 // the last has ended, so a crash can't leave a sweep half done.
 pub fn add(caller: SignedIn<Text>, request: Request, question: Question) -> Text {
+  if room.is_full() { return id_in(room.refuse_unless_repeat(caller, request)) }
+
   summaries = slots.try_run(sweeps_at_once, caller.id, () => simulate_each(question))
     else fail error.new(429, "wait for the sweep that you have under way", code: "sweep_under_way")
 
@@ -77,8 +80,10 @@ pub fn add(caller: SignedIn<Text>, request: Request, question: Question) -> Text
     http.text(201, id)
   })
 
-  saved.bytes()?.utf8() else panic("an id is text")
+  id_in(saved)
 }
+
+fn id_in(saved: Response) -> Text { saved.bytes()?.utf8() else panic("an id is text") }
 
 // Each combination queues for a worker as a run does, so other runs get their turns in between.
 fn simulate_each(question: Question) -> List<Summary?> {

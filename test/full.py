@@ -123,5 +123,25 @@ def check_a_server_that_many_fill_at_once():
             time.sleep(0.05)
 
 
+def check_data_that_is_fuller_than_the_limit_allows():
+    """No earlier version could save more long runs than this in 256 MB."""
+    with server(STET_MEMORY="1G", DATA="overfull"):
+        bob = User("bob")
+        run = bob.json("/api/runs", LARGE)["id"]
+        csv = download(bob, f"/api/runs/{run}/trace.csv")
+        others = [User(f"other{number}") for number in range(10)]
+        with ThreadPoolExecutor(4) as pool:
+            outcomes = pool.map(lambda user: user.save_until_refused("/api/runs", LONG), others)
+            assert list(outcomes) == [(500, 409)] * 10
+        lists = [download(user, "/") for user in others]
+
+    with server(STET_MEMORY="256M", DATA="overfull"):
+        assert [download(user, "/") for user in others] == lists
+        assert bob.send("POST", "/api/runs", LARGE)[0] == 507
+        check_a_large_run_is_served(bob, run, csv)
+        assert bob.send("DELETE", f"/api/runs/{run}")[0] == 204
+
+
+check_data_that_is_fuller_than_the_limit_allows()
 check_a_server_that_many_fill_at_once()
 check_a_server_full_of_long_runs()
