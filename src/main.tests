@@ -1550,6 +1550,50 @@ test "a sweep that's refused comes back in its form, with the reason" with scena
   })
 }
 
+test "a list that may have thousands separators is refused, and comes back as it was typed"
+    with scenarios {
+  with_server(() => {
+    ann = sign_up("ann")
+    sizes = fill_sweep_form(ann).changed("second_field", "").changed("second_values", "")
+    for form in [
+      sizes.changed("first_values", "4,096, 16,384"),
+      sizes.changed("first_values", "1,024, 2,048"),
+      sizes.changed("first_values", "64,128,256"),
+      sizes
+        .changed("first_values", "4, 8")
+        .changed("second_field", "reap_limit")
+        .changed("second_values", "none, 1,500"),
+    ] {
+      reply = form.send(ann)
+      expect reply.status() == 400 and sweep_fields_in(reply.body) == form.fields
+      expect reply.contains("without thousands separators, and put a space after each comma")
+    }
+
+    expect stored_rows("sweeps").is_empty()
+  })
+}
+
+test "any other list is read as the values between its commas" with scenarios {
+  with_server(() => {
+    ann = sign_up("ann")
+    form = fill_sweep_form(ann).changed("second_field", "").changed("second_values", "")
+    for (field, typed, values) in [
+      ("cq_size", "4096, 16384", "4096,16384"),
+      ("cq_size", "64, 128, 256", "64,128,256"),
+      ("cq_size", "4,8,16", "4,8,16"),
+      ("cq_size", "512,1024", "512,1024"),
+      ("reap_limit", "none,100", "null,100"),
+    ] {
+      path = form
+        .changed("first_field", field)
+        .changed("first_values", typed)
+        .send(ann)
+        .header("location")
+      expect ann.get("/api{path}").json_at("vary") == "[{axis(field, values)}]"
+    }
+  })
+}
+
 test "whatever is typed in a sweep's form, it comes back as it was sent if it's refused" (
   number: Int,
   text: Text,
