@@ -97,7 +97,13 @@ The summary's latencies are in steps: `queued` (due to started), `in_flight`, `b
 ## A sweep
 
 In a browser, use the form on a run's page. Each cell of the sweep's grid leads to the form for a
-run of that combination. From a shell:
+run of that combination.
+
+In the form, write numbers without thousands separators, and put a space after each comma, as in
+`4096, 16384`. A list gets 400 if any comma has a digit straight before it and exactly three digits
+straight after it, since `64,128` could be one value or two.
+
+From a shell:
 
     curl -b jar 127.0.0.1:8080/api/sweeps --json '{"setup": {"name": "burst", "sq_size": 8,
       "cq_size": 4, "script": [{"count": 20, "duration": 3}], "reap_every": 5},

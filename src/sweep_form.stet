@@ -70,10 +70,31 @@ fn axis_json(field: Str, typed: Str) -> Text {
     fail Mistake { message: "Type the values to try for each field that you choose" }
   }
 
+  if may_have_thousands_separator(typed) {
+    fail Mistake {
+      message: "Write numbers without thousands separators, and put a space after each comma",
+    }
+  }
+
   json.object()
     .put("field", field)
     .put("values", typed.split(',').map(word => value_of(word.trim())))
     .finish()
+}
+
+const digits = ascii_set("0123456789")
+
+// "64,128" could be one value or two.
+fn may_have_thousands_separator(typed: Str) -> Bool {
+  for at in 1..typed.size {
+    if typed[at] == ','
+        and typed[at - 1].is_digit()
+        and typed.bytes[at + 1..].skip(0, digits) == 3 {
+      return true
+    }
+  }
+
+  false
 }
 
 fn value_of(word: Str) -> Int? {
@@ -93,7 +114,8 @@ pub fn SweepForm.html(self, run_id: Str) -> Html {
       <label>Also vary <select name="second_field"><option value="">Nothing else</option>{options(@second_field)}</select></label>
       <label>over the values <input name="second_values" value="{@second_values}"></label>
       <p>Separate values by commas, with the ones that you prefer first, and write <code>none</code>
-      for no limit. There may be 100 combinations. Any bounds that you fill in are the goal.</p>
+      for no limit. Put a space after each comma, and use no thousands separators. There may be 100
+      combinations. Any bounds that you fill in are the goal.</p>
       <button>Sweep</button>
     </div>
     <div>{bounds}</div>
