@@ -691,6 +691,35 @@ test "a comparison shows the API's numbers, each under its own label and run" (d
   })
 }
 
+// The rows of a comparison, which are the same on its page and in its CSV.
+fn comparison_of(client: TestClient, ids: [Text]) -> List<List<Text>> {
+  query = ids.map(id => "run={id}").join("&")
+  rows = open_in_a_spreadsheet(client.get("/compare.csv?{query}").body)
+  expect table_rows_in(client.get("/compare?{query}").body) == rows
+  rows
+}
+
+fn burst_with_script(script: Str) -> Text { burst.replace(`{"count":20,"duration":3}`, script) }
+
+test "a comparison has a letter for each different script" with scenarios {
+  with_server(() => {
+    ann = sign_up("ann")
+    [p, q, r, s] = [
+      burst_with_script(`{"count":6,"duration":3},{"at":1,"duration":3}`),
+      burst_with_script(`{"count":6,"duration":3},{"at":1,"duration":3,"urgent":true}`),
+      burst_with_script(`{"count":6,"duration":3},{"at":1,"duration":3,"count":1,"urgent":false}`)
+        .replace(`"cq_size":4`, `"cq_size":8`),
+      burst_with_script(`{"at":1,"duration":3},{"count":6,"duration":3}`),
+    ].map(setup => ann.post("/api/runs", setup).text_at("id")) else panic("there are four")
+
+    rows = comparison_of(ann, [p, q, r, s])
+    expect rows[5][0] == "Replay limit" and rows[6] == ["Script", "A", "B", "A", "C"]
+    expect comparison_of(ann, [q, p, q])[6] == ["Script", "A", "B", "A"]
+    expect ann.get("/compare?run={p}").contains("Runs with the same letter have the same script")
+    expect not ann.get("/runs/{p}").body.contains("<td>Script</td>")
+  })
+}
+
 // A CSV trace has only numbers, so this gives each customer's some long ones to be known by.
 fn first_index_of(name: Str) -> Int { 3_000_000_000 + 1_000 * name.bytes.sum(byte => Int(byte)) }
 
