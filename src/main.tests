@@ -17,6 +17,7 @@ import ./setup { Burst, Name }
 import ./simulation { Step }
 import ./summary { summarize }
 import ./traces { Column }
+import ./vary { Field, put_in, Setting }
 
 fn with_server(scenario: fn()) { scenarios.run(main, scenario) }
 
@@ -717,6 +718,60 @@ test "a comparison has a letter for each different script" with scenarios {
     expect comparison_of(ann, [q, p, q])[6] == ["Script", "A", "B", "A"]
     expect ann.get("/compare?run={p}").contains("Runs with the same letter have the same script")
     expect not ann.get("/runs/{p}").body.contains("<td>Script</td>")
+  })
+}
+
+// A small change to a setup. A field that's added to Setup or Burst needs one too.
+type Tweak =
+  | nothing
+  | name
+  | first_index
+  | setting(Field)
+  | at
+  | count
+  | every
+  | duration
+  | urgent
+  | order
+  | one_more_burst
+
+fn tweaked(take setup: Setup, tweak: Tweak) -> Setup {
+  last = setup.script.size - 1
+  match tweak {
+    :nothing => {}
+    :name => setup.name = "another"
+    :first_index => setup.first_index = 7
+    :setting(field) => return put_in(setup, [Setting { field, value: 7 }])
+    :at => setup.script[last].at += 1
+    :count => setup.script[last].count += 1
+    :every => setup.script[last].every += 1
+    :duration => setup.script[last].duration += 1
+    :urgent => setup.script[last].urgent = not setup.script[last].urgent
+    :order => setup.script.reverse()
+    :one_more_burst => setup.script.push(Burst { duration: 1 })
+  }
+
+  setup
+}
+
+test "compared runs have the same results if their setups' rows are the same" (
+  drawn: Drawn,
+  tweaks: [Tweak; 5],
+) with scenarios {
+  with_server(() => {
+    ann = sign_up("ann")
+    setups = tweaks.map(tweak => tweaked(drawn.setup(), tweak))
+    ids = setups.map(setup => ann.post("/api/runs", json.encode(setup)).text_at("id"))
+    rows = comparison_of(ann, ids)
+    results_from = rows.find_where(row => row[0] == "Operations") else panic("it has that row")
+    for one in 1..=setups.size {
+      for other in 1..one {
+        if rows[..results_from].all(row => row[one] == row[other]) {
+          expect rows.all(row => row[one] == row[other])
+          expect setups[one - 1].script == setups[other - 1].script
+        }
+      }
+    }
   })
 }
 
