@@ -94,6 +94,9 @@ which have the same `step` and leave the other numbers blank.
 The summary's latencies are in steps: `queued` (due to started), `in_flight`, `backlog`, `ring`
 (posted to reaped) and their `total`. Percentiles are by nearest rank.
 
+A comparison's `Script` row has a letter for each different script, from `A`. Scripts are the same if
+they have the same bursts in the same order, once defaults are filled in.
+
 ## A sweep
 
 In a browser, use the form on a run's page. Each cell of the sweep's grid leads to the form for a
@@ -177,6 +180,9 @@ simulator's answer, whether that's a summary or "too long", and that it's saved 
 
 Reading what you asked from JSON or a form, and writing the results as JSON, CSV or a page, are only
 tested.
+
+**Proved of a comparison:** two runs' scripts get the same number exactly when they're the same, and
+the numbers go up from 0 with none skipped. Showing those as letters is only tested.
 
 **Proved of saved runs and sweeps,** trusting the library's sign-in and store:
 - Only its owner can open one (rule 6).

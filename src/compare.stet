@@ -9,6 +9,7 @@ import ./charts
 import ./layout
 import ./measures { Measure }
 import ./runs
+import ./setup { Script }
 import ./state { Run }
 
 pub fn add_routes(edit router: http.Router<Text>) {
@@ -16,7 +17,7 @@ pub fn add_routes(edit router: http.Router<Text>) {
   router.read("GET /compare.csv", download)
 }
 
-const max_compared = 20
+const max_compared = 20  // Each may need a letter for its script.
 
 // The runs' ids, as in ?run=a&run=b.
 data Chosen is http.Query { run: List<Text> = [] }
@@ -26,8 +27,8 @@ fn find_all(caller: SignedIn<Text>, request: Request, chosen: Chosen) -> List<Ru
   chosen.run.map(id => runs.find(caller, request, id))
 }
 
-fn measures_of(run: Run) -> List<Measure> {
-  var all = measures.of_setup(run.setup) + measures.of_summary(run.summary)
+fn results_of(run: Run) -> List<Measure> {
+  var all = measures.of_summary(run.summary)
   for (stage, latency) in measures.stages(run.summary.latency) {
     for measure in measures.of_latency(latency) {
       all.push(Measure { ..measure, label: "{stage}, {measure.label}" })
@@ -41,9 +42,49 @@ fn measures_of(run: Run) -> List<Measure> {
 data Row { label: Text, values: List<Text> }
 
 fn rows_for(compared: [Run]) -> List<Row> {
-  require not compared.is_empty()
+  require 1 <= compared.size <= max_compared
 
-  columns = compared.map(measures_of)
+  letters = script_numbers(compared).map<Text>(number => "{Char('A' + u8(number))}")
+  side_by_side(compared.map(run => measures.of_setup(run.setup)))
+    + [Row { label: "Script", values: letters }]
+    + side_by_side(compared.map(results_of))
+}
+
+// Numbers the runs' scripts from 0, in the order that they first appear.
+fn script_numbers(compared: [Run]) -> List<Size> {
+  claim result.size == compared.size
+
+  // Two runs have the same number exactly when they have the same script.
+  claim every i, one in compared {
+    every j, other in compared {
+      (result[i] == result[j]) == (one.setup.script == other.setup.script)
+    }
+  }
+
+  // The first is 0, and none is skipped.
+  claim every at, number in result { number == 0 or result[..at].has(number - 1) }
+
+  var scripts = List<Script>(), numbers = List<Size>()
+  for run in compared {
+    invariant every at, number in numbers { scripts.get(number) == compared[at].setup.script }
+    invariant every i in 0..scripts.size {
+      every j in 0..i { scripts[i] != scripts[j] }
+    }
+
+    invariant every number in 0..scripts.size { numbers.has(number) }
+    invariant every at, number in numbers { number == 0 or numbers[..at].has(number - 1) }
+
+    number = scripts.find(run.setup.script) else scripts.size
+    if number == scripts.size { scripts.push(run.setup.script) }
+    numbers.push(number)
+  }
+
+  numbers
+}
+
+fn side_by_side(columns: [List<Measure>]) -> List<Row> {
+  require not columns.is_empty()
+
   List.filled_by(columns[0].size, at => {
     Row { label: columns[0][at].label, values: columns.map(column => copy column[at].value) }
   })
@@ -65,6 +106,7 @@ fn show(caller: SignedIn<Text>, request: Request, chosen: Chosen) -> Response {
     """
       {charts.of_runs(compared)}
       <table><tr><th>Times are in steps</th>{names}</tr>{rows}</table>
+      <p>Runs with the same letter have the same script.</p>
       <form action="/compare.csv">{fields}<button>Download as CSV</button></form>
       """,
   )

@@ -685,10 +685,11 @@ test "a comparison shows the API's numbers, each under its own label and run" (d
       for name in statistics { labeled.push(("{label}, {name}", "{path}.{name}")) }
     }
 
-    expected = labeled.map(((label, path)) => [label] + compared.map(run => figure_at(run, path)))
-    query = compared.map(run => "run={run.text_at("id")}").join("&")
-    expect table_rows_in(ann.get("/compare?{query}").body) == expected
-    expect open_in_a_spreadsheet(ann.get("/compare.csv?{query}").body) == expected
+    var expected =
+      labeled.map(((label, path)) => [label] + compared.map(run => figure_at(run, path)))
+    is_same_script = compared[0].json_at("setup.script") == compared[1].json_at("setup.script")
+    expected.insert(6, ["Script", "A", if is_same_script { "A" } else { "B" }])
+    expect comparison_of(ann, compared.map(run => run.text_at("id"))) == expected
   })
 }
 
@@ -718,6 +719,17 @@ test "a comparison has a letter for each different script" with scenarios {
     expect comparison_of(ann, [q, p, q])[6] == ["Script", "A", "B", "A"]
     expect ann.get("/compare?run={p}").contains("Runs with the same letter have the same script")
     expect not ann.get("/runs/{p}").body.contains("<td>Script</td>")
+  })
+}
+
+test "twenty different scripts have the letters A to T" with scenarios {
+  with_server(() => {
+    ann = sign_up("ann")
+    ids = List.filled_by(20, i => {
+      ann.post("/api/runs", burst_with_script("\{\"duration\":{i + 1}\}")).text_at("id")
+    })
+
+    expect comparison_of(ann, ids)[6].join("") == "ScriptABCDEFGHIJKLMNOPQRST"
   })
 }
 
