@@ -1,9 +1,7 @@
 # Notes
 
 ## Open questions
-- Should an urgent completion get a free place in the completion ring ahead of the backlog? Urgent
-  operations are meant to reach the consumer as early as they can, but SPEC.md and rule 2 forbid
-  that. So for now it spills behind the older completions, and is replayed in its turn.
+None.
 
 ## Rules that must always hold
 1. A ring's head and tail wrap at 32 bits, and their difference never exceeds its capacity.
@@ -25,13 +23,14 @@
 14. However much others save, I can still fetch the whole trace of a run that I saved.
 
 ## Other rules
-The owner has decided these five, which were open questions:
+The owner has decided these six, which were open questions:
 - The backlog is replayed in every step, after the consumer has reaped and before anything newer
   completes.
 - A ring may have any size from 1 up. It needn't be a power of two.
 - People don't see each other's runs, and compare only their own.
 - Anyone may make an account, 600 at once from one address, and each has its own turns and limits.
 - A run keeps its trace's count of steps, and no digest.
+- An urgent completion never goes ahead of the backlog, even if the completion ring has room.
 
 Runs:
 - A run may have 1,000 bursts, 100,000 operations and 1,000,000 steps. One that would take more
