@@ -45,11 +45,12 @@ claim before traces.play(_, _, _) inside slots.try_run { true }
 // A sweep is only simulated while a place for it is held.
 claim before sweeps.simulate_each(_) inside slots.try_run { true }
 
-// A new run or sweep is only simulated, and so can only be saved, if the server had room for it.
+// A new run or sweep is only simulated once the server has been found to have room for it.
 claim before workers.simulate_in_turn(_) { room.is_full returned false }
 
 // An account is only deleted by a call that asks for its password, however new the session is.
 claim never uses members.remove_account except [accounts.leave]
+claim before members.remove_account(_, _, _, _) inside members.delete_account { true }
 claim before members.delete_account(_, _, _, _, grace) { grace == 0s }
 
 fn add_routes(edit router: http.Router<Text>) {
