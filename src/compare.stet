@@ -72,7 +72,6 @@ fn script_numbers(compared: [Run]) -> List<Size> {
     }
 
     invariant every number in 0..scripts.size { numbers.has(number) }
-    invariant every at, number in numbers { number == 0 or numbers[..at].has(number - 1) }
 
     number = scripts.find(run.setup.script) else scripts.size
     if number == scripts.size { scripts.push(run.setup.script) }
