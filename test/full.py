@@ -106,7 +106,8 @@ def check_a_server_that_many_fill_at_once():
         with ThreadPoolExecutor(3) as pool:
             assert list(pool.map(lambda path: download(bob, path), paths)) == before
 
-        for path, body in ways_to_save(WIDEST, widest, [1]):
+        # A little may have been freed since. These rows are large enough to fill that again.
+        for path, body in ways_to_save(LARGEST, largest, [8]):
             while (status := bob.send("POST", path, body)[0]) in [201, 303]:
                 pass
             assert status == 507, f"{path} got {status}"
