@@ -18,8 +18,8 @@ that it answers to.
 Each account counts as one user, with its own turns and limits, so one person with many can crowd
 out the rest. Let only people whom you trust reach it.
 
-**Its data is kept in memory.** `STET_MEMORY` sets the limit, as in `STET_MEMORY=256M`, and otherwise
-that's the container's or the machine's. Give it at least 256 MB.
+**Its data is kept in memory.** `STET_MEMORY` sets the limit, as in `STET_MEMORY=256M`, and
+otherwise that's the container's or the machine's. Give it at least 256 MB.
 - One account can keep up to 40 MB there, counting its runs, its sweeps and its idempotency keys.
   If it floods the server with the largest requests, they take about 110 MB more while they run.
 - The server is full once what it keeps takes 40% of the limit. With 256 MB, that's about 3,300 runs
@@ -52,8 +52,8 @@ From a shell:
 | `GET /api/sweeps/ID`, `DELETE /api/sweeps/ID` | Returns a sweep's results and what was asked, or deletes it |
 | `GET /api/sweeps/ID/results.csv` | Sends a row for each result |
 
-To make a save or a delete safe to retry, send an `idempotency-key` header. For a day, a repeat isn't
-done again. An account may use 2,000 keys in any 24 hours, and gets 429 for a new one past that.
+To make a save or a delete safe to retry, send an `idempotency-key` header. For a day, a repeat
+isn't done again. An account may use 2,000 keys in a day, and gets 429 for a new one past that.
 Repeats and requests with no key still work.
 
 ## A setup
@@ -94,8 +94,8 @@ which have the same `step` and leave the other numbers blank.
 The summary's latencies are in steps: `queued` (due to started), `in_flight`, `backlog`, `ring`
 (posted to reaped) and their `total`. Percentiles are by nearest rank.
 
-A comparison's `Script` row has a letter for each different script, from `A`. Scripts are the same if
-they have the same bursts in the same order, once defaults are filled in.
+A comparison's `Script` row has a letter for each different script, from `A`. Scripts are the same
+if they have the same bursts in the same order, once defaults are filled in.
 
 ## A sweep
 
@@ -192,12 +192,12 @@ the numbers go up from 0 with none skipped. Showing those as letters is only tes
 - Nobody else can add or remove yours, and no route edits a saved one. That it's kept until you
   delete it (rule 5) is only tested.
 
-**Proved of deleting an account** (rule 13): only `DELETE /me` can, and it always has the library ask
-for your password. That the library then refuses a wrong one is only tested.
+**Proved of deleting an account** (rule 13): it's only done by the library's call that asks for your
+password, with no grace after logging in. That it refuses a wrong or missing one is only tested.
 
 **That other people can't hold you up (rules 7 and 10) isn't proved.** Only these parts are:
 - New runs and sweeps are simulated through the workers' queue, and only after the server was found
-  not to be full.
+  not to be full. Finding that out is only tested.
 - Outside that queue, only the code that fetches a trace may simulate.
 - A sweep is simulated, and a trace's rows are sent, only while its request holds a place under a
   limit.
