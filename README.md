@@ -144,7 +144,7 @@ The rules' numbers are those in NOTES.md.
 - The consumer sees completions in the order they were posted (rule 4).
 - A row's `spilled`, `replayed`, `backlog`, `in_flight` and entries used agree with its lists.
 - Nothing is submitted before it's due, and one that's due is left waiting only if the ring is full.
-- No ordinary operation is submitted in a step that leaves an urgent one waiting (rule 11).
+- No ordinary operation is submitted in a step that leaves an urgent one waiting (rule 10).
 - Of the operations that are due, urgent ones are submitted first, and each kind goes lowest number
   first. Those that complete in one step do so in that order too.
 - Operations start in the order that they were submitted, urgent or not.
@@ -192,10 +192,10 @@ the numbers go up from 0 with none skipped. Showing those as letters is only tes
 - Nobody else can add or remove yours, and no route edits a saved one. That it's kept until you
   delete it (rule 5) is only tested.
 
-**Proved of deleting an account** (rule 13): it's only done by the library's call that asks for your
+**Proved of deleting an account** (rule 12): it's only done by the library's call that asks for your
 password, with no grace after logging in. That it refuses a wrong or missing one is only tested.
 
-**That other people can't hold you up (rules 7 and 10) isn't proved.** Only these parts are:
+**That other people can't hold you up (rule 7) isn't proved.** Only these parts are:
 - New runs and sweeps are simulated through the workers' queue, and only after the server was found
   not to be full. Finding that out is only tested.
 - Outside that queue, only the code that fetches a trace may simulate.
@@ -215,8 +215,8 @@ test/one_account.py measures the most that one can keep, and slow/keys.py tries 
 **Only tested:**
 - That later versions give a saved run the same trace (rule 5). src/pinned.tests and test/run.py
   hold digests of over 300 traces from the first version, which mustn't be updated.
-- That a script with no urgent burst, or only urgent ones, has the trace that it had before (rule
-  12). src/pinned.tests tries each of its setups both ways.
+- That a script that's all urgent has the trace that it has with none urgent (rule 11).
+  src/pinned.tests tries each of its setups both ways.
 - That a burst stays urgent when it's saved, read back or put into a form.
 - That pages, charts and comparisons show a run's own numbers, and that a spreadsheet can hold every
   cell of a trace.
@@ -224,10 +224,10 @@ test/one_account.py measures the most that one can keep, and slow/keys.py tries 
   wait (rule 5).
 - That one member's flood of runs or stalled downloads doesn't hold up another (rule 7). That's
   tried in simulated time, and test/run.py tries it on the built server, along with the largest run.
-- That a full server answers 507 and still serves what's saved (rule 14). test/full.py tries that on
+- That a full server answers 507 and still serves what's saved (rule 5). test/full.py tries that on
   the built server, with 256 MB. Many accounts' downloads at once can still use up its memory.
 - That a sweep is saved whole or not at all, is kept through a power loss, and goes with its
   account.
-- That a flood of sweeps doesn't hold up anyone's runs or pages (rule 10), and that a long sweep
+- That a flood of sweeps doesn't hold up anyone's runs or pages (rule 7), and that a long sweep
   isn't timed out. That's tried in simulated time, and test/sweeps.py tries it on the built server,
   along with the largest sweep.

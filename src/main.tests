@@ -1263,7 +1263,9 @@ test "a shutdown isn't taken for combinations that are too long" with scenarios 
     since = checkpoint()
     expect interrupted_sweep(() => _ = send_sigterm()).status() == 504
     expect stored_rows("sweeps").is_empty()
-    expect since.exit_codes() == [1]  // That's how the server reports an interrupted write.
+
+    // `slow_main` returns 1 for any failure. The built server exits with 143 for this one.
+    expect since.exit_codes() == [1]
   })
 }
 

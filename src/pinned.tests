@@ -5,7 +5,7 @@
 // If one of these tests fails, don't update its digest. Keep the old behavior for saved setups, as
 // by putting the new one behind a new field of Setup.
 //
-// A script whose bursts are all urgent has to give the same trace (rule 12).
+// A script whose bursts are all urgent has to give the same trace (rule 11).
 import codec
 import json
 import random { Rng }

@@ -63,7 +63,7 @@ pub fn Playback.next(edit self) -> Step? {
 }
 
 // Every run ends without a panic, even with no limit on its steps, and its trace keeps rules 1 to
-// 4 and 11. This function is only here to state that.
+// 4 and 10. This function is only here to state that.
 pub fn play_to_the_end(setup: Setup) {
   claim terminates
   claim never panics

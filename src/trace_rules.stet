@@ -108,7 +108,7 @@ pub spec fn submits_in_turn(
     }
 }
 
-// Rule 11. If a step submits an ordinary operation, no urgent one that's due is left unsubmitted.
+// Rule 10. If a step submits an ordinary operation, no urgent one that's due is left unsubmitted.
 pub spec fn leaves_no_urgent_behind(
   submitted: [Operation],
   so_far: [Operation],
@@ -162,7 +162,7 @@ pub spec fn ends_a_trace(rows: [Step], setup: Setup, earlier: History, number: I
     and ends_a_trace(rows[1..], setup, earlier.with_row(row), number + 1)
 }
 
-// Whether the rows keep rules 1 to 4 and 11, with none left out and none added after the last reap.
+// Whether the rows keep rules 1 to 4 and 10, with none left out and none added after the last reap.
 pub spec fn is_whole_trace(rows: [Step], setup: Setup) -> Bool {
   nothing = History { submitted: [], started: [], completed: [], posted: [], reaped: [] }
   ends_a_trace(rows, setup, nothing, 0)
