@@ -38,13 +38,25 @@ fn leave(client: TestClient, name: Str) -> Reply {
 const small =
   `{"name":"small","sq_size":4,"cq_size":1,"script":[{"count":3,"duration":1}],"reap_every":2}`
 
+// The client sends this idempotency key with each request. No other helper sends one.
+fn with_key(client: TestClient, key: Str) -> TestClient {
+  client.with_header("idempotency-key", key)
+}
+
+fn post_run(client: TestClient, setup: Str = small) -> Reply { client.post("/api/runs", setup) }
+
+// Returns the new run's id.
+fn save_run(client: TestClient, setup: Str = small) -> Text {
+  post_run(client, setup).text_at("id")
+}
+
 test "a run is saved once for each idempotency key, and survives a crash" with scenarios {
   with_server(() => {
-    ann = sign_up("ann").with_header("idempotency-key", "k")
-    id = ann.post("/api/runs", small).text_at("id")
+    ann = with_key(sign_up("ann"), "k")
+    id = save_run(ann)
     kill()
     start([])
-    expect ann.post("/api/runs", small).text_at("id") == id
+    expect save_run(ann) == id
     expect ann.get("/api/runs/{id}").int_at("setup.script.0.count") == 3
   })
 }
@@ -62,7 +74,7 @@ test "a setup that's out of range is refused, with the field at fault" with scen
       (`{"count":3,"duration":1}`, "", "script"),
       (`{"count":3,`, `{"count":100000,"duration":1},{`, "script"),
     ] {
-      reply = ann.post("/api/runs", small.replace(good, bad))
+      reply = post_run(ann, small.replace(good, bad))
       expect reply.status() == 400 and reply.text_at("field") == field
     }
   })
@@ -71,7 +83,7 @@ test "a setup that's out of range is refused, with the field at fault" with scen
 test "a new run is simulated, and its summary is saved" with scenarios {
   with_server(() => {
     ann = sign_up("ann")
-    created = ann.post("/api/runs", small)
+    created = post_run(ann)
     expect created.status() == 201
     expect created.int_at("summary.peak_backlog") == 2
     expect created.json_at("summary.latency.total")
@@ -83,7 +95,7 @@ test "a new run is simulated, and its summary is saved" with scenarios {
 
 test "a run that would take too many steps is refused" with scenarios {
   with_server(() => {
-    reply = sign_up("ann").post("/api/runs", small.replace(`"duration":1`, `"duration":1000000`))
+    reply = post_run(sign_up("ann"), small.replace(`"duration":1`, `"duration":1000000`))
     expect reply.status() == 422 and reply.text_at("error") == "too_long"
     expect log_in("ann").get("/api/runs").int_at("runs.size") == 0
   })
@@ -92,7 +104,7 @@ test "a run that would take too many steps is refused" with scenarios {
 test "a script whose last operation is due after step 2^31 is too long" with scenarios {
   with_server(() => {
     setup = small.replace(`"count":3`, `"at":1000000,"count":3000,"every":1000000`)
-    expect sign_up("ann").post("/api/runs", setup).text_at("error") == "too_long"
+    expect post_run(sign_up("ann"), setup).text_at("error") == "too_long"
   })
 }
 
@@ -100,7 +112,7 @@ test "members who ask at the same time each get their own results" with scenario
   with_server(() => {
     members = [sign_up("ann"), sign_up("bo")]
     replies = simulate(only: [], () => tasks.map_index(10, i => {
-      members[i % 2].post("/api/runs", small.replace(`"count":3`, "\"count\":{i + 1}"))
+      post_run(members[i % 2], small.replace(`"count":3`, "\"count\":{i + 1}"))
     }))
 
     for i, reply in replies { expect reply.int_at("summary.operations") == i + 1 }
@@ -110,7 +122,7 @@ test "members who ask at the same time each get their own results" with scenario
 test "runs are listed newest first, in pages" with scenarios {
   with_server(() => {
     ann = sign_up("ann")
-    for name in ["a", "b", "c"] { _ = ann.post("/api/runs", small.replace("small", name)) }
+    for name in ["a", "b", "c"] { _ = post_run(ann, small.replace("small", name)) }
 
     first = ann.get("/api/runs?limit=2")
     expect first.text_at("runs.0.name") == "c" and first.text_at("runs.1.name") == "b"
@@ -122,22 +134,18 @@ test "runs are listed newest first, in pages" with scenarios {
 test "when two requests delete the same run, only one succeeds" with scenarios {
   with_server(() => {
     ann = sign_up("ann")
-    path = "/api/runs/{ann.post("/api/runs", small).text_at("id")}"
+    path = "/api/runs/{save_run(ann)}"
     statuses = simulate(only: [], () => tasks.map_index(2, _ => ann.delete(path).status()))
     expect statuses.has(204) and statuses.has(404)
     expect ann.get(path).status() == 404
   })
 }
 
-fn add_run(client: TestClient, i: Int) -> Reply {
-  client.with_header("idempotency-key", "key-{i}").post("/api/runs", small)
-}
-
 test "whatever fails, an acknowledged run is kept and a retry doesn't save it twice"
     with scenarios {
   with_server(() => {
     ann = sign_up("ann")
-    replies = simulate(() => tasks.map_index(3, i => add_run(ann, i)))
+    replies = simulate(() => tasks.map_index(3, i => post_run(with_key(ann, "key-{i}"))))
 
     // A call that was cut off has no status, so this matches on how it ended.
     saved = ann.get("/api/runs")
@@ -145,7 +153,7 @@ test "whatever fails, an acknowledged run is kept and a retry doesn't save it tw
       if reply.end is :status(201) { expect saved.contains(reply.text_at("id")) }
     }
 
-    retries = tasks.map_index(3, i => add_run(ann, i))
+    retries = tasks.map_index(3, i => post_run(with_key(ann, "key-{i}")))
     expect retries.all(reply => reply.status() == 201)
     expect ann.get("/api/runs").int_at("runs.size") == 3
   })
@@ -154,11 +162,11 @@ test "whatever fails, an acknowledged run is kept and a retry doesn't save it tw
 test "a member may save 500 runs under keys, and a repeat saves nothing more" with scenarios {
   with_server(() => {
     ann = sign_up("ann")
-    (first, again) = (add_run(ann, 0), add_run(ann, 0))
+    (first, again) = (post_run(with_key(ann, "key-0")), post_run(with_key(ann, "key-0")))
     expect first.status() == 201 and again.status() == 201
     expect again.text_at("id") == first.text_at("id")
     expect ann.get("/api/runs").int_at("runs.size") == 1
-    for i in 1..500 { expect add_run(ann, i).status() == 201 }
+    for i in 1..500 { expect post_run(with_key(ann, "key-{i}")).status() == 201 }
   })
 }
 
@@ -166,31 +174,31 @@ test "a member's new keys are refused past 2,000 in a day, and nothing else is" 
   set_time_limit(120s)
   with_server(() => {
     (ann, bo) = (sign_up("ann"), sign_up("bo"))
-    kept = add_run(ann, 0).text_at("id")
+    kept = save_run(with_key(ann, "key-0"))
     for i in 1..1_000 {
-      path = "/api/runs/{add_run(ann, i).text_at("id")}"
-      expect ann.with_header("idempotency-key", "delete-{i}").delete(path).status() == 204
+      path = "/api/runs/{save_run(with_key(ann, "key-{i}"))}"
+      expect with_key(ann, "delete-{i}").delete(path).status() == 204
     }
 
-    expect add_run(ann, 1_000).status() == 201
+    expect post_run(with_key(ann, "key-1000")).status() == 201
     kill()
     start([])
-    expect add_run(ann, 1_001).status() == 429
-    expect add_sweep(ann.with_header("idempotency-key", "sweep")).status() == 429
+    expect post_run(with_key(ann, "key-1001")).status() == 429
+    expect post_sweep(with_key(ann, "sweep")).status() == 429
 
-    expect add_run(ann, 0).text_at("id") == kept
+    expect save_run(with_key(ann, "key-0")) == kept
     expect ann.get("/api/runs").int_at("runs.size") == 2 and stored_rows("sweeps").is_empty()
-    expect ann.post("/api/runs", small).status() == 201 and add_run(bo, 1_001).status() == 201
+    expect post_run(ann).status() == 201 and post_run(with_key(bo, "key-1001")).status() == 201
 
     wait(day + 1h)
-    expect add_run(ann, 1_001).status() == 201
+    expect post_run(with_key(ann, "key-1001")).status() == 201
   })
 }
 
 test "a trace has every step, and is the same after a restart" with scenarios {
   with_server(() => {
     ann = sign_up("ann")
-    path = "/api/runs/{ann.post("/api/runs", small).text_at("id")}/trace"
+    path = "/api/runs/{save_run(ann)}/trace"
     trace = ann.get(path)
     expect trace.int_at("steps.size") == 9
     expect trace.json_at("steps.4")
@@ -217,9 +225,9 @@ type Action =
 type Actions = List<Action> where it.size <= 8
 data ModelRun { id: Text, owner: Member, setup: Setup }
 
-fn add_drawn(client: TestClient, owner: Member, drawn: Drawn) -> ModelRun {
+fn save_drawn(client: TestClient, owner: Member, drawn: Drawn) -> ModelRun {
   setup = drawn.setup()
-  ModelRun { id: client.post("/api/runs", json.encode(setup)).text_at("id"), owner, setup }
+  ModelRun { id: save_run(client, json.encode(setup)), owner, setup }
 }
 
 fn expect_served(client: TestClient, run: ModelRun) {
@@ -240,10 +248,10 @@ test "a run and its whole trace are kept until their owner deletes them" (
   with_server(() => {
     var clients = Member.all.map(member => sign_up(member.name))
     var model =
-      Member.all.map(member => add_drawn(clients[Int(member)], member, first[Int(member)]))
+      Member.all.map(member => save_drawn(clients[Int(member)], member, first[Int(member)]))
     for action in actions {
       match action {
-        :add(member, drawn) => model.push(add_drawn(clients[Int(member)], member, drawn))
+        :add(member, drawn) => model.push(save_drawn(clients[Int(member)], member, drawn))
         :delete(member, which) => if model.get(which) is some(run) {
           status = clients[Int(member)].delete("/api/runs/{run.id}").status()
           expect status == if run.owner == member { 204 } else { 404 }
@@ -281,21 +289,21 @@ test "a run and its whole trace are kept until their owner deletes them" (
 test "a member with 500 runs is refused another, and loses none" with scenarios {
   with_server(() => {
     ann = sign_up("ann")
-    ids = List.filled_by(500, _ => ann.post("/api/runs", small).text_at("id"))
-    expect ann.post("/api/runs", small).status() == 409
-    expect sign_up("bo").post("/api/runs", small).status() == 201
+    ids = List.filled_by(500, _ => save_run(ann))
+    expect post_run(ann).status() == 409
+    expect post_run(sign_up("bo")).status() == 201
 
     home = ann.get("/").body
     expect ids.all(id => home.contains(id))
     expect ann.delete("/api/runs/{ids[0]}").status() == 204
-    expect ann.post("/api/runs", small).status() == 201
+    expect post_run(ann).status() == 201
   })
 }
 
 test "a long trace is compressed for a client that accepts gzip" with scenarios {
   with_server(() => {
     ann = sign_up("ann")
-    id = ann.post("/api/runs", small.replace(`"count":3`, `"count":500`)).text_at("id")
+    id = save_run(ann, small.replace(`"count":3`, `"count":500`))
     plain = ann.get("/api/runs/{id}/trace")
     packed = ann.with_header("accept-encoding", "gzip").get("/api/runs/{id}/trace")
     expect packed.header("content-encoding") == "gzip"
@@ -310,7 +318,7 @@ test "a long trace is compressed for a client that accepts gzip" with scenarios 
 test "a trace downloads as CSV, with a row for each step" with scenarios {
   with_server(() => {
     ann = sign_up("ann")
-    sheet = ann.get("/api/runs/{ann.post("/api/runs", small).text_at("id")}/trace.csv")
+    sheet = ann.get("/api/runs/{save_run(ann)}/trace.csv")
     expect sheet.header("content-type") == "text/csv; charset=utf-8"
     expect sheet.header("content-disposition").starts_with(`attachment; filename="small.csv"`)
 
@@ -348,7 +356,7 @@ fn open_in_a_spreadsheet(file: Str) -> List<List<Text>> {
 test "a spreadsheet shows every operation of a large reap" with scenarios {
   with_server(() => {
     ann = sign_up("ann")
-    id = ann.post("/api/runs", json.encode(interleaved)).text_at("id")
+    id = save_run(ann, json.encode(interleaved))
     rows = open_in_a_spreadsheet(ann.get("/api/runs/{id}/trace.csv").body)
     expect rows.sum(row => operations_in(row[Int(Column.reaped)]).size) == 6_000
   })
@@ -384,7 +392,7 @@ test "a spreadsheet has the whole trace, however many operations pass in a step"
   setup = Setup { name: "wide", sq_size: streams, cq_size, script, reap_every: 1_010 }
   with_server(() => {
     ann = sign_up("ann")
-    id = ann.post("/api/runs", json.encode(setup)).text_at("id")
+    id = save_run(ann, json.encode(setup))
     rows = open_in_a_spreadsheet(ann.get("/api/runs/{id}/trace.csv").body)
     expect steps_in(rows) == steps_of(setup)
   })
@@ -392,7 +400,7 @@ test "a spreadsheet has the whole trace, however many operations pass in a step"
 
 test "nobody else gets a run or its trace" with scenarios {
   with_server(() => {
-    (id, bo) = (sign_up("ann").post("/api/runs", small).text_at("id"), sign_up("bo"))
+    (id, bo) = (save_run(sign_up("ann")), sign_up("bo"))
     for path in [
       "/api/runs/{id}",
       "/api/runs/{id}/trace",
@@ -412,7 +420,7 @@ fn browser() -> BrowserClient {
 
 test "a browser is sent to log in, and then sees its member's runs" with scenarios {
   with_server(() => {
-    _ = sign_up("ann").post("/api/runs", small.replace("small", "<b>mine</b>"))
+    _ = post_run(sign_up("ann"), small.replace("small", "<b>mine</b>"))
     var visitor = browser()
     expect visitor.get("/").contains("Make an account") and visitor.path == "/login"
 
@@ -541,7 +549,7 @@ test "a run can be opened, compared and downloaded whatever its name is" (drawn:
   with_server(() => {
     ann = sign_up("ann")
     for name in [drawn, "\n", "\u{0}", "\u{a0}", "\u{200b}", "\u{3164}"] {
-      id = ann.post("/api/runs", small.replace(`"small"`, json.quote(name))).text_at("id")
+      id = save_run(ann, small.replace(`"small"`, json.quote(name)))
       expect has_visible_link(ann.get("/").body, "/runs/{id}")
       expect ann.get("/api/runs/{id}/trace").text_at("name") == name
       for path in [
@@ -576,11 +584,8 @@ test "a run's page shows its trace 200 steps at a time" with scenarios {
 test "runs are compared side by side, on a page and as CSV" with scenarios {
   with_server(() => {
     ann = sign_up("ann")
-    tight = ann.post("/api/runs", small).text_at("id")
-    roomy = ann.post(
-      "/api/runs",
-      small.replace(`"cq_size":1`, `"cq_size":8`).replace("small", "=1+1"),
-    ).text_at("id")
+    tight = save_run(ann)
+    roomy = save_run(ann, small.replace(`"cq_size":1`, `"cq_size":8`).replace("small", "=1+1"))
     query = "run={tight}&run={roomy}"
 
     shown = ann.get("/compare?{query}").body
@@ -640,8 +645,8 @@ fn figure_at(run: Reply, path: Str) -> Text {
 }
 
 // It takes over 100 operations to tell p99 from the maximum.
-fn add_long_run(client: TestClient, drawn: Drawn) -> Reply {
-  id = client.post("/api/runs", json.encode(drawn.setup_times(20))).text_at("id")
+fn save_long_run(client: TestClient, drawn: Drawn) -> Reply {
+  id = save_run(client, json.encode(drawn.setup_times(20)))
   client.get("/api/runs/{id}")
 }
 
@@ -649,7 +654,7 @@ test "the list and a run's page show the API's numbers, each under its own label
     with scenarios {
   with_server(() => {
     ann = sign_up("ann")
-    run = add_long_run(ann, drawn)
+    run = save_long_run(ann, drawn)
     listed = ["operations", "steps", "spilled", "peak_backlog", "latency.total.mean"]
     expect table_rows_in(ann.get("/").body)[1][1..6]
       == listed.map(name => run.json_at("summary.{name}"))
@@ -679,7 +684,7 @@ test "a comparison shows the API's numbers, each under its own label and run" (d
     with scenarios {
   with_server(() => {
     ann = sign_up("ann")
-    compared = drawn.map(one => add_long_run(ann, one))
+    compared = drawn.map(one => save_long_run(ann, one))
     var labeled = copy figures
     for (label, path) in latencies {
       for name in statistics { labeled.push(("{label}, {name}", "{path}.{name}")) }
@@ -712,7 +717,7 @@ test "a comparison has a letter for each different script" with scenarios {
       burst_with_script(`{"count":6,"duration":3},{"at":1,"duration":3,"count":1,"urgent":false}`)
         .replace(`"cq_size":4`, `"cq_size":8`),
       burst_with_script(`{"at":1,"duration":3},{"count":6,"duration":3}`),
-    ].map(setup => ann.post("/api/runs", setup).text_at("id")) else panic("there are four")
+    ].map(setup => save_run(ann, setup)) else panic("there are four")
 
     rows = comparison_of(ann, [p, q, r, s])
     expect rows[5][0] == "Replay limit" and rows[6] == ["Script", "A", "B", "A", "C"]
@@ -725,9 +730,7 @@ test "a comparison has a letter for each different script" with scenarios {
 test "twenty different scripts have the letters A to T" with scenarios {
   with_server(() => {
     ann = sign_up("ann")
-    ids = List.filled_by(20, i => {
-      ann.post("/api/runs", burst_with_script("\{\"duration\":{i + 1}\}")).text_at("id")
-    })
+    ids = List.filled_by(20, i => save_run(ann, burst_with_script("\{\"duration\":{i + 1}\}")))
 
     expect comparison_of(ann, ids)[6].join("") == "ScriptABCDEFGHIJKLMNOPQRST"
   })
@@ -773,7 +776,7 @@ test "compared runs have the same results if their setups' rows are the same" (
   with_server(() => {
     ann = sign_up("ann")
     setups = tweaks.map(tweak => tweaked(drawn.setup(), tweak))
-    ids = setups.map(setup => ann.post("/api/runs", json.encode(setup)).text_at("id"))
+    ids = setups.map(setup => save_run(ann, json.encode(setup)))
     rows = comparison_of(ann, ids)
     results_from = rows.find_where(row => row[0] == "Operations") else panic("it has that row")
     for one in 1..=setups.size {
@@ -795,12 +798,12 @@ fn set_up_customer(name: Str) -> Customer {
   expect leave(sign_up(name), name).status() == 204
   (owner, spare) = (sign_up(name), log_in(name))
   setup = small.replace(`"small"`, "\"{name}'s run\",\"first_index\":{first_index_of(name)}")
-  id = owner.post("/api/runs", setup).text_at("id")
+  id = save_run(owner, setup)
   for path in ["/compare", "/compare.csv"] { expect owner.get("{path}?run={id}").status() == 200 }
   expect owner.post("/runs", form_for(name), :form).status() == 303
 
   vary = axis("cq_size", "1,{first_index_of(name)}")
-  sweep = owner.post("/api/sweeps", sweep_of(vary, setup: setup)).text_at("id")
+  sweep = save_sweep(owner, sweep_of(vary, setup: setup))
   expect owner.get("/sweeps/{sweep}/results/1").status() == 200
   form = "first_field=cq_size&first_values=2&second_field=sq_size&second_values=3"
     + "&spilled=1&peak_backlog=1&p50=9&p90=9&p99=9&max=9"
@@ -821,11 +824,7 @@ test "no sequence of requests breaks a rule" (seed: request_search.Seed) with sc
 test "nobody else can tell that Ann has made a run" with scenarios {
   two_worlds.run(with_server, worlds => {
     (ann, bo) = (set_up_customer("ann").people[0], set_up_customer("bo").people[0])
-    _ = worlds.secretly(
-      owner: ann,
-      outsiders: [bo, anonymous()],
-      () => ann.post("/api/runs", small),
-    )
+    _ = worlds.secretly(owner: ann, outsiders: [bo, anonymous()], () => post_run(ann))
   })
 }
 
@@ -841,7 +840,7 @@ test "an old session needs the password to delete the account" with scenarios {
 test "a new session needs the password too" with scenarios {
   with_server(() => {
     ann = sign_up("ann")
-    path = "/api/runs/{ann.post("/api/runs", burst).text_at("id")}"
+    path = "/api/runs/{save_run(ann, burst)}"
     expect ann.call("DELETE", "/me", `{"password":"not my password"}`).status() == 403
     expect ann.delete("/me").status() == 403
     expect ann.get(path).status() == 200
@@ -863,7 +862,7 @@ test "whenever I logged in, only my own password deletes my account" (
   with_server(() => {
     (joined, _) = (sign_up("ann"), sign_up("bo"))
     ann = if has_logged_in_again { log_in("ann") } else { joined }
-    path = "/api/runs/{ann.post("/api/runs", small).text_at("id")}"
+    path = "/api/runs/{save_run(ann)}"
     move_clock(Duration.from_seconds(since_login))
 
     for body in ["", "\{\}", `{"password":"bo password"}`, "\{\"password\":{json.quote(guess)}\}"] {
@@ -889,9 +888,9 @@ fn slow_main() -> u8 {
   0
 }
 
-fn time_to_add_run(client: TestClient) -> Duration {
+fn time_to_save_run(client: TestClient) -> Duration {
   began = Clock.monotonic()
-  expect client.post("/api/runs", small).status() == 201
+  expect post_run(client).status() == 201
   Clock.monotonic() - began
 }
 
@@ -901,14 +900,14 @@ test "a flood of one member's runs holds up another's by one simulation at most"
     (_, own_wait, others_wait) = simulate(
       only: [],
       () => tasks.all(
-        () => tasks.map_index(31, _ => time_to_add_run(ann)),
+        () => tasks.map_index(31, _ => time_to_save_run(ann)),
         () => {
           wait(500ms)
-          time_to_add_run(ann)
+          time_to_save_run(ann)
         },
         () => {
           wait(500ms)
-          time_to_add_run(bo)
+          time_to_save_run(bo)
         },
       ),
     )
@@ -922,10 +921,10 @@ test "a member who has 32 requests open is refused more, and nobody else is" wit
   scenarios.run(slow_main, () => {
     (ann, bo) = (sign_up("ann"), sign_up("bo"))
     (statuses, others) = tasks.all(
-      () => tasks.map_index(40, _ => ann.post("/api/runs", small).status()),
+      () => tasks.map_index(40, _ => post_run(ann).status()),
       () => {
         wait(500ms)
-        bo.post("/api/runs", small).status()
+        post_run(bo).status()
       },
     )
 
@@ -943,14 +942,14 @@ fn stall_download(connection: Str, client: TestClient, path: Str) {
 test "a member's stalled downloads hold up only their own" with scenarios {
   with_server(() => {
     (ann, bo) = (sign_up("ann"), sign_up("bo"))
-    id = ann.post("/api/runs", small.replace(`"duration":1`, `"duration":10000`)).text_at("id")
+    id = save_run(ann, small.replace(`"duration":1`, `"duration":10000`))
     paths = ["/api/runs/{id}/trace", "/api/runs/{id}/trace.csv", "/runs/{id}"]
     for i in 0..4 { stall_download("download {i}", ann, paths[i % 2]) }
     wait(1s)
     for path in paths { expect ann.get(path).text_at("error") == "too_many_traces" }
 
     // They hold no workers, and none of Bo's places.
-    expect time_to_add_run(ann) < 1s and time_to_add_run(bo) < 1s
+    expect time_to_save_run(ann) < 1s and time_to_save_run(bo) < 1s
     expect bo.get("/api/runs/{bo.get("/api/runs").text_at("runs.0.id")}/trace").status() == 200
 
     // Hanging up gives a place back.
@@ -975,6 +974,17 @@ fn sweep_of(vary: Str, goal: Str = "", setup: Str = burst) -> Text {
 const sizes_and_reaps =
   `{"field":"cq_size","values":[4,8,16]},{"field":"reap_every","values":[5,2]}`
 
+const six_combinations: Text = sweep_of(sizes_and_reaps, `{"p99":14}`)
+
+fn post_sweep(client: TestClient, question: Str = six_combinations) -> Reply {
+  client.post("/api/sweeps", question)
+}
+
+// Returns the new sweep's id.
+fn save_sweep(client: TestClient, question: Str = six_combinations) -> Text {
+  post_sweep(client, question).text_at("id")
+}
+
 // One part of each result, as JSON.
 fn column_of(answer: Reply, path: Str) -> Text {
   List
@@ -986,7 +996,7 @@ test "a sweep has a result for each combination, and names the first that meets 
     with scenarios {
   with_server(() => {
     ann = sign_up("ann")
-    answer = ann.post("/api/sweeps", sweep_of(sizes_and_reaps, `{"p99":14}`))
+    answer = post_sweep(ann, sweep_of(sizes_and_reaps, `{"p99":14}`))
     expect answer.status() == 201 and answer.text_at("name") == "burst"
     expect column_of(answer, "values") == "[4,5] [4,2] [8,5] [8,2] [16,5] [16,2]"
     expect column_of(answer, "summary.steps") == "26 15 16 11 11 9"
@@ -995,11 +1005,11 @@ test "a sweep has a result for each combination, and names the first that meets 
     expect column_of(answer, "meets_goal") == "false true false true true true"
     expect answer.int_at("best") == 1
 
-    stricter = ann.post("/api/sweeps", sweep_of(sizes_and_reaps, `{"p99":14,"spilled":0}`))
+    stricter = post_sweep(ann, sweep_of(sizes_and_reaps, `{"p99":14,"spilled":0}`))
     expect column_of(stricter, "meets_goal") == "false false false false true true"
     expect stricter.int_at("best") == 4
 
-    unmet = ann.post("/api/sweeps", sweep_of(sizes_and_reaps, `{"max":3}`))
+    unmet = post_sweep(ann, sweep_of(sizes_and_reaps, `{"max":3}`))
     expect not column_of(unmet, "meets_goal").contains("true") and unmet.json_at("best") == "null"
     expect ann.get("/api/sweeps/{unmet.text_at("id")}").json_at("best") == "null"
   })
@@ -1009,7 +1019,7 @@ test "a sweep finds a setting that meets its goal between others that don't" wit
   with_server(() => {
     setup = burst.replace(`"count":20,"duration":3`, `"count":1,"duration":9`)
     question = sweep_of(axis("reap_every", "12,11,9,7,5,4"), `{"max":11}`, setup)
-    answer = sign_up("ann").post("/api/sweeps", question)
+    answer = post_sweep(sign_up("ann"), question)
     expect column_of(answer, "summary.latency.total.max") == "12 11 18 14 15 12"
     expect column_of(answer, "meets_goal") == "false true false false false false"
     expect answer.int_at("best") == 1
@@ -1024,12 +1034,12 @@ fn sweep_of_limits() -> Text {
 test "null lifts a setup's limit, and with no goal every result meets it" with scenarios {
   with_server(() => {
     ann = sign_up("ann")
-    answer = ann.post("/api/sweeps", sweep_of_limits())
+    answer = post_sweep(ann, sweep_of_limits())
     expect column_of(answer, "values") == "[1] [2] [null]"
     expect column_of(answer, "summary.steps") == "101 51 26"
     expect column_of(answer, "meets_goal") == "true true true" and answer.int_at("best") == 0
     expect ann.get("/api/sweeps/{answer.text_at("id")}").json_at("goal") == "null"
-    expect ann.post("/api/sweeps", sweep_of(sizes_and_reaps, "null")).int_at("best") == 0
+    expect post_sweep(ann, sweep_of(sizes_and_reaps, "null")).int_at("best") == 0
   })
 }
 
@@ -1040,7 +1050,7 @@ fn sweep_that_starts_too_long() -> Text {
 
 test "a combination that's too long has no summary, and the others still count" with scenarios {
   with_server(() => {
-    answer = sign_up("ann").post("/api/sweeps", sweep_that_starts_too_long())
+    answer = post_sweep(sign_up("ann"), sweep_that_starts_too_long())
     expect answer.status() == 201
     expect answer.json_at("results.0") == `{"values":[1000000],"summary":null,"meets_goal":false}`
     expect answer.int_at("results.1.summary.steps") == 26 and answer.int_at("best") == 1
@@ -1068,25 +1078,21 @@ test "a sweep that's out of range is refused, with the field at fault" with scen
       (sweep_of(sizes, `{"p99":null}`), "goal.p99"),
       (sweep_of(sizes, setup: burst.replace(`"cq_size":4`, `"cq_size":0`)), "setup.cq_size"),
     ] {
-      reply = ann.post("/api/sweeps", question)
+      reply = post_sweep(ann, question)
       expect reply.status() == 400 and reply.text_at("field") == field
     }
 
     expect stored_rows("sweeps").is_empty()
     ten_by_ten = sweep_of("{axis("cq_size", one_to(10))},{axis("sq_size", one_to(10))}")
-    expect ann.post("/api/sweeps", ten_by_ten).int_at("results.size") == 100
+    expect post_sweep(ann, ten_by_ten).int_at("results.size") == 100
     expect stored_rows("sweeps").size == 1
   })
-}
-
-fn add_sweep(client: TestClient) -> Reply {
-  client.post("/api/sweeps", sweep_of(sizes_and_reaps, `{"p99":14}`))
 }
 
 test "a sweep is kept until it's deleted, and isn't a run" with scenarios {
   with_server(() => {
     ann = sign_up("ann")
-    answer = add_sweep(ann)
+    answer = post_sweep(ann)
     id = answer.text_at("id")
     power_loss()
     start([])
@@ -1111,9 +1117,9 @@ test "a sweep is kept until it's deleted, and isn't a run" with scenarios {
 test "sweeps are listed newest first, in pages" with scenarios {
   with_server(() => {
     ann = sign_up("ann")
-    _ = ann.post("/api/runs", small)
+    _ = post_run(ann)
     answers = ["a", "b", "c"].map(name => {
-      ann.post("/api/sweeps", sweep_of(sizes_and_reaps, setup: burst.replace("burst", name)))
+      post_sweep(ann, sweep_of(sizes_and_reaps, setup: burst.replace("burst", name)))
     })
 
     first = ann.get("/api/sweeps?limit=2")
@@ -1130,7 +1136,7 @@ test "sweeps are listed newest first, in pages" with scenarios {
 test "nobody else gets or deletes a sweep" with scenarios {
   with_server(() => {
     (ann, bo) = (sign_up("ann"), sign_up("bo"))
-    id = add_sweep(ann).text_at("id")
+    id = save_sweep(ann)
     expect bo.delete("/api/sweeps/{id}").status() == 404
     expect bo.post("/sweeps/{id}/delete", "", :form).status() == 404
     expect bo.get("/api/sweeps").int_at("sweeps.size") == 0 and not bo.get("/").contains(id)
@@ -1150,7 +1156,7 @@ test "nobody else can tell that Ann has made a sweep" with scenarios {
   set_time_limit(120s)
   two_worlds.run(with_server, worlds => {
     (ann, bo) = (set_up_customer("ann").people[0], set_up_customer("bo").people[0])
-    _ = worlds.secretly(owner: ann, outsiders: [bo, anonymous()], () => add_sweep(ann))
+    _ = worlds.secretly(owner: ann, outsiders: [bo, anonymous()], () => post_sweep(ann))
   })
 }
 
@@ -1158,17 +1164,17 @@ test "a sweep counts as one of a member's 500 runs" with scenarios {
   with_server(() => {
     ann = sign_up("ann")
     form = fill_sweep_form(ann)
-    for _ in 1..499 { expect ann.post("/api/runs", small).status() == 201 }
-    id = add_sweep(ann).text_at("id")
-    expect ann.post("/api/runs", small).status() == 409 and add_sweep(ann).status() == 409
+    for _ in 1..499 { expect post_run(ann).status() == 201 }
+    id = save_sweep(ann)
+    expect post_run(ann).status() == 409 and post_sweep(ann).status() == 409
     refused = form.send(ann)
     expect refused.status() == 409 and sweep_fields_in(refused.body) == form.fields
 
     expect ann.delete("/api/sweeps/{id}").status() == 204
-    expect ann.delete("/api/sweeps/{add_sweep(ann).text_at("id")}").status() == 204
+    expect ann.delete("/api/sweeps/{save_sweep(ann)}").status() == 204
 
     // A run and a sweep both ask for the last place.
-    (sweep, run) = tasks.all(() => add_sweep(ann), () => ann.post("/api/runs", small))
+    (sweep, run) = tasks.all(() => post_sweep(ann), () => post_run(ann))
     expect [sweep.status(), run.status()].sorted() == [201, 409]
   })
 }
@@ -1176,13 +1182,13 @@ test "a sweep counts as one of a member's 500 runs" with scenarios {
 test "whatever fails, a sweep is saved whole or not at all, and a retry doesn't save it twice"
     with scenarios {
   with_server(() => {
-    ann = sign_up("ann").with_header("idempotency-key", "k")
-    reply = simulate(() => add_sweep(ann))
+    ann = with_key(sign_up("ann"), "k")
+    reply = simulate(() => post_sweep(ann))
     if reply.end is :status(201) {
       expect ann.get("/api/sweeps/{reply.text_at("id")}").status() == 200
     }
 
-    saved = ann.get("/api/sweeps/{add_sweep(ann).text_at("id")}")
+    saved = ann.get("/api/sweeps/{save_sweep(ann)}")
     expect column_of(saved, "summary.steps") == "26 15 16 11 11 9"
     expect ann.get("/api/sweeps").int_at("sweeps.size") == 1
   })
@@ -1195,15 +1201,15 @@ fn hundred_sizes() -> Text { sweep_of(axis("cq_size", one_to(100))) }
 test "little is kept for a repeat of a sweep, which still gets the whole answer" with scenarios {
   with_server(() => {
     ann = sign_up("ann")
-    keyed = ann.with_header("idempotency-key", "k")
-    first = keyed.post("/api/sweeps", hundred_sizes())
-    again = keyed.post("/api/sweeps", hundred_sizes())
+    keyed = with_key(ann, "k")
+    first = post_sweep(keyed, hundred_sizes())
+    again = post_sweep(keyed, hundred_sizes())
     expect again.status() == 201 and again.body == first.body
-    expect add_sweep(keyed).text_at("error") == "key_reused"
+    expect post_sweep(keyed).text_at("error") == "key_reused"
     expect count_writes_containing("burst") > 0 and count_writes_containing("meets_goal") == 0
 
     expect ann.delete("/api/sweeps/{first.text_at("id")}").status() == 204
-    expect keyed.post("/api/sweeps", hundred_sizes()).status() == 404
+    expect post_sweep(keyed, hundred_sizes()).status() == 404
   })
 }
 
@@ -1211,14 +1217,14 @@ test "a full server refuses new runs and sweeps at once, and still answers repea
     with scenarios {
   scenarios.run(slow_main, () => {
     ann = sign_up("ann")
-    keyed = ann.with_header("idempotency-key", "k")
-    (run, sweep, form) = (add_run(ann, 0), add_sweep(keyed), fill_sweep_form(ann))
+    keyed = with_key(ann, "k")
+    (run, sweep, form) = (post_run(with_key(ann, "key-0")), post_sweep(keyed), fill_sweep_form(ann))
 
     runtime.simulate_memory_shortage(true)
     began = Clock.monotonic()
     for reply in [
-      add_run(ann, 1),
-      add_sweep(ann),
+      post_run(with_key(ann, "key-1")),
+      post_sweep(ann),
       ann.post("/runs", form_for("small"), :form),
       form.send(ann),
     ] {
@@ -1227,12 +1233,13 @@ test "a full server refuses new runs and sweeps at once, and still answers repea
 
     expect Clock.monotonic() - began < 1s  // So nothing was simulated.
     expect stored_rows("runs").size == 2 and stored_rows("sweeps").size == 1
-    expect add_run(ann, 0).body == run.body and add_sweep(keyed).body == sweep.body
+    expect post_run(with_key(ann, "key-0")).body == run.body
+      and post_sweep(keyed).body == sweep.body
     expect ann.delete("/api/runs/{form.run_id}").status() == 204
 
     // The refusal didn't use up its key.
     runtime.simulate_memory_shortage(false)
-    expect add_run(ann, 1).status() == 201
+    expect post_run(with_key(ann, "key-1")).status() == 201
   })
 }
 
@@ -1240,7 +1247,7 @@ test "a full server refuses new runs and sweeps at once, and still answers repea
 fn interrupted_sweep(stop: concurrent fn()) -> Reply {
   ann = sign_up("ann")
   (reply, _) = tasks.all(
-    () => ann.post("/api/sweeps", hundred_sizes()),
+    () => post_sweep(ann, hundred_sizes()),
     () => {
       wait(2500ms)
       stop()
@@ -1272,9 +1279,9 @@ test "a shutdown isn't taken for combinations that are too long" with scenarios 
 test "a member's sweeps go with their account, even one that's under way" with scenarios {
   scenarios.run(slow_main, () => {
     ann = sign_up("ann")
-    expect add_sweep(ann).status() == 201
+    expect post_sweep(ann).status() == 201
     (late, _) = tasks.all(
-      () => add_sweep(ann),
+      () => post_sweep(ann),
       () => {
         wait(2500ms)
         expect leave(ann, "ann").status() == 204
@@ -1289,7 +1296,7 @@ test "a member's sweeps go with their account, even one that's under way" with s
 test "a sweep isn't timed out, however long its simulations take" with scenarios {
   scenarios.run(slow_main, () => {
     ann = sign_up("ann").with_timeout(2m)
-    expect ann.post("/api/sweeps", hundred_sizes()).int_at("results.size") == 100
+    expect post_sweep(ann, hundred_sizes()).int_at("results.size") == 100
   })
 }
 
@@ -1297,22 +1304,22 @@ test "a flood of one member's sweeps holds up nobody's runs or pages" with scena
   scenarios.run(slow_main, () => {
     (ann, bo) = (sign_up("ann"), sign_up("bo"))
     (replies, _) = tasks.all(
-      () => tasks.map_index(32, _ => add_sweep(ann)),
+      () => tasks.map_index(32, _ => post_sweep(ann)),
       () => {
         wait(500ms)
         for client in [bo, ann] {
-          expect client.get("/").status() == 200 and time_to_add_run(client) < 1100ms
+          expect client.get("/").status() == 200 and time_to_save_run(client) < 1100ms
         }
 
         expect stored_rows("sweeps").is_empty()
-        expect add_sweep(bo).status() == 201
+        expect post_sweep(bo).status() == 201
       },
     )
 
     refused = replies.filter(reply => reply.status() != 201)
     expect refused.size == 31
     expect refused.all(it => it.status() == 429 and it.text_at("error") == "sweep_under_way")
-    expect add_sweep(ann).status() == 201
+    expect post_sweep(ann).status() == 201
   })
 }
 
@@ -1325,11 +1332,11 @@ test "when sweeps have every worker, a run waits for a few simulations and not a
       () => tasks.all(
         () => tasks.map_index(8, i => {
           setup = burst.replace(`"count":20`, "\"count\":{i + 1}")
-          members[i].post("/api/sweeps", sweep_of(sizes_and_reaps, setup: setup))
+          post_sweep(members[i], sweep_of(sizes_and_reaps, setup: setup))
         }),
         () => {
           wait(500ms)
-          time_to_add_run(bo)
+          time_to_save_run(bo)
         },
       ),
     )
@@ -1355,12 +1362,12 @@ test "a sweep downloads as CSV, with blanks for no limit and for a run that's to
     with scenarios {
   with_server(() => {
     ann = sign_up("ann")
-    rows = rows_of_sweep(ann, ann.post("/api/sweeps", sweep_of_limits()))
+    rows = rows_of_sweep(ann, post_sweep(ann, sweep_of_limits()))
     expect rows.size == 3
     expect ["reap_limit", "meets_goal", "spilled", "total_p99"].map(name => copy rows[2][name])
       == ["", "1", "16", "25"]
 
-    too_long = rows_of_sweep(ann, ann.post("/api/sweeps", sweep_that_starts_too_long()))[0]
+    too_long = rows_of_sweep(ann, post_sweep(ann, sweep_that_starts_too_long()))[0]
     expect too_long.values() == ["1000000", "0"] + List.filled<Text>(36, "")
   })
 }
@@ -1413,13 +1420,13 @@ test "a sweep's JSON and CSV say what a run of each combination would" (drawn: D
   with_server(() => {
     ann = sign_up("ann")
     question = json.parse(json.encode(drawn.question()))
-    answer = ann.post("/api/sweeps", question.json())
+    answer = post_sweep(ann, question.json())
     (by_hand, rows) = (runs_by_hand(question), rows_of_sweep(ann, answer))
     expect answer.int_at("results.size") == by_hand.size and rows.size == by_hand.size
 
     var best = "null"
     for at, (values, setup) in by_hand {
-      run = ann.post("/api/runs", setup.json())
+      run = post_run(ann, setup.json())
       var row = numbers_by_name(run)
       meets_goal = is_within(question.at("goal"), row)
       if meets_goal and best == "null" { best = "{at}" }
@@ -1467,14 +1474,14 @@ fn page_of(client: TestClient, answer: Reply) -> Text {
 test "a sweep's page states its goal and its best, or that nothing meets it" with scenarios {
   with_server(() => {
     ann = sign_up("ann")
-    met = page_of(ann, ann.post("/api/sweeps", sweep_of(sizes_and_reaps, `{"p99":14,"spilled":0}`)))
+    met = page_of(ann, post_sweep(ann, sweep_of(sizes_and_reaps, `{"p99":14,"spilled":0}`)))
     expect met.contains("Goal: spills at most 0, total p99 at most 14.")
     expect met.contains("Best: completion ring size 16, steps between reaps 5.")
 
-    unmet = page_of(ann, ann.post("/api/sweeps", sweep_of(sizes_and_reaps, `{"max":3}`)))
+    unmet = page_of(ann, post_sweep(ann, sweep_of(sizes_and_reaps, `{"max":3}`)))
     expect unmet.contains("No combination meets the goal.") and not unmet.contains("Best")
 
-    too_long = page_of(ann, ann.post("/api/sweeps", sweep_that_starts_too_long()))
+    too_long = page_of(ann, post_sweep(ann, sweep_that_starts_too_long()))
     expect too_long.contains("Goal: none") and too_long.contains("Best: steps between reaps 5.")
     expect grid_in(too_long)[0][0].lines == ["too long"]
     expect fields_in(ann.get(grid_in(too_long)[0][0].link).body)?.get("reap_every") == "1000000"
@@ -1497,7 +1504,7 @@ test "each cell of a grid shows its own result, and leads to a form for its own 
   with_server(() => {
     ann = sign_up("ann")
     question = json.parse(json.encode(drawn.question()))
-    answer = ann.post("/api/sweeps", question.json())
+    answer = post_sweep(ann, question.json())
     page = page_of(ann, answer)
 
     vary = drawn.question().vary
@@ -1541,7 +1548,7 @@ test "a sweep can be opened, downloaded and deleted in a browser whatever its na
     ann = sign_up("ann")
     for name in [drawn, " ", "\u{0}", "<b>mine</b>"] {
       setup = burst.replace(`"burst"`, json.quote(name))
-      id = ann.post("/api/sweeps", sweep_of(sizes_and_reaps, setup: setup)).text_at("id")
+      id = save_sweep(ann, sweep_of(sizes_and_reaps, setup: setup))
       home = ann.get("/").body
       expect has_visible_link(home, "/sweeps/{id}") and not home.contains("<b>mine")
 
@@ -1574,9 +1581,9 @@ fn sweep_fields_in(page: Str) -> Map<Text, Text> {
 
 data FilledForm { run_id: Text, fields: Map<Text, Text> }
 
-// Saves a run of `burst`, and fills in the form on its page to ask what `add_sweep` does.
+// Saves a run of `burst`, and fills in the form on its page to ask what `post_sweep` does.
 fn fill_sweep_form(client: TestClient) -> FilledForm {
-  run_id = client.post("/api/runs", burst).text_at("id")
+  run_id = save_run(client, burst)
   var fields = sweep_fields_in(client.get("/runs/{run_id}").body)
   for (name, typed) in [
     ("first_field", "cq_size"),
@@ -1608,7 +1615,7 @@ test "a sweep is asked for on a run's page, and outlasts that run" with scenario
     expect form.send(sign_up("bo")).status() == 404
     path = form.send(ann).header("location")
     expect ann.delete("/api/runs/{form.run_id}").status() == 204
-    expect ann.get("/api{path}").json_at("results") == add_sweep(ann).json_at("results")
+    expect ann.get("/api{path}").json_at("results") == post_sweep(ann).json_at("results")
 
     grid = grid_in(ann.get(path).body)
     expect grid.map(row => row.map(cell => cell.lines.has(meets_mark)))
@@ -1742,7 +1749,7 @@ test "an urgent operation passes the bulk ones that wait, and the trace shows th
     with scenarios {
   with_server(() => {
     ann = sign_up("ann")
-    run = ann.post("/api/runs", mixed())
+    run = post_run(ann, mixed())
     expect run.int_at("summary.steps") == 8 and run.int_at("summary.latency.total.max") == 7
 
     id = run.text_at("id")
@@ -1760,7 +1767,7 @@ test "an urgent operation passes the bulk ones that wait, and the trace shows th
 test "a burst that says it isn't urgent waits its turn" with scenarios {
   with_server(() => {
     ann = sign_up("ann")
-    run = ann.post("/api/runs", mixed().replace("true", "false"))
+    run = post_run(ann, mixed().replace("true", "false"))
     expect run.int_at("summary.latency.total.max") == 6
     steps = served_steps(ann, run.text_at("id"))
     expect steps[3].submitted == [6] and steps[7].reaped == [6]
@@ -1774,9 +1781,9 @@ fn burst_with_urgent(value: Str) -> Text {
 test "a script that's all urgent has the trace that it has without" with scenarios {
   with_server(() => {
     ann = sign_up("ann")
-    urgent = served_steps(ann, ann.post("/api/runs", burst_with_urgent("true")).text_at("id"))
+    urgent = served_steps(ann, save_run(ann, burst_with_urgent("true")))
     expect urgent.size == 26
-    expect urgent == served_steps(ann, ann.post("/api/runs", burst).text_at("id"))
+    expect urgent == served_steps(ann, save_run(ann, burst))
   })
 }
 
@@ -1784,10 +1791,10 @@ test "`urgent` is refused unless it's true or false, wherever a script is sent" 
   with_server(() => {
     ann = sign_up("ann")
     for value in ["1", `"yes"`, `"true"`, "null"] {
-      run = ann.post("/api/runs", burst_with_urgent(value))
+      run = post_run(ann, burst_with_urgent(value))
       expect run.status() == 400 and run.text_at("field") == "script[0].urgent"
 
-      sweep = ann.post("/api/sweeps", sweep_of(sizes_and_reaps, setup: burst_with_urgent(value)))
+      sweep = post_sweep(ann, sweep_of(sizes_and_reaps, setup: burst_with_urgent(value)))
       expect sweep.status() == 400 and sweep.text_at("field") == "setup.script[0].urgent"
 
       script = mixed_script.replace("true", value)
@@ -1808,7 +1815,7 @@ test "a burst that's typed as urgent stays so through a restart, a sweep and its
     with scenarios {
   with_server(() => {
     ann = sign_up("ann")
-    expected = served_steps(ann, ann.post("/api/runs", mixed()).text_at("id"))
+    expected = served_steps(ann, save_run(ann, mixed()))
     home = ann.get("/").body
     expect between(home, "</textarea>", "<button>").contains(`<code>"urgent": true</code>`)
 
