@@ -20,6 +20,7 @@ import ./traces { Column }
 import ./vary { Field, put_in, Setting }
 
 fn with_server(scenario: fn()) { scenarios.run(main, scenario) }
+fn with_slow_server(scenario: fn()) { scenarios.run(slow_main, scenario) }
 
 fn sign_up(name: Str) -> TestClient {
   as_user(name).with_login(anonymous().post("/join", "name={name}&password={name}+password", :form))
@@ -491,18 +492,35 @@ fn between(text: Str, open: Str, close: Str) -> Str {
   (text.cut_text(open).1 else panic("there's no {open}")).cut_text(close).0
 }
 
-// What a browser would send from a page's form for a new run, or none if it has no such form.
-fn fields_in(page: Str) -> Map<Text, Text>? {
-  form = (try page.cut_text(`action="/runs"`).1).cut_text("</form>").0.replace("'", `"`)
+// What a browser would send from the form whose opening tag has `marker` in it.
+fn fields_in(page: Str, marker: Str) -> Map<Text, Text> {
+  form = between(page, marker, "</form>").replace("'", `"`)
   var fields = Map<Text, Text>()
-  for input in form.split_text("<input ").list()[1..] {
+  for input in pieces_after(form, "<input ") {
     fields[between(input, `name="`, `"`)] = html.unescape(between(input, `value="`, `"`))
   }
 
+  for select in pieces_after(form, "<select ") {
+    options = pieces_after(select.cut_text("</select>").0, "<option ")
+    chosen = options.first_where(option => option.contains(" selected")) else options[0]
+    fields[between(select, `name="`, `"`)] = between(chosen, `value="`, `"`)
+  }
+
   // A browser ignores a newline at the start of a textarea.
-  script = between(between(form, "<textarea", "textarea>"), ">", "<").trim_prefix("\n")
-  fields["script"] = html.unescape(script)
+  for textarea in pieces_after(form, "<textarea ") {
+    typed = between(textarea, ">", "<").trim_prefix("\n")
+    fields[between(textarea, `name="`, `"`)] = html.unescape(typed)
+  }
+
   fields
+}
+
+fn run_fields_in(page: Str) -> Map<Text, Text> { fields_in(page, `action="/runs"`) }
+fn sweep_fields_in(page: Str) -> Map<Text, Text> { fields_in(page, `/sweeps" `) }
+
+// What follows each `opening` in the text, as far as the next.
+fn pieces_after(text: Str, opening: Str) -> List<Text> {
+  text.split_text(opening).list()[1..].map(piece => copy piece)
 }
 
 fn form_body(fields: Map<Text, Text>) -> Text {
@@ -515,14 +533,14 @@ test "whatever is typed in a field, a form that's refused comes back as it was s
 ) with scenarios {
   with_server(() => {
     ann = sign_up("ann")
-    example = fields_in(ann.get("/").body) else panic("the home page has the form")
+    example = run_fields_in(ann.get("/").body)
     for name in example.keys() {
       for typed in ["{number}", text, "", "0", "1e3", "4294967296", "9".repeat(101)] {
         var fields = copy example
         fields[name] = typed
         reply = ann.post("/runs", form_body(fields), :form)
         if reply.status() == 303 { continue }
-        expect reply.status() is 400 | 422 and fields_in(reply.body) == fields
+        expect reply.status() is 400 | 422 and run_fields_in(reply.body) == fields
       }
     }
   })
@@ -530,7 +548,7 @@ test "whatever is typed in a field, a form that's refused comes back as it was s
 
 // Whether the page has a link to this path with a letter or a digit to click on.
 fn has_visible_link(page: Str, path: Str) -> Bool {
-  page.split_text("<a href=\"{path}\">").list()[1..].any(rest => {
+  pieces_after(page, "<a href=\"{path}\">").any(rest => {
     html.unescape(rest.cut_text("</a>").0).bytes.any(byte => byte.is_letter() or byte.is_digit())
   })
 }
@@ -607,9 +625,8 @@ test "runs are compared side by side, on a page and as CSV" with scenarios {
 
 // The text of the cells in each table row of a page, apart from headings.
 fn table_rows_in(page: Str) -> List<List<Text>> {
-  page.split_text("<tr")
-    .list()[1..]
-    .map(row => row.split_text("<td>").list()[1..].map(cell => copy cell.cut_text("</td>").0))
+  pieces_after(page, "<tr")
+    .map(row => pieces_after(row, "<td>").map(cell => copy cell.cut_text("</td>").0))
     .filter(cells => not cells.is_empty())
 }
 
@@ -674,9 +691,8 @@ test "the list and a run's page show the API's numbers, each under its own label
     expect table_rows_in(page) == expected
 
     // Sending the page's form as it is makes the same run again.
-    fields = fields_in(page) else panic("a run's page has the form")
-    again = ann.post("/runs", form_body(fields), :form).header("location")
-    expect ann.get("/api{again}").json_at("setup") == run.json_at("setup")
+    again = run_from_form(ann, run_fields_in(page))
+    expect ann.get("/api/runs/{again}").json_at("setup") == run.json_at("setup")
   })
 }
 
@@ -895,7 +911,7 @@ fn time_to_save_run(client: TestClient) -> Duration {
 }
 
 test "a flood of one member's runs holds up another's by one simulation at most" with scenarios {
-  scenarios.run(slow_main, () => {
+  with_slow_server(() => {
     (ann, bo) = (sign_up("ann"), sign_up("bo"))
     (_, own_wait, others_wait) = simulate(
       only: [],
@@ -918,7 +934,7 @@ test "a flood of one member's runs holds up another's by one simulation at most"
 }
 
 test "a member who has 32 requests open is refused more, and nobody else is" with scenarios {
-  scenarios.run(slow_main, () => {
+  with_slow_server(() => {
     (ann, bo) = (sign_up("ann"), sign_up("bo"))
     (statuses, others) = tasks.all(
       () => tasks.map_index(40, _ => post_run(ann).status()),
@@ -1215,7 +1231,7 @@ test "little is kept for a repeat of a sweep, which still gets the whole answer"
 
 test "a full server refuses new runs and sweeps at once, and still answers repeats and deletes"
     with scenarios {
-  scenarios.run(slow_main, () => {
+  with_slow_server(() => {
     ann = sign_up("ann")
     keyed = with_key(ann, "k")
     (run, sweep, form) = (post_run(with_key(ann, "key-0")), post_sweep(keyed), fill_sweep_form(ann))
@@ -1243,7 +1259,7 @@ test "a full server refuses new runs and sweeps at once, and still answers repea
   })
 }
 
-// Stops `slow_main` partway through a long sweep, and returns the sweep's reply.
+// Stops a slow server partway through a long sweep, and returns the sweep's reply.
 fn interrupted_sweep(stop: concurrent fn()) -> Reply {
   ann = sign_up("ann")
   (reply, _) = tasks.all(
@@ -1259,14 +1275,14 @@ fn interrupted_sweep(stop: concurrent fn()) -> Reply {
 
 // A scene can only restart a function that's named `main`, so these look at the disk instead.
 test "a sweep that's cut off by a crash isn't saved" with scenarios {
-  scenarios.run(slow_main, () => {
+  with_slow_server(() => {
     _ = interrupted_sweep(() => kill())
     expect stored_rows("sweeps").is_empty()
   })
 }
 
 test "a shutdown isn't taken for combinations that are too long" with scenarios {
-  scenarios.run(slow_main, () => {
+  with_slow_server(() => {
     since = checkpoint()
     expect interrupted_sweep(() => _ = send_sigterm()).status() == 504
     expect stored_rows("sweeps").is_empty()
@@ -1277,7 +1293,7 @@ test "a shutdown isn't taken for combinations that are too long" with scenarios 
 }
 
 test "a member's sweeps go with their account, even one that's under way" with scenarios {
-  scenarios.run(slow_main, () => {
+  with_slow_server(() => {
     ann = sign_up("ann")
     expect post_sweep(ann).status() == 201
     (late, _) = tasks.all(
@@ -1294,14 +1310,14 @@ test "a member's sweeps go with their account, even one that's under way" with s
 }
 
 test "a sweep isn't timed out, however long its simulations take" with scenarios {
-  scenarios.run(slow_main, () => {
+  with_slow_server(() => {
     ann = sign_up("ann").with_timeout(2m)
     expect post_sweep(ann, hundred_sizes()).int_at("results.size") == 100
   })
 }
 
 test "a flood of one member's sweeps holds up nobody's runs or pages" with scenarios {
-  scenarios.run(slow_main, () => {
+  with_slow_server(() => {
     (ann, bo) = (sign_up("ann"), sign_up("bo"))
     (replies, _) = tasks.all(
       () => tasks.map_index(32, _ => post_sweep(ann)),
@@ -1325,7 +1341,7 @@ test "a flood of one member's sweeps holds up nobody's runs or pages" with scena
 
 test "when sweeps have every worker, a run waits for a few simulations and not a whole sweep"
     with scenarios {
-  scenarios.run(slow_main, () => {
+  with_slow_server(() => {
     (members, bo) = (List.filled_by(8, i => sign_up("member{i}")), sign_up("bo"))
     (replies, waited) = simulate(
       only: [],
@@ -1457,9 +1473,8 @@ fn texts_in(markup: Str) -> List<Text> {
 
 // The cells of a sweep's page, row by row.
 fn grid_in(page: Str) -> List<List<Cell>> {
-  between(page, "</thead>", "</table>").split_text("<tr>").list()[1..].map(row => {
-    row.split_text("<td")
-      .list()[1..]
+  pieces_after(between(page, "</thead>", "</table>"), "<tr>").map(row => {
+    pieces_after(row, "<td")
       .map(cell => Cell { link: between(cell, "href='", "'"), lines: texts_in(cell) })
   })
 }
@@ -1484,7 +1499,7 @@ test "a sweep's page states its goal and its best, or that nothing meets it" wit
     too_long = page_of(ann, post_sweep(ann, sweep_that_starts_too_long()))
     expect too_long.contains("Goal: none") and too_long.contains("Best: steps between reaps 5.")
     expect grid_in(too_long)[0][0].lines == ["too long"]
-    expect fields_in(ann.get(grid_in(too_long)[0][0].link).body)?.get("reap_every") == "1000000"
+    expect run_fields_in(ann.get(grid_in(too_long)[0][0].link).body)["reap_every"] == "1000000"
   })
 }
 
@@ -1514,8 +1529,7 @@ test "each cell of a grid shows its own result, and leads to a form for its own 
       else => [vary[0].field.label, "Result"]
     }
 
-    expect page.split_text("<th scope='row'>").list()[1..].map(it => copy it.cut('<').0)
-      == labels[0]
+    expect pieces_after(page, "<th scope='row'>").map(it => copy it.cut('<').0) == labels[0]
     width = labels.get(1)?.size else 1
     expect grid_in(page).map(row => row.size) == List.filled(labels[0].size, width)
 
@@ -1531,8 +1545,8 @@ test "each cell of a grid shows its own result, and leads to a form for its own 
       }
 
       expect cells[at].lines == lines
-      fields = fields_in(ann.get(cells[at].link).body) else panic("a cell leads to the form")
-      run = ann.get("/api{ann.post("/runs", form_body(fields), :form).header("location")}")
+      fields = run_fields_in(ann.get(cells[at].link).body)
+      run = ann.get("/api/runs/{run_from_form(ann, fields)}")
       expect json.decode<Setup>(run.json_at("setup")) == json.decode<Setup>(setup.json())
     }
 
@@ -1560,23 +1574,6 @@ test "a sweep can be opened, downloaded and deleted in a browser whatever its na
       expect ann.get("/").contains("You have no sweeps yet")
     }
   })
-}
-
-// What a browser would send from a page's form for a sweep.
-fn sweep_fields_in(page: Str) -> Map<Text, Text> {
-  form = between(page, `/sweeps" `, "</form>").replace("'", `"`)
-  var fields = Map<Text, Text>()
-  for input in form.split_text("<input ").list()[1..] {
-    fields[between(input, `name="`, `"`)] = html.unescape(between(input, `value="`, `"`))
-  }
-
-  for select in form.split_text("<select ").list()[1..] {
-    options = select.cut_text("</select>").0.split_text("<option ").list()[1..]
-    chosen = options.first_where(option => option.contains(" selected")) else options[0]
-    fields[between(select, `name="`, `"`)] = between(chosen, `value="`, `"`)
-  }
-
-  fields
 }
 
 data FilledForm { run_id: Text, fields: Map<Text, Text> }
@@ -1623,8 +1620,8 @@ test "a sweep is asked for on a run's page, and outlasts that run" with scenario
     expect grid.map(row => row.map(cell => cell.lines.has(best_mark)))
       == [[false, true], [false, false], [false, false]]
 
-    fields = fields_in(ann.get(grid[1][1].link).body) else panic("a cell leads to the form")
-    run = ann.get("/api{ann.post("/runs", form_body(fields), :form).header("location")}")
+    fields = run_fields_in(ann.get(grid[1][1].link).body)
+    run = ann.get("/api/runs/{run_from_form(ann, fields)}")
     expect run.int_at("summary.steps") == 11 and run.int_at("summary.spilled") == 12
   })
 }
@@ -1718,7 +1715,7 @@ test "whatever is typed in a sweep's form, it comes back as it was sent if it's 
 }
 
 test "a form waits for a long sweep, and comes back if it's sent again meanwhile" with scenarios {
-  scenarios.run(slow_main, () => {
+  with_slow_server(() => {
     ann = sign_up("ann").with_timeout(2m)
     form = fill_sweep_form(ann).changed("first_values", one_to(50))
     (first, second) = tasks.all(
@@ -1808,7 +1805,8 @@ test "`urgent` is refused unless it's true or false, wherever a script is sent" 
 
 // Sends the form for a new run, and returns the run's id.
 fn run_from_form(client: TestClient, fields: Map<Text, Text>) -> Text {
-  client.post("/runs", form_body(fields), :form).header("location").trim_prefix("/runs/")
+  path = client.post("/runs", form_body(fields), :form).header("location")
+  path.strip_prefix("/runs/") else panic("it leads to the run's page")
 }
 
 test "a burst that's typed as urgent stays so through a restart, a sweep and its cell's form"
@@ -1819,7 +1817,7 @@ test "a burst that's typed as urgent stays so through a restart, a sweep and its
     home = ann.get("/").body
     expect between(home, "</textarea>", "<button>").contains(`<code>"urgent": true</code>`)
 
-    var typed = fields_in(home) else panic("the home page has the form")
+    var typed = run_fields_in(home)
     for (name, value) in [
       ("sq_size", "2"),
       ("cq_size", "16"),
@@ -1846,7 +1844,7 @@ test "a burst that's typed as urgent stays so through a restart, a sweep and its
     expect column_of(sweep, "summary.latency.total.max") == "10 7 4"
 
     cell = grid_in(page_of(ann, sweep))[1][0]
-    filled = fields_in(ann.get(cell.link).body) else panic("a cell leads to the form")
+    filled = run_fields_in(ann.get(cell.link).body)
     expect served_steps(ann, run_from_form(ann, filled)) == expected
   })
 }
