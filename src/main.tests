@@ -1,55 +1,52 @@
 // These tests run the real server on a simulated network, disk and clock.
 import csv
 import gzip
-import html
 import json
 import runtime
 import tasks
 import server/access_test { Customer }
 import server/request_search
 import server/scenarios {
-  BrowserClient, Reply, TestClient, anonymous, as_user, checkpoint, close, count_writes_containing,
-  day, kill, move_clock, power_loss, send_sigterm, start, stored_rows, wait, write,
+  Reply, TestClient, anonymous, checkpoint, close, count_writes_containing, day, kill, move_clock,
+  power_loss, send_sigterm, start, stored_rows, wait, write,
 }
 import server/two_worlds
+import ./runs { Overview }
 import ./samples { Drawn, DrawnSweep, operations_in, steps_of }
+import ./scenes/helpers/clients { browser, browser_of, leave, log_in, sign_up, with_key }
+import ./scenes/helpers/figures { figure_at, figures, latencies, save_long_run, statistics }
+import ./scenes/helpers/forms {
+  fill_sweep_form, form_body, form_for, run_fields_in, run_from_form, sweep_fields_in,
+}
+import ./scenes/helpers/replies {
+  best_mark, between, column_of, grid_in, has_visible_link, meets_mark, open_in_a_spreadsheet,
+  page_of, pieces_after, table_rows_in, texts_in,
+}
+import ./scenes/helpers/requests {
+  axis, burst, hundred_sizes, one_to, post_run, post_sweep, runs_by_hand, save_run, save_sweep,
+  sizes_and_reaps, small, sweep_of, sweep_that_starts_too_long,
+}
 import ./setup { Burst, Name }
 import ./simulation { Step }
 import ./summary { summarize }
 import ./traces { Column }
 import ./vary { Field, put_in, Setting }
 
-fn with_server(scenario: fn()) { scenarios.run(main, scenario) }
-fn with_slow_server(scenario: fn()) { scenarios.run(slow_main, scenario) }
+pub fn with_server(scenario: fn()) { scenarios.run(main, scenario) }
 
-fn sign_up(name: Str) -> TestClient {
-  as_user(name).with_login(anonymous().post("/join", "name={name}&password={name}+password", :form))
+// A scene's computations take no time, so a queue would never form. Here each takes a second.
+fn slow_main() -> u8 {
+  serve(setup => {
+    _ = tasks.sleep(1s)
+    workers.simulate(setup)
+  }) catch _ {
+    return 1
+  }
+
+  0
 }
 
-fn log_in(name: Str) -> TestClient {
-  as_user(name)
-    .with_login(anonymous().post("/login", "name={name}&password={name}+password", :form))
-}
-
-fn leave(client: TestClient, name: Str) -> Reply {
-  client.call("DELETE", "/me", "password={name}+password", :form)
-}
-
-// Three operations finish at once, and the completion ring has room for one.
-const small =
-  `{"name":"small","sq_size":4,"cq_size":1,"script":[{"count":3,"duration":1}],"reap_every":2}`
-
-// The client sends this idempotency key with each request. No other helper sends one.
-fn with_key(client: TestClient, key: Str) -> TestClient {
-  client.with_header("idempotency-key", key)
-}
-
-fn post_run(client: TestClient, setup: Str = small) -> Reply { client.post("/api/runs", setup) }
-
-// Returns the new run's id.
-fn save_run(client: TestClient, setup: Str = small) -> Text {
-  post_run(client, setup).text_at("id")
-}
+pub fn with_slow_server(scenario: fn()) { scenarios.run(slow_main, scenario) }
 
 test "a run is saved once for each idempotency key, and survives a crash" with scenarios {
   with_server(() => {
@@ -224,6 +221,7 @@ type Action =
   | come_back_in_a_year
 
 type Actions = List<Action> where it.size <= 8
+
 data ModelRun { id: Text, owner: Member, setup: Setup }
 
 fn save_drawn(client: TestClient, owner: Member, drawn: Drawn) -> ModelRun {
@@ -276,8 +274,7 @@ test "a run and its whole trace are kept until their owner deletes them" (
       }
 
       for member in Member.all {
-        listed =
-          json.decode<List<runs.Overview>>(clients[Int(member)].get("/api/runs").json_at("runs"))
+        listed = json.decode<List<Overview>>(clients[Int(member)].get("/api/runs").json_at("runs"))
         expect listed.reversed().map(run => copy run.id)
           == model.filter(run => run.owner == member).map(run => copy run.id)
       }
@@ -344,16 +341,6 @@ const interleaved = Setup {
   reap_every: 3_010,
 }
 
-// Returns the rows below the headings. Excel keeps only 32,767 characters of a cell.
-fn open_in_a_spreadsheet(file: Str) -> List<List<Text>> {
-  rows = csv.rows(file, ',')
-  for row in rows {
-    for cell in row { expect cell.size <= 32_767 }
-  }
-
-  copy rows[1..]
-}
-
 test "a spreadsheet shows every operation of a large reap" with scenarios {
   with_server(() => {
     ann = sign_up("ann")
@@ -415,10 +402,6 @@ test "nobody else gets a run or its trace" with scenarios {
   })
 }
 
-fn browser() -> BrowserClient {
-  anonymous().with_header("accept", "text/html,*/*;q=0.8").with_cookies()
-}
-
 test "a browser is sent to log in, and then sees its member's runs" with scenarios {
   with_server(() => {
     _ = post_run(sign_up("ann"), small.replace("small", "<b>mine</b>"))
@@ -435,17 +418,6 @@ test "a browser is sent to log in, and then sees its member's runs" with scenari
     _ = visitor.post("/logout", "")
     expect visitor.get("/").status() == 200 and visitor.path == "/login"
   })
-}
-
-fn browser_of(name: Str) -> BrowserClient {
-  var visitor = browser()
-  _ = visitor.post("/join", "name={name}&password={name}+password")
-  visitor
-}
-
-// The same setup as `small`, unless it's given another script.
-fn form_for(name: Str, script: Str = `[{"count":3,"duration":1}]`) -> Text {
-  "name={name}&sq_size=4&cq_size=1&first_index=0&reap_every=2&reap_limit=&script={script.percent_encode()}"
 }
 
 test "a run is made, shown and deleted in a browser" with scenarios {
@@ -487,46 +459,6 @@ test "a script isn't lost when a number beside it is too large" with scenarios {
   })
 }
 
-// The part of `text` that's between the first `open` and the `close` after it.
-fn between(text: Str, open: Str, close: Str) -> Str {
-  (text.cut_text(open).1 else panic("there's no {open}")).cut_text(close).0
-}
-
-// What a browser would send from the form whose opening tag has `marker` in it.
-fn fields_in(page: Str, marker: Str) -> Map<Text, Text> {
-  form = between(page, marker, "</form>").replace("'", `"`)
-  var fields = Map<Text, Text>()
-  for input in pieces_after(form, "<input ") {
-    fields[between(input, `name="`, `"`)] = html.unescape(between(input, `value="`, `"`))
-  }
-
-  for select in pieces_after(form, "<select ") {
-    options = pieces_after(select.cut_text("</select>").0, "<option ")
-    chosen = options.first_where(option => option.contains(" selected")) else options[0]
-    fields[between(select, `name="`, `"`)] = between(chosen, `value="`, `"`)
-  }
-
-  // A browser ignores a newline at the start of a textarea.
-  for textarea in pieces_after(form, "<textarea ") {
-    typed = between(textarea, ">", "<").trim_prefix("\n")
-    fields[between(textarea, `name="`, `"`)] = html.unescape(typed)
-  }
-
-  fields
-}
-
-fn run_fields_in(page: Str) -> Map<Text, Text> { fields_in(page, `action="/runs"`) }
-fn sweep_fields_in(page: Str) -> Map<Text, Text> { fields_in(page, `/sweeps" `) }
-
-// What follows each `opening` in the text, as far as the next.
-fn pieces_after(text: Str, opening: Str) -> List<Text> {
-  text.split_text(opening).list()[1..].map(piece => copy piece)
-}
-
-fn form_body(fields: Map<Text, Text>) -> Text {
-  fields.map((name, value) => "{name}={value.percent_encode()}").join("&")
-}
-
 test "whatever is typed in a field, a form that's refused comes back as it was sent" (
   number: Int,
   text: Text,
@@ -543,13 +475,6 @@ test "whatever is typed in a field, a form that's refused comes back as it was s
         expect reply.status() is 400 | 422 and run_fields_in(reply.body) == fields
       }
     }
-  })
-}
-
-// Whether the page has a link to this path with a letter or a digit to click on.
-fn has_visible_link(page: Str, path: Str) -> Bool {
-  pieces_after(page, "<a href=\"{path}\">").any(rest => {
-    html.unescape(rest.cut_text("</a>").0).bytes.any(byte => byte.is_letter() or byte.is_digit())
   })
 }
 
@@ -621,50 +546,6 @@ test "runs are compared side by side, on a page and as CSV" with scenarios {
       == "gzip"
     expect ann.get("/compare").status() == 400
   })
-}
-
-// The text of the cells in each table row of a page, apart from headings.
-fn table_rows_in(page: Str) -> List<List<Text>> {
-  pieces_after(page, "<tr")
-    .map(row => pieces_after(row, "<td>").map(cell => copy cell.cut_text("</td>").0))
-    .filter(cells => not cells.is_empty())
-}
-
-// Each label that a page shows, and where the API has its value.
-const figures: List<(Text, Text)> = [
-  ("Submission ring size", "setup.sq_size"),
-  ("Completion ring size", "setup.cq_size"),
-  ("Steps between reaps", "setup.reap_every"),
-  ("Reap limit", "setup.reap_limit"),
-  ("Start limit", "setup.start_limit"),
-  ("Replay limit", "setup.replay_limit"),
-  ("Operations", "summary.operations"),
-  ("Steps", "summary.steps"),
-  ("Completions spilled", "summary.spilled"),
-  ("Peak in submission ring", "summary.peak_sq_used"),
-  ("Peak in completion ring", "summary.peak_cq_used"),
-  ("Peak backlog", "summary.peak_backlog"),
-]
-
-const latencies: List<(Text, Text)> = [
-  ("Waiting to start", "summary.latency.queued"),
-  ("In flight", "summary.latency.in_flight"),
-  ("In the backlog", "summary.latency.backlog"),
-  ("In the completion ring", "summary.latency.ring"),
-  ("Total latency", "summary.latency.total"),
-]
-
-const statistics: List<Text> = ["min", "mean", "p50", "p90", "p99", "max"]
-
-// The API leaves out a limit that isn't set.
-fn figure_at(run: Reply, path: Str) -> Text {
-  if run.contains(path.cut_last('.').1 else path) { run.json_at(path) } else { "none" }
-}
-
-// It takes over 100 operations to tell p99 from the maximum.
-fn save_long_run(client: TestClient, drawn: Drawn) -> Reply {
-  id = save_run(client, json.encode(drawn.setup_times(20)))
-  client.get("/api/runs/{id}")
 }
 
 test "the list and a run's page show the API's numbers, each under its own label" (drawn: Drawn)
@@ -809,7 +690,7 @@ test "compared runs have the same results if their setups' rows are the same" (
 // A CSV trace has only numbers, so this gives each customer's some long ones to be known by.
 fn first_index_of(name: Str) -> Int { 3_000_000_000 + 1_000 * name.bytes.sum(byte => Int(byte)) }
 
-// The next three tests find each route by themselves, and copy the requests that are made here.
+// The tests that use this find each route by themselves, and copy the requests that it makes.
 fn set_up_customer(name: Str) -> Customer {
   expect leave(sign_up(name), name).status() == 204
   (owner, spare) = (sign_up(name), log_in(name))
@@ -892,18 +773,6 @@ test "whenever I logged in, only my own password deletes my account" (
   })
 }
 
-// A scene's computations take no time, so a queue would never form. Here each takes a second.
-fn slow_main() -> u8 {
-  serve(setup => {
-    _ = tasks.sleep(1s)
-    workers.simulate(setup)
-  }) catch _ {
-    return 1
-  }
-
-  0
-}
-
 fn time_to_save_run(client: TestClient) -> Duration {
   began = Clock.monotonic()
   expect post_run(client).status() == 201
@@ -975,39 +844,6 @@ test "a member's stalled downloads hold up only their own" with scenarios {
   })
 }
 
-const burst =
-  `{"name":"burst","sq_size":8,"cq_size":4,"script":[{"count":20,"duration":3}],"reap_every":5}`
-
-fn axis(field: Str, values: Str) -> Text { "\{\"field\":\"{field}\",\"values\":[{values}]\}" }
-
-fn one_to(last: Int) -> Text { List.filled_by(last, i => "{i + 1}").join(",") }
-
-fn sweep_of(vary: Str, goal: Str = "", setup: Str = burst) -> Text {
-  fields = json.object().raw("setup", setup).raw("vary", "[{vary}]")
-  if goal.is_empty() { fields.finish() } else { fields.raw("goal", goal).finish() }
-}
-
-const sizes_and_reaps =
-  `{"field":"cq_size","values":[4,8,16]},{"field":"reap_every","values":[5,2]}`
-
-const six_combinations: Text = sweep_of(sizes_and_reaps, `{"p99":14}`)
-
-fn post_sweep(client: TestClient, question: Str = six_combinations) -> Reply {
-  client.post("/api/sweeps", question)
-}
-
-// Returns the new sweep's id.
-fn save_sweep(client: TestClient, question: Str = six_combinations) -> Text {
-  post_sweep(client, question).text_at("id")
-}
-
-// One part of each result, as JSON.
-fn column_of(answer: Reply, path: Str) -> Text {
-  List
-    .filled_by(answer.int_at("results.size"), at => answer.json_at("results.{at}.{path}"))
-    .join(" ")
-}
-
 test "a sweep has a result for each combination, and names the first that meets its goal"
     with scenarios {
   with_server(() => {
@@ -1057,11 +893,6 @@ test "null lifts a setup's limit, and with no goal every result meets it" with s
     expect ann.get("/api/sweeps/{answer.text_at("id")}").json_at("goal") == "null"
     expect post_sweep(ann, sweep_of(sizes_and_reaps, "null")).int_at("best") == 0
   })
-}
-
-fn sweep_that_starts_too_long() -> Text {
-  setup = burst.replace(`"reap_every":5`, `"reap_every":1000000`)
-  sweep_of(axis("reap_every", "1000000,5"), setup: setup)
 }
 
 test "a combination that's too long has no summary, and the others still count" with scenarios {
@@ -1210,8 +1041,6 @@ test "whatever fails, a sweep is saved whole or not at all, and a retry doesn't 
   })
 }
 
-fn hundred_sizes() -> Text { sweep_of(axis("cq_size", one_to(100))) }
-
 // What's kept for a repeat outlasts the sweep, and isn't under the quota. If it were the whole
 // answer, one member could fill half of the server's memory by adding and deleting sweeps.
 test "little is kept for a repeat of a sweep, which still gets the whole answer" with scenarios {
@@ -1287,7 +1116,7 @@ test "a shutdown isn't taken for combinations that are too long" with scenarios 
     expect interrupted_sweep(() => _ = send_sigterm()).status() == 504
     expect stored_rows("sweeps").is_empty()
 
-    // `slow_main` returns 1 for any failure. The built server exits with 143 for this one.
+    // The slow server returns 1 for any failure. The built one exits with 143 for this.
     expect since.exit_codes() == [1]
   })
 }
@@ -1388,25 +1217,6 @@ test "a sweep downloads as CSV, with blanks for no limit and for a run that's to
   })
 }
 
-// What someone would send to try each combination by hand: its values, and its setup.
-fn runs_by_hand(question: json.Doc) -> List<(List<Text>, json.Tree)> {
-  var all: List<(List<Text>, json.Tree)> = [([], question.at("setup").tree())]
-  for varied in question.at("vary").items() {
-    var longer = List<(List<Text>, json.Tree)>()
-    for (values, setup) in all {
-      for value in varied.at("values").items() {
-        var changed = copy setup
-        _ = changed.put(varied.at("field").text(), value.tree())
-        longer.push((values + [value.json()], changed))
-      }
-    }
-
-    all = longer
-  }
-
-  all
-}
-
 // Every number of a summary, as in "spilled" and "total_p99".
 fn numbers_by_name(run: Reply) -> Map<Text, Text> {
   var numbers = Map<Text, Text>()
@@ -1460,30 +1270,6 @@ test "a sweep's JSON and CSV say what a run of each combination would" (drawn: D
 
     expect answer.json_at("best") == best
   })
-}
-
-data Cell { link: Text, lines: List<Text> }
-
-// The pieces of text between the tags of some HTML.
-fn texts_in(markup: Str) -> List<Text> {
-  markup.split('<')
-    .map(piece => html.unescape((piece.cut('>').1 else "").trim()))
-    .filter(text => not text.is_empty())
-}
-
-// The cells of a sweep's page, row by row.
-fn grid_in(page: Str) -> List<List<Cell>> {
-  pieces_after(between(page, "</thead>", "</table>"), "<tr>").map(row => {
-    pieces_after(row, "<td")
-      .map(cell => Cell { link: between(cell, "href='", "'"), lines: texts_in(cell) })
-  })
-}
-
-const meets_mark = "✓ Meets the goal"
-const best_mark = "★ Best"
-
-fn page_of(client: TestClient, answer: Reply) -> Text {
-  client.get("/sweeps/{answer.text_at("id")}").body
 }
 
 test "a sweep's page states its goal and its best, or that nothing meets it" with scenarios {
@@ -1574,35 +1360,6 @@ test "a sweep can be opened, downloaded and deleted in a browser whatever its na
       expect ann.get("/").contains("You have no sweeps yet")
     }
   })
-}
-
-data FilledForm { run_id: Text, fields: Map<Text, Text> }
-
-// Saves a run of `burst`, and fills in the form on its page to ask what `post_sweep` does.
-fn fill_sweep_form(client: TestClient) -> FilledForm {
-  run_id = save_run(client, burst)
-  var fields = sweep_fields_in(client.get("/runs/{run_id}").body)
-  for (name, typed) in [
-    ("first_field", "cq_size"),
-    ("first_values", "4, 8, 16"),
-    ("second_field", "reap_every"),
-    ("second_values", "5,2"),
-    ("p99", "14"),
-  ] {
-    expect fields.has(name)
-    fields[name] = typed
-  }
-
-  FilledForm { run_id, fields }
-}
-
-fn FilledForm.send(self, client: TestClient) -> Reply {
-  client.post("/runs/{@run_id}/sweeps", form_body(@fields), :form)
-}
-
-fn FilledForm.changed(take self, name: Str, typed: Str) -> FilledForm {
-  @fields[name] = typed
-  self
 }
 
 test "a sweep is asked for on a run's page, and outlasts that run" with scenarios {
@@ -1801,12 +1558,6 @@ test "`urgent` is refused unless it's true or false, wherever a script is sent" 
 
     expect stored_rows("runs").is_empty() and stored_rows("sweeps").is_empty()
   })
-}
-
-// Sends the form for a new run, and returns the run's id.
-fn run_from_form(client: TestClient, fields: Map<Text, Text>) -> Text {
-  path = client.post("/runs", form_body(fields), :form).header("location")
-  path.strip_prefix("/runs/") else panic("it leads to the run's page")
 }
 
 test "a burst that's typed as urgent stays so through a restart, a sweep and its cell's form"
