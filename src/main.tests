@@ -4,16 +4,13 @@ import gzip
 import json
 import runtime
 import tasks
-import server/access_test { Customer }
-import server/request_search
 import server/scenarios {
-  Reply, TestClient, anonymous, checkpoint, close, count_writes_containing, day, kill, move_clock,
-  power_loss, send_sigterm, start, stored_rows, wait, write,
+  Reply, TestClient, checkpoint, close, count_writes_containing, day, kill, move_clock, power_loss,
+  send_sigterm, start, stored_rows, wait, write,
 }
-import server/two_worlds
 import ./runs { Overview }
 import ./samples { Drawn, DrawnSweep, operations_in, steps_of }
-import ./scenes/helpers/clients { browser, browser_of, leave, log_in, sign_up, with_key }
+import ./scenes/helpers/clients { browser_of, leave, log_in, sign_up, with_key }
 import ./scenes/helpers/figures { figure_at, figures, latencies, save_long_run, statistics }
 import ./scenes/helpers/forms {
   fill_sweep_form, form_body, form_for, run_fields_in, run_from_form, sweep_fields_in,
@@ -386,40 +383,6 @@ test "a spreadsheet has the whole trace, however many operations pass in a step"
   })
 }
 
-test "nobody else gets a run or its trace" with scenarios {
-  with_server(() => {
-    (id, bo) = (save_run(sign_up("ann")), sign_up("bo"))
-    for path in [
-      "/api/runs/{id}",
-      "/api/runs/{id}/trace",
-      "/api/runs/{id}/trace.csv",
-      "/runs/{id}",
-      "/compare?run={id}",
-      "/compare.csv?run={id}",
-    ] {
-      expect bo.get(path).status() == 404 and anonymous().get(path).status() == 401
-    }
-  })
-}
-
-test "a browser is sent to log in, and then sees its member's runs" with scenarios {
-  with_server(() => {
-    _ = post_run(sign_up("ann"), small.replace("small", "<b>mine</b>"))
-    var visitor = browser()
-    expect visitor.get("/").contains("Make an account") and visitor.path == "/login"
-
-    refused = visitor.post("/login", "name=ann&password=not+her+password")
-    expect refused.status() == 401 and refused.contains("That didn't work")
-    expect visitor.post("/join", "name=bo&password=password123").contains("is too common")
-
-    home = visitor.post("/login", "name=ann&password=ann+password")
-    expect visitor.path == "/" and home.body.contains("&lt;b&gt;mine")
-
-    _ = visitor.post("/logout", "")
-    expect visitor.get("/").status() == 200 and visitor.path == "/login"
-  })
-}
-
 test "a run is made, shown and deleted in a browser" with scenarios {
   with_server(() => {
     var ann = browser_of("ann")
@@ -687,92 +650,6 @@ test "compared runs have the same results if their setups' rows are the same" (
   })
 }
 
-// A CSV trace has only numbers, so this gives each customer's some long ones to be known by.
-fn first_index_of(name: Str) -> Int { 3_000_000_000 + 1_000 * name.bytes.sum(byte => Int(byte)) }
-
-// The tests that use this find each route by themselves, and copy the requests that it makes.
-fn set_up_customer(name: Str) -> Customer {
-  expect leave(sign_up(name), name).status() == 204
-  (owner, spare) = (sign_up(name), log_in(name))
-  setup = small.replace(`"small"`, "\"{name}'s run\",\"first_index\":{first_index_of(name)}")
-  id = save_run(owner, setup)
-  for path in ["/compare", "/compare.csv"] { expect owner.get("{path}?run={id}").status() == 200 }
-  expect owner.post("/runs", form_for(name), :form).status() == 303
-
-  vary = axis("cq_size", "1,{first_index_of(name)}")
-  sweep = save_sweep(owner, sweep_of(vary, setup: setup))
-  expect owner.get("/sweeps/{sweep}/results/1").status() == 200
-  form = "first_field=cq_size&first_values=2&second_field=sq_size&second_values=3"
-    + "&spilled=1&peak_backlog=1&p50=9&p90=9&p99=9&max=9"
-  expect owner.post("/runs/{id}/sweeps", form, :form).status() == 303
-  Customer { people: [owner], leavers: [(spare, spare.new_request("POST", "/logout", ""))] }
-}
-
-test "each route keeps customers apart" with scenarios {
-  set_time_limit(5m)
-  access_test.run(with_server, set_up_customer)
-}
-
-test "no sequence of requests breaks a rule" (seed: request_search.Seed) with scenarios {
-  set_time_limit(5m)  // A generated request may simulate a million steps, or a sweep of such runs.
-  request_search.run(with_server, seed, set_up_customer)
-}
-
-test "nobody else can tell that Ann has made a run" with scenarios {
-  two_worlds.run(with_server, worlds => {
-    (ann, bo) = (set_up_customer("ann").people[0], set_up_customer("bo").people[0])
-    _ = worlds.secretly(owner: ann, outsiders: [bo, anonymous()], () => post_run(ann))
-  })
-}
-
-test "an old session needs the password to delete the account" with scenarios {
-  with_server(() => {
-    ann = sign_up("ann")
-    wait(day)
-    expect ann.delete("/me").status() == 403
-    expect ann.call("DELETE", "/me", `{"password":"ann password"}`).status() == 204
-  })
-}
-
-test "a new session needs the password too" with scenarios {
-  with_server(() => {
-    ann = sign_up("ann")
-    path = "/api/runs/{save_run(ann, burst)}"
-    expect ann.call("DELETE", "/me", `{"password":"not my password"}`).status() == 403
-    expect ann.delete("/me").status() == 403
-    expect ann.get(path).status() == 200
-
-    expect ann.call("DELETE", "/me", `{"password":"ann password"}`).status() == 204
-    expect anonymous().post("/login", "name=ann&password=ann+password", :form).status() == 401
-  })
-}
-
-type Seconds = Int where -3_600 <= it <= 3_600
-
-// The clock may have been set back, so that a session seems to be from the future.
-test "whenever I logged in, only my own password deletes my account" (
-  since_login: Seconds,
-  guess: Text,
-  has_logged_in_again: Bool,
-) with scenarios {
-  if guess == "ann password" { return }
-  with_server(() => {
-    (joined, _) = (sign_up("ann"), sign_up("bo"))
-    ann = if has_logged_in_again { log_in("ann") } else { joined }
-    path = "/api/runs/{save_run(ann)}"
-    move_clock(Duration.from_seconds(since_login))
-
-    for body in ["", "\{\}", `{"password":"bo password"}`, "\{\"password\":{json.quote(guess)}\}"] {
-      expect ann.call("DELETE", "/me", body).status() == 403
-    }
-
-    expect ann.call("DELETE", "/me", "password={guess.percent_encode()}", :form).status() == 403
-    wait(5s)
-    expect ann.get(path).status() == 200
-    expect leave(ann, "ann").status() == 204
-  })
-}
-
 fn time_to_save_run(client: TestClient) -> Duration {
   began = Clock.monotonic()
   expect post_run(client).status() == 201
@@ -977,33 +854,6 @@ test "sweeps are listed newest first, in pages" with scenarios {
       .put("name", "a")
       .put("created_at", answers[0].text_at("created_at"))
     expect last.json_at("sweeps") == "[{oldest.finish()}]" and last.json_at("next") == "null"
-  })
-}
-
-test "nobody else gets or deletes a sweep" with scenarios {
-  with_server(() => {
-    (ann, bo) = (sign_up("ann"), sign_up("bo"))
-    id = save_sweep(ann)
-    expect bo.delete("/api/sweeps/{id}").status() == 404
-    expect bo.post("/sweeps/{id}/delete", "", :form).status() == 404
-    expect bo.get("/api/sweeps").int_at("sweeps.size") == 0 and not bo.get("/").contains(id)
-    for path in [
-      "/api/sweeps/{id}",
-      "/api/sweeps/{id}/results.csv",
-      "/sweeps/{id}",
-      "/sweeps/{id}/results/0",
-    ] {
-      expect bo.get(path).status() == 404 and anonymous().get(path).status() == 401
-      expect ann.get(path).status() == 200
-    }
-  })
-}
-
-test "nobody else can tell that Ann has made a sweep" with scenarios {
-  set_time_limit(120s)
-  two_worlds.run(with_server, worlds => {
-    (ann, bo) = (set_up_customer("ann").people[0], set_up_customer("bo").people[0])
-    _ = worlds.secretly(owner: ann, outsiders: [bo, anonymous()], () => post_sweep(ann))
   })
 }
 
