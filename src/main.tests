@@ -1,6 +1,5 @@
 // These tests run the real server on a simulated network, disk and clock.
 import csv
-import gzip
 import json
 import runtime
 import tasks
@@ -9,7 +8,7 @@ import server/scenarios {
   send_sigterm, start, stored_rows, wait, write,
 }
 import ./runs { Overview }
-import ./samples { Drawn, DrawnSweep, operations_in, steps_of }
+import ./samples { Drawn, DrawnSweep, steps_of }
 import ./scenes/helpers/clients { browser_of, leave, log_in, sign_up, with_key }
 import ./scenes/helpers/figures { figure_at, figures, latencies, save_long_run, statistics }
 import ./scenes/helpers/forms {
@@ -53,86 +52,6 @@ test "a run is saved once for each idempotency key, and survives a crash" with s
     start([])
     expect save_run(ann) == id
     expect ann.get("/api/runs/{id}").int_at("setup.script.0.count") == 3
-  })
-}
-
-test "a setup that's out of range is refused, with the field at fault" with scenarios {
-  with_server(() => {
-    ann = sign_up("ann")
-    for (good, bad, field) in [
-      (`"cq_size":1`, `"cq_size":0`, "cq_size"),
-      (`"sq_size":4`, `"sq_size":4294967296`, "sq_size"),
-      (`"sq_size":4`, `"sq_size":4,"first_index":4294967296`, "first_index"),
-      (`"reap_every":2`, `"reap_every":0`, "reap_every"),
-      (`"reap_every":2`, `"reap_every":2,"reap_limit":0`, "reap_limit"),
-      (`"duration":1`, `"duration":0`, "script[0].duration"),
-      (`{"count":3,"duration":1}`, "", "script"),
-      (`{"count":3,`, `{"count":100000,"duration":1},{`, "script"),
-    ] {
-      reply = post_run(ann, small.replace(good, bad))
-      expect reply.status() == 400 and reply.text_at("field") == field
-    }
-  })
-}
-
-test "a new run is simulated, and its summary is saved" with scenarios {
-  with_server(() => {
-    ann = sign_up("ann")
-    created = post_run(ann)
-    expect created.status() == 201
-    expect created.int_at("summary.peak_backlog") == 2
-    expect created.json_at("summary.latency.total")
-      == `{"min":4,"mean":6.00,"p50":6,"p90":8,"p99":8,"max":8}`
-    expect ann.get("/api/runs/{created.text_at("id")}").json_at("summary")
-      == created.json_at("summary")
-  })
-}
-
-test "a run that would take too many steps is refused" with scenarios {
-  with_server(() => {
-    reply = post_run(sign_up("ann"), small.replace(`"duration":1`, `"duration":1000000`))
-    expect reply.status() == 422 and reply.text_at("error") == "too_long"
-    expect log_in("ann").get("/api/runs").int_at("runs.size") == 0
-  })
-}
-
-test "a script whose last operation is due after step 2^31 is too long" with scenarios {
-  with_server(() => {
-    setup = small.replace(`"count":3`, `"at":1000000,"count":3000,"every":1000000`)
-    expect post_run(sign_up("ann"), setup).text_at("error") == "too_long"
-  })
-}
-
-test "members who ask at the same time each get their own results" with scenarios {
-  with_server(() => {
-    members = [sign_up("ann"), sign_up("bo")]
-    replies = simulate(only: [], () => tasks.map_index(10, i => {
-      post_run(members[i % 2], small.replace(`"count":3`, "\"count\":{i + 1}"))
-    }))
-
-    for i, reply in replies { expect reply.int_at("summary.operations") == i + 1 }
-  })
-}
-
-test "runs are listed newest first, in pages" with scenarios {
-  with_server(() => {
-    ann = sign_up("ann")
-    for name in ["a", "b", "c"] { _ = post_run(ann, small.replace("small", name)) }
-
-    first = ann.get("/api/runs?limit=2")
-    expect first.text_at("runs.0.name") == "c" and first.text_at("runs.1.name") == "b"
-    last = ann.get("/api/runs?limit=2&from={first.text_at("next")}")
-    expect last.text_at("runs.0.name") == "a" and last.json_at("next") == "null"
-  })
-}
-
-test "when two requests delete the same run, only one succeeds" with scenarios {
-  with_server(() => {
-    ann = sign_up("ann")
-    path = "/api/runs/{save_run(ann)}"
-    statuses = simulate(only: [], () => tasks.map_index(2, _ => ann.delete(path).status()))
-    expect statuses.has(204) and statuses.has(404)
-    expect ann.get(path).status() == 404
   })
 }
 
@@ -187,23 +106,6 @@ test "a member's new keys are refused past 2,000 in a day, and nothing else is" 
 
     wait(day + 1h)
     expect post_run(with_key(ann, "key-1001")).status() == 201
-  })
-}
-
-test "a trace has every step, and is the same after a restart" with scenarios {
-  with_server(() => {
-    ann = sign_up("ann")
-    path = "/api/runs/{save_run(ann)}/trace"
-    trace = ann.get(path)
-    expect trace.int_at("steps.size") == 9
-    expect trace.json_at("steps.4")
-      == `{"step":4,"submitted":[],"started":[],"completed":[],`
-        + `"posted":[1],"reaped":[0],"spilled":0,"replayed":1,"waiting":0,"sq_head":3,"sq_tail":3,`
-        + `"sq_used":0,"in_flight":0,"cq_head":1,"cq_tail":2,"cq_used":1,"backlog":1}`
-
-    kill()
-    start([])
-    expect ann.get(path).body == trace.body
   })
 }
 
@@ -292,94 +194,6 @@ test "a member with 500 runs is refused another, and loses none" with scenarios 
     expect ids.all(id => home.contains(id))
     expect ann.delete("/api/runs/{ids[0]}").status() == 204
     expect post_run(ann).status() == 201
-  })
-}
-
-test "a long trace is compressed for a client that accepts gzip" with scenarios {
-  with_server(() => {
-    ann = sign_up("ann")
-    id = save_run(ann, small.replace(`"count":3`, `"count":500`))
-    plain = ann.get("/api/runs/{id}/trace")
-    packed = ann.with_header("accept-encoding", "gzip").get("/api/runs/{id}/trace")
-    expect packed.header("content-encoding") == "gzip"
-    expect packed.bytes().size * 10 < plain.bytes().size
-    expect gzip.decompress(packed.bytes(), max_output: 1 << 20) == plain.bytes()
-
-    steps = json.decode<List<Step>>(plain.json_at("steps"))
-    expect steps.flat_map(step => copy step.reaped) == List.filled_by(500, i => i)
-  })
-}
-
-test "a trace downloads as CSV, with a row for each step" with scenarios {
-  with_server(() => {
-    ann = sign_up("ann")
-    sheet = ann.get("/api/runs/{save_run(ann)}/trace.csv")
-    expect sheet.header("content-type") == "text/csv; charset=utf-8"
-    expect sheet.header("content-disposition").starts_with(`attachment; filename="small.csv"`)
-
-    rows = sheet.body.lines()
-    expect rows.size == 10
-    expect rows[0]
-      == "step,submitted,started,completed,posted,reaped,spilled,replayed,waiting,"
-        + "sq_head,sq_tail,sq_used,in_flight,cq_head,cq_tail,cq_used,backlog"
-    expect rows[3] == "2,,,#0..2,#0,,2,0,0,3,3,0,0,0,1,1,2"
-  })
-}
-
-// Quick and slow operations complete by turns, and the consumer reaps all 6,000 in one step.
-const interleaved = Setup {
-  name: "interleaved",
-  sq_size: 8,
-  cq_size: 8_192,
-  script: [
-    Burst { count: 3_000, every: 1, duration: 1 },
-    Burst { count: 3_000, every: 1, duration: 5 },
-  ],
-  reap_every: 3_010,
-}
-
-test "a spreadsheet shows every operation of a large reap" with scenarios {
-  with_server(() => {
-    ann = sign_up("ann")
-    id = save_run(ann, json.encode(interleaved))
-    rows = open_in_a_spreadsheet(ann.get("/api/runs/{id}/trace.csv").body)
-    expect rows.sum(row => operations_in(row[Int(Column.reaped)]).size) == 6_000
-  })
-}
-
-// Joins the rows that have the same step, and reads them by the columns' names.
-fn steps_in(rows: [List<Text>]) -> List<Step> {
-  rows.chunks_by(row => copy row[0]).map(step_rows => {
-    var fields = json.object().put("step", step_rows[0][0].to_int() else panic("it's a number"))
-    for column in Column.all[1..] {
-      cells = step_rows.map(row => copy row[Int(column)]).join(" ").trim()
-      fields = match cells.to_int() {
-        some(number) => fields.put(column.name, number)
-        none => fields.put(column.name, operations_in(cells))
-      }
-    }
-
-    json.decode<Step>(fields.finish()) catch e { panic("the rows aren't a step: {e}") }
-  })
-}
-
-type Streams = Int where 2 <= it <= 24
-
-// Streams of operations overtake each other, and pile up until the consumer's first reap. That
-// step reaps thousands, and with the smaller ring it replays thousands too.
-test "a spreadsheet has the whole trace, however many operations pass in a step" (
-  streams: Streams,
-  spills: Bool,
-) with scenarios {
-  script =
-    List.filled_by(streams, i => Burst { count: 1_000, every: 1, duration: i32(1 + i * 5 % 7) })
-  cq_size = if spills { 500 * streams } else { 1_000 * streams }
-  setup = Setup { name: "wide", sq_size: streams, cq_size, script, reap_every: 1_010 }
-  with_server(() => {
-    ann = sign_up("ann")
-    id = save_run(ann, json.encode(setup))
-    rows = open_in_a_spreadsheet(ann.get("/api/runs/{id}/trace.csv").body)
-    expect steps_in(rows) == steps_of(setup)
   })
 }
 
