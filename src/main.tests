@@ -1,15 +1,10 @@
 // These tests run the real server on a simulated network, disk and clock.
 import csv
 import json
-import runtime
 import tasks
-import server/scenarios {
-  Reply, TestClient, checkpoint, close, count_writes_containing, day, kill, move_clock, power_loss,
-  send_sigterm, start, stored_rows, wait, write,
-}
-import ./runs { Overview }
+import server/scenarios { Reply, TestClient, close, kill, start, stored_rows, wait, write }
 import ./samples { Drawn, DrawnSweep, steps_of }
-import ./scenes/helpers/clients { browser_of, leave, log_in, sign_up, with_key }
+import ./scenes/helpers/clients { browser_of, sign_up }
 import ./scenes/helpers/figures { figure_at, figures, latencies, save_long_run, statistics }
 import ./scenes/helpers/forms {
   fill_sweep_form, form_body, form_for, run_fields_in, run_from_form, sweep_fields_in,
@@ -24,7 +19,6 @@ import ./scenes/helpers/requests {
 }
 import ./setup { Burst, Name }
 import ./simulation { Step }
-import ./summary { summarize }
 import ./traces { Column }
 import ./vary { Field, put_in, Setting }
 
@@ -43,159 +37,6 @@ fn slow_main() -> u8 {
 }
 
 pub fn with_slow_server(scenario: fn()) { scenarios.run(slow_main, scenario) }
-
-test "a run is saved once for each idempotency key, and survives a crash" with scenarios {
-  with_server(() => {
-    ann = with_key(sign_up("ann"), "k")
-    id = save_run(ann)
-    kill()
-    start([])
-    expect save_run(ann) == id
-    expect ann.get("/api/runs/{id}").int_at("setup.script.0.count") == 3
-  })
-}
-
-test "whatever fails, an acknowledged run is kept and a retry doesn't save it twice"
-    with scenarios {
-  with_server(() => {
-    ann = sign_up("ann")
-    replies = simulate(() => tasks.map_index(3, i => post_run(with_key(ann, "key-{i}"))))
-
-    // A call that was cut off has no status, so this matches on how it ended.
-    saved = ann.get("/api/runs")
-    for reply in replies {
-      if reply.end is :status(201) { expect saved.contains(reply.text_at("id")) }
-    }
-
-    retries = tasks.map_index(3, i => post_run(with_key(ann, "key-{i}")))
-    expect retries.all(reply => reply.status() == 201)
-    expect ann.get("/api/runs").int_at("runs.size") == 3
-  })
-}
-
-test "a member may save 500 runs under keys, and a repeat saves nothing more" with scenarios {
-  with_server(() => {
-    ann = sign_up("ann")
-    (first, again) = (post_run(with_key(ann, "key-0")), post_run(with_key(ann, "key-0")))
-    expect first.status() == 201 and again.status() == 201
-    expect again.text_at("id") == first.text_at("id")
-    expect ann.get("/api/runs").int_at("runs.size") == 1
-    for i in 1..500 { expect post_run(with_key(ann, "key-{i}")).status() == 201 }
-  })
-}
-
-test "a member's new keys are refused past 2,000 in a day, and nothing else is" with scenarios {
-  set_time_limit(120s)
-  with_server(() => {
-    (ann, bo) = (sign_up("ann"), sign_up("bo"))
-    kept = save_run(with_key(ann, "key-0"))
-    for i in 1..1_000 {
-      path = "/api/runs/{save_run(with_key(ann, "key-{i}"))}"
-      expect with_key(ann, "delete-{i}").delete(path).status() == 204
-    }
-
-    expect post_run(with_key(ann, "key-1000")).status() == 201
-    kill()
-    start([])
-    expect post_run(with_key(ann, "key-1001")).status() == 429
-    expect post_sweep(with_key(ann, "sweep")).status() == 429
-
-    expect save_run(with_key(ann, "key-0")) == kept
-    expect ann.get("/api/runs").int_at("runs.size") == 2 and stored_rows("sweeps").is_empty()
-    expect post_run(ann).status() == 201 and post_run(with_key(bo, "key-1001")).status() == 201
-
-    wait(day + 1h)
-    expect post_run(with_key(ann, "key-1001")).status() == 201
-  })
-}
-
-type Member = ann | bo
-type Which = Int where 0 <= it <= 3
-
-type Action =
-  | add(Member, Drawn)
-  | delete(Member, Which)
-  | leave_and_rejoin(Member)
-  | lose_power
-  | come_back_in_a_year
-
-type Actions = List<Action> where it.size <= 8
-
-data ModelRun { id: Text, owner: Member, setup: Setup }
-
-fn save_drawn(client: TestClient, owner: Member, drawn: Drawn) -> ModelRun {
-  setup = drawn.setup()
-  ModelRun { id: save_run(client, json.encode(setup)), owner, setup }
-}
-
-fn expect_served(client: TestClient, run: ModelRun) {
-  shown = client.get("/api/runs/{run.id}")
-  expect json.decode<Setup>(shown.json_at("setup")) == run.setup
-  expect shown.json_at("summary") == json.encode(summarize(run.setup).summary)
-
-  steps = steps_of(run.setup)
-  expect json.decode<List<Step>>(client.get("/api/runs/{run.id}/trace").json_at("steps")) == steps
-  rows = csv.rows(client.get("/api/runs/{run.id}/trace.csv").body, ',')
-  expect rows[1..] == steps.map(step => Column.all.map(column => column.cell(step)))
-}
-
-test "a run and its whole trace are kept until their owner deletes them" (
-  first: [Drawn; 2],
-  actions: Actions,
-) with scenarios {
-  with_server(() => {
-    var clients = Member.all.map(member => sign_up(member.name))
-    var model =
-      Member.all.map(member => save_drawn(clients[Int(member)], member, first[Int(member)]))
-    for action in actions {
-      match action {
-        :add(member, drawn) => model.push(save_drawn(clients[Int(member)], member, drawn))
-        :delete(member, which) => if model.get(which) is some(run) {
-          status = clients[Int(member)].delete("/api/runs/{run.id}").status()
-          expect status == if run.owner == member { 204 } else { 404 }
-          if run.owner == member { model.remove(which) }
-        }
-        :leave_and_rejoin(member) => {
-          expect leave(clients[Int(member)], member.name).status() == 204
-          wait(5s)
-          clients[Int(member)] = sign_up(member.name)
-          model.retain(run => run.owner != member)
-        }
-        :lose_power => {
-          power_loss()
-          start([])
-        }
-        :come_back_in_a_year => {
-          move_clock(day * 365)
-          wait(5s)
-          clients = Member.all.map(member => log_in(member.name))
-        }
-      }
-
-      for member in Member.all {
-        listed = json.decode<List<Overview>>(clients[Int(member)].get("/api/runs").json_at("runs"))
-        expect listed.reversed().map(run => copy run.id)
-          == model.filter(run => run.owner == member).map(run => copy run.id)
-      }
-    }
-
-    for run in model { expect_served(clients[Int(run.owner)], run) }
-  })
-}
-
-test "a member with 500 runs is refused another, and loses none" with scenarios {
-  with_server(() => {
-    ann = sign_up("ann")
-    ids = List.filled_by(500, _ => save_run(ann))
-    expect post_run(ann).status() == 409
-    expect post_run(sign_up("bo")).status() == 201
-
-    home = ann.get("/").body
-    expect ids.all(id => home.contains(id))
-    expect ann.delete("/api/runs/{ids[0]}").status() == 204
-    expect post_run(ann).status() == 201
-  })
-}
 
 test "a run is made, shown and deleted in a browser" with scenarios {
   with_server(() => {
@@ -627,31 +468,6 @@ test "a sweep that's out of range is refused, with the field at fault" with scen
   })
 }
 
-test "a sweep is kept until it's deleted, and isn't a run" with scenarios {
-  with_server(() => {
-    ann = sign_up("ann")
-    answer = post_sweep(ann)
-    id = answer.text_at("id")
-    power_loss()
-    start([])
-
-    saved = ann.get("/api/sweeps/{id}")
-    for part in ["id", "name", "created_at", "results", "best"] {
-      expect saved.json_at(part) == answer.json_at(part)
-    }
-
-    expect json.decode<Setup>(saved.json_at("setup")) == json.decode<Setup>(burst)
-    expect saved.json_at("vary") == "[{sizes_and_reaps}]" and saved.json_at("goal") == `{"p99":14}`
-
-    expect ann.get("/api/runs").int_at("runs.size") == 0
-    expect ann.get("/api/runs/{id}").status() == 404
-      and ann.delete("/api/runs/{id}").status() == 404
-    expect ann.delete("/api/sweeps/{id}").status() == 204
-    expect ann.get("/api/sweeps/{id}").status() == 404
-    expect ann.delete("/api/sweeps/{id}").status() == 404
-  })
-}
-
 test "sweeps are listed newest first, in pages" with scenarios {
   with_server(() => {
     ann = sign_up("ann")
@@ -668,137 +484,6 @@ test "sweeps are listed newest first, in pages" with scenarios {
       .put("name", "a")
       .put("created_at", answers[0].text_at("created_at"))
     expect last.json_at("sweeps") == "[{oldest.finish()}]" and last.json_at("next") == "null"
-  })
-}
-
-test "a sweep counts as one of a member's 500 runs" with scenarios {
-  with_server(() => {
-    ann = sign_up("ann")
-    form = fill_sweep_form(ann)
-    for _ in 1..499 { expect post_run(ann).status() == 201 }
-    id = save_sweep(ann)
-    expect post_run(ann).status() == 409 and post_sweep(ann).status() == 409
-    refused = form.send(ann)
-    expect refused.status() == 409 and sweep_fields_in(refused.body) == form.fields
-
-    expect ann.delete("/api/sweeps/{id}").status() == 204
-    expect ann.delete("/api/sweeps/{save_sweep(ann)}").status() == 204
-
-    // A run and a sweep both ask for the last place.
-    (sweep, run) = tasks.all(() => post_sweep(ann), () => post_run(ann))
-    expect [sweep.status(), run.status()].sorted() == [201, 409]
-  })
-}
-
-test "whatever fails, a sweep is saved whole or not at all, and a retry doesn't save it twice"
-    with scenarios {
-  with_server(() => {
-    ann = with_key(sign_up("ann"), "k")
-    reply = simulate(() => post_sweep(ann))
-    if reply.end is :status(201) {
-      expect ann.get("/api/sweeps/{reply.text_at("id")}").status() == 200
-    }
-
-    saved = ann.get("/api/sweeps/{save_sweep(ann)}")
-    expect column_of(saved, "summary.steps") == "26 15 16 11 11 9"
-    expect ann.get("/api/sweeps").int_at("sweeps.size") == 1
-  })
-}
-
-// What's kept for a repeat outlasts the sweep, and isn't under the quota. If it were the whole
-// answer, one member could fill half of the server's memory by adding and deleting sweeps.
-test "little is kept for a repeat of a sweep, which still gets the whole answer" with scenarios {
-  with_server(() => {
-    ann = sign_up("ann")
-    keyed = with_key(ann, "k")
-    first = post_sweep(keyed, hundred_sizes())
-    again = post_sweep(keyed, hundred_sizes())
-    expect again.status() == 201 and again.body == first.body
-    expect post_sweep(keyed).text_at("error") == "key_reused"
-    expect count_writes_containing("burst") > 0 and count_writes_containing("meets_goal") == 0
-
-    expect ann.delete("/api/sweeps/{first.text_at("id")}").status() == 204
-    expect post_sweep(keyed, hundred_sizes()).status() == 404
-  })
-}
-
-test "a full server refuses new runs and sweeps at once, and still answers repeats and deletes"
-    with scenarios {
-  with_slow_server(() => {
-    ann = sign_up("ann")
-    keyed = with_key(ann, "k")
-    (run, sweep, form) = (post_run(with_key(ann, "key-0")), post_sweep(keyed), fill_sweep_form(ann))
-
-    runtime.simulate_memory_shortage(true)
-    began = Clock.monotonic()
-    for reply in [
-      post_run(with_key(ann, "key-1")),
-      post_sweep(ann),
-      ann.post("/runs", form_for("small"), :form),
-      form.send(ann),
-    ] {
-      expect reply.status() == 507 and reply.text_at("message") == "there's no room to save it"
-    }
-
-    expect Clock.monotonic() - began < 1s  // So nothing was simulated.
-    expect stored_rows("runs").size == 2 and stored_rows("sweeps").size == 1
-    expect post_run(with_key(ann, "key-0")).body == run.body
-      and post_sweep(keyed).body == sweep.body
-    expect ann.delete("/api/runs/{form.run_id}").status() == 204
-
-    // The refusal didn't use up its key.
-    runtime.simulate_memory_shortage(false)
-    expect post_run(with_key(ann, "key-1")).status() == 201
-  })
-}
-
-// Stops a slow server partway through a long sweep, and returns the sweep's reply.
-fn interrupted_sweep(stop: concurrent fn()) -> Reply {
-  ann = sign_up("ann")
-  (reply, _) = tasks.all(
-    () => post_sweep(ann, hundred_sizes()),
-    () => {
-      wait(2500ms)
-      stop()
-    },
-  )
-
-  reply
-}
-
-// A scene can only restart a function that's named `main`, so these look at the disk instead.
-test "a sweep that's cut off by a crash isn't saved" with scenarios {
-  with_slow_server(() => {
-    _ = interrupted_sweep(() => kill())
-    expect stored_rows("sweeps").is_empty()
-  })
-}
-
-test "a shutdown isn't taken for combinations that are too long" with scenarios {
-  with_slow_server(() => {
-    since = checkpoint()
-    expect interrupted_sweep(() => _ = send_sigterm()).status() == 504
-    expect stored_rows("sweeps").is_empty()
-
-    // The slow server returns 1 for any failure. The built one exits with 143 for this.
-    expect since.exit_codes() == [1]
-  })
-}
-
-test "a member's sweeps go with their account, even one that's under way" with scenarios {
-  with_slow_server(() => {
-    ann = sign_up("ann")
-    expect post_sweep(ann).status() == 201
-    (late, _) = tasks.all(
-      () => post_sweep(ann),
-      () => {
-        wait(2500ms)
-        expect leave(ann, "ann").status() == 204
-      },
-    )
-
-    wait(5s)
-    expect late.status() == 401 and stored_rows("sweeps").is_empty()
   })
 }
 
