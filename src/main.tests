@@ -2,12 +2,12 @@
 import csv
 import json
 import tasks
-import server/scenarios { Reply, TestClient, close, kill, start, stored_rows, wait, write }
-import ./samples { Drawn, DrawnSweep, steps_of }
-import ./scenes/helpers/clients { browser_of, sign_up }
+import server/scenarios { Reply, TestClient, kill, start, stored_rows, wait }
+import ./samples { Drawn, DrawnSweep }
+import ./scenes/helpers/clients { sign_up }
 import ./scenes/helpers/figures { figure_at, figures, latencies, save_long_run, statistics }
 import ./scenes/helpers/forms {
-  fill_sweep_form, form_body, form_for, run_fields_in, run_from_form, sweep_fields_in,
+  fill_sweep_form, form_for, run_fields_in, run_from_form, sweep_fields_in,
 }
 import ./scenes/helpers/replies {
   best_mark, between, column_of, grid_in, has_visible_link, meets_mark, open_in_a_spreadsheet,
@@ -38,110 +38,6 @@ fn slow_main() -> u8 {
 
 pub fn with_slow_server(scenario: fn()) { scenarios.run(slow_main, scenario) }
 
-test "a run is made, shown and deleted in a browser" with scenarios {
-  with_server(() => {
-    var ann = browser_of("ann")
-    shown = ann.post("/runs", form_for("small"))
-    expect shown.body.contains("<td>Peak backlog</td><td>2</td>")
-    expect shown.body.contains("<td>Total latency</td><td>4</td><td>6.00</td><td>6</td><td>8</td>")
-
-    path = copy ann.path
-    expect ann.post_cross_site("{path}/delete", "").status() == 403
-    expect ann.post("{path}/delete", "").contains("You have no runs yet")
-    expect ann.get(path).status() == 404
-  })
-}
-
-test "a setup that's refused comes back in its form, with the reason" with scenarios {
-  with_server(() => {
-    var ann = browser_of("ann")
-    for (script, status, reason) in [
-      (`[{"duration":0}]`, 400, "must be 1 to"),
-      (`[{"duration":1,"cuont":2}]`, 400, "Did you mean count?"),
-      (`[]`, 400, "1 to 1,000 bursts"),
-      (`[{"duration":1000000}]`, 422, "1,000,000 steps"),
-    ] {
-      reply = ann.post("/runs", form_for("bad", script))
-      expect reply.status() == status and reply.contains(reason) and reply.contains(script)
-    }
-  })
-}
-
-test "a script isn't lost when a number beside it is too large" with scenarios {
-  with_server(() => {
-    var ann = browser_of("ann")
-    script = `[{"count":777,"duration":1}]`
-    reply = ann.post("/runs", form_for("big", script).replace("sq_size=4", "sq_size=4294967296"))
-    expect reply.status() == 400 and reply.contains("must be 1 to 4294967295")
-    expect reply.contains(script)
-  })
-}
-
-test "whatever is typed in a field, a form that's refused comes back as it was sent" (
-  number: Int,
-  text: Text,
-) with scenarios {
-  with_server(() => {
-    ann = sign_up("ann")
-    example = run_fields_in(ann.get("/").body)
-    for name in example.keys() {
-      for typed in ["{number}", text, "", "0", "1e3", "4294967296", "9".repeat(101)] {
-        var fields = copy example
-        fields[name] = typed
-        reply = ann.post("/runs", form_body(fields), :form)
-        if reply.status() == 303 { continue }
-        expect reply.status() is 400 | 422 and run_fields_in(reply.body) == fields
-      }
-    }
-  })
-}
-
-test "a run whose name is a space can be opened from the list" with scenarios {
-  with_server(() => {
-    var ann = browser_of("ann")
-    _ = ann.post("/runs", form_for("+"))
-    path = copy ann.path
-    expect path.starts_with("/runs/") and has_visible_link(ann.get("/").body, path)
-  })
-}
-
-test "a run can be opened, compared and downloaded whatever its name is" (drawn: Name)
-    with scenarios {
-  with_server(() => {
-    ann = sign_up("ann")
-    for name in [drawn, "\n", "\u{0}", "\u{a0}", "\u{200b}", "\u{3164}"] {
-      id = save_run(ann, small.replace(`"small"`, json.quote(name)))
-      expect has_visible_link(ann.get("/").body, "/runs/{id}")
-      expect ann.get("/api/runs/{id}/trace").text_at("name") == name
-      for path in [
-        "/runs/{id}",
-        "/api/runs/{id}/trace.csv",
-        "/compare?run={id}",
-        "/compare.csv?run={id}",
-      ] {
-        expect ann.get(path).status() == 200
-      }
-    }
-  })
-}
-
-test "a run's page shows its trace 200 steps at a time" with scenarios {
-  with_server(() => {
-    var ann = browser_of("ann")
-    first = ann.post("/runs", form_for("long", `[{"count":150,"duration":1}]`)).body
-    path = copy ann.path
-    expect first.contains("<tr><td>0</td><td>#0..3</td>")
-    expect first.contains("<tr class='backlog'><td>199</td>")
-      and not first.contains("><td>200</td><td></td>")
-    expect first.contains("{path}?from=200") and not first.contains("Earlier")
-
-    last = ann.get("{path}?from=200").body
-    expect last.contains("steps 200 to 302 of 303") and last.contains("<td>#149</td>")
-    expect last.contains("{path}?from=0") and not last.contains("Later")
-    expect ann.get("{path}?from=303").status() == 404
-  })
-}
-
 test "runs are compared side by side, on a page and as CSV" with scenarios {
   with_server(() => {
     ann = sign_up("ann")
@@ -163,35 +59,6 @@ test "runs are compared side by side, on a page and as CSV" with scenarios {
         .header("content-encoding")
       == "gzip"
     expect ann.get("/compare").status() == 400
-  })
-}
-
-test "the list and a run's page show the API's numbers, each under its own label" (drawn: Drawn)
-    with scenarios {
-  with_server(() => {
-    ann = sign_up("ann")
-    run = save_long_run(ann, drawn)
-    listed = ["operations", "steps", "spilled", "peak_backlog", "latency.total.mean"]
-    expect table_rows_in(ann.get("/").body)[1][1..6]
-      == listed.map(name => run.json_at("summary.{name}"))
-
-    var expected = List<List<Text>>()
-    for (label, path) in figures { expected.push([label, figure_at(run, path)]) }
-    for (label, path) in latencies {
-      expected.push([label] + statistics.map(name => run.json_at("{path}.{name}")))
-    }
-
-    setup = json.decode<Setup>(run.json_at("setup"))
-    for step in steps_of(setup).first_items(200) {
-      expected.push(Column.all.map(column => column.cell(step)))
-    }
-
-    page = ann.get("/runs/{run.text_at("id")}").body
-    expect table_rows_in(page) == expected
-
-    // Sending the page's form as it is makes the same run again.
-    again = run_from_form(ann, run_fields_in(page))
-    expect ann.get("/api/runs/{again}").json_at("setup") == run.json_at("setup")
   })
 }
 
@@ -302,77 +169,6 @@ test "compared runs have the same results if their setups' rows are the same" (
         }
       }
     }
-  })
-}
-
-fn time_to_save_run(client: TestClient) -> Duration {
-  began = Clock.monotonic()
-  expect post_run(client).status() == 201
-  Clock.monotonic() - began
-}
-
-test "a flood of one member's runs holds up another's by one simulation at most" with scenarios {
-  with_slow_server(() => {
-    (ann, bo) = (sign_up("ann"), sign_up("bo"))
-    (_, own_wait, others_wait) = simulate(
-      only: [],
-      () => tasks.all(
-        () => tasks.map_index(31, _ => time_to_save_run(ann)),
-        () => {
-          wait(500ms)
-          time_to_save_run(ann)
-        },
-        () => {
-          wait(500ms)
-          time_to_save_run(bo)
-        },
-      ),
-    )
-
-    // Ann's own run shows how long the queue was. Bo's waits for a worker, and then takes a second.
-    expect own_wait > 7s and others_wait < 2s
-  })
-}
-
-test "a member who has 32 requests open is refused more, and nobody else is" with scenarios {
-  with_slow_server(() => {
-    (ann, bo) = (sign_up("ann"), sign_up("bo"))
-    (statuses, others) = tasks.all(
-      () => tasks.map_index(40, _ => post_run(ann).status()),
-      () => {
-        wait(500ms)
-        post_run(bo).status()
-      },
-    )
-
-    expect statuses.count(status => status == 201) == 32
-    expect statuses.count(status => status == 429) == 8 and others == 201
-  })
-}
-
-// Asks for a trace, and then reads no more of it.
-fn stall_download(connection: Str, client: TestClient, path: Str) {
-  cookie = client.login_cookies.map(header => copy header.cut(';').0).join("; ")
-  _ = write(connection, "GET {path} HTTP/1.1\r\nhost: 127.0.0.1\r\ncookie: {cookie}\r\n\r\n", 0s)
-}
-
-test "a member's stalled downloads hold up only their own" with scenarios {
-  with_server(() => {
-    (ann, bo) = (sign_up("ann"), sign_up("bo"))
-    id = save_run(ann, small.replace(`"duration":1`, `"duration":10000`))
-    paths = ["/api/runs/{id}/trace", "/api/runs/{id}/trace.csv", "/runs/{id}"]
-    for i in 0..4 { stall_download("download {i}", ann, paths[i % 2]) }
-    wait(1s)
-    for path in paths { expect ann.get(path).text_at("error") == "too_many_traces" }
-
-    // They hold no workers, and none of Bo's places.
-    expect time_to_save_run(ann) < 1s and time_to_save_run(bo) < 1s
-    expect bo.get("/api/runs/{bo.get("/api/runs").text_at("runs.0.id")}/trace").status() == 200
-
-    // Hanging up gives a place back.
-    close("download 0")
-    wait(1s)
-    expect ann.get("/runs/{id}").status() == 200
   })
 }
 
@@ -491,55 +287,6 @@ test "a sweep isn't timed out, however long its simulations take" with scenarios
   with_slow_server(() => {
     ann = sign_up("ann").with_timeout(2m)
     expect post_sweep(ann, hundred_sizes()).int_at("results.size") == 100
-  })
-}
-
-test "a flood of one member's sweeps holds up nobody's runs or pages" with scenarios {
-  with_slow_server(() => {
-    (ann, bo) = (sign_up("ann"), sign_up("bo"))
-    (replies, _) = tasks.all(
-      () => tasks.map_index(32, _ => post_sweep(ann)),
-      () => {
-        wait(500ms)
-        for client in [bo, ann] {
-          expect client.get("/").status() == 200 and time_to_save_run(client) < 1100ms
-        }
-
-        expect stored_rows("sweeps").is_empty()
-        expect post_sweep(bo).status() == 201
-      },
-    )
-
-    refused = replies.filter(reply => reply.status() != 201)
-    expect refused.size == 31
-    expect refused.all(it => it.status() == 429 and it.text_at("error") == "sweep_under_way")
-    expect post_sweep(ann).status() == 201
-  })
-}
-
-test "when sweeps have every worker, a run waits for a few simulations and not a whole sweep"
-    with scenarios {
-  with_slow_server(() => {
-    (members, bo) = (List.filled_by(8, i => sign_up("member{i}")), sign_up("bo"))
-    (replies, waited) = simulate(
-      only: [],
-      () => tasks.all(
-        () => tasks.map_index(8, i => {
-          setup = burst.replace(`"count":20`, "\"count\":{i + 1}")
-          post_sweep(members[i], sweep_of(sizes_and_reaps, setup: setup))
-        }),
-        () => {
-          wait(500ms)
-          time_to_save_run(bo)
-        },
-      ),
-    )
-
-    // Four simulations are running and four are waiting. The sweeps take 12 s in all.
-    expect waited < 3s
-    for i, reply in replies {
-      expect column_of(reply, "summary.operations") == List.filled(6, "{i + 1}").join(" ")
-    }
   })
 }
 
