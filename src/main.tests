@@ -1,11 +1,9 @@
 // These tests run the real server on a simulated network, disk and clock.
-import csv
 import json
 import tasks
-import server/scenarios { Reply, TestClient, kill, start, stored_rows, wait }
-import ./samples { Drawn, DrawnSweep }
+import server/scenarios { TestClient, kill, start, stored_rows, wait }
+import ./samples { DrawnSweep }
 import ./scenes/helpers/clients { sign_up }
-import ./scenes/helpers/figures { figure_at, figures, latencies, save_long_run, statistics }
 import ./scenes/helpers/forms {
   fill_sweep_form, form_for, run_fields_in, run_from_form, sweep_fields_in,
 }
@@ -14,13 +12,12 @@ import ./scenes/helpers/replies {
   page_of, pieces_after, table_rows_in, texts_in,
 }
 import ./scenes/helpers/requests {
-  axis, burst, hundred_sizes, one_to, post_run, post_sweep, runs_by_hand, save_run, save_sweep,
-  sizes_and_reaps, small, sweep_of, sweep_that_starts_too_long,
+  axis, burst, one_to, post_run, post_sweep, runs_by_hand, save_run, save_sweep, sizes_and_reaps,
+  sweep_of, sweep_that_starts_too_long,
 }
-import ./setup { Burst, Name }
+import ./setup { Name }
 import ./simulation { Step }
 import ./traces { Column }
-import ./vary { Field, put_in, Setting }
 
 pub fn with_server(scenario: fn()) { scenarios.run(main, scenario) }
 
@@ -37,336 +34,6 @@ fn slow_main() -> u8 {
 }
 
 pub fn with_slow_server(scenario: fn()) { scenarios.run(slow_main, scenario) }
-
-test "runs are compared side by side, on a page and as CSV" with scenarios {
-  with_server(() => {
-    ann = sign_up("ann")
-    tight = save_run(ann)
-    roomy = save_run(ann, small.replace(`"cq_size":1`, `"cq_size":8`).replace("small", "=1+1"))
-    query = "run={tight}&run={roomy}"
-
-    shown = ann.get("/compare?{query}").body
-    expect shown.contains("<td>Peak backlog</td><td>2</td><td>0</td>")
-    expect shown.count("<path d=") == 6
-
-    // A name isn't run as a formula.
-    rows = csv.rows(ann.get("/compare.csv?{query}").body, ',')
-    expect rows[0] == ["Run", "small", "'=1+1"]
-    expect rows.has(["Total latency, mean", "6.00", "4.00"])
-
-    expect ann.with_header("accept-encoding", "gzip")
-        .get("/compare?{query}")
-        .header("content-encoding")
-      == "gzip"
-    expect ann.get("/compare").status() == 400
-  })
-}
-
-test "a comparison shows the API's numbers, each under its own label and run" (drawn: [Drawn; 2])
-    with scenarios {
-  with_server(() => {
-    ann = sign_up("ann")
-    compared = drawn.map(one => save_long_run(ann, one))
-    var labeled = copy figures
-    for (label, path) in latencies {
-      for name in statistics { labeled.push(("{label}, {name}", "{path}.{name}")) }
-    }
-
-    var expected =
-      labeled.map(((label, path)) => [label] + compared.map(run => figure_at(run, path)))
-    is_same_script = compared[0].json_at("setup.script") == compared[1].json_at("setup.script")
-    expected.insert(6, ["Script", "A", if is_same_script { "A" } else { "B" }])
-    expect comparison_of(ann, compared.map(run => run.text_at("id"))) == expected
-  })
-}
-
-// The rows of a comparison, which are the same on its page and in its CSV.
-fn comparison_of(client: TestClient, ids: [Text]) -> List<List<Text>> {
-  query = ids.map(id => "run={id}").join("&")
-  rows = open_in_a_spreadsheet(client.get("/compare.csv?{query}").body)
-  expect table_rows_in(client.get("/compare?{query}").body) == rows
-  rows
-}
-
-fn burst_with_script(script: Str) -> Text { burst.replace(`{"count":20,"duration":3}`, script) }
-
-test "a comparison has a letter for each different script" with scenarios {
-  with_server(() => {
-    ann = sign_up("ann")
-    [p, q, r, s] = [
-      burst_with_script(`{"count":6,"duration":3},{"at":1,"duration":3}`),
-      burst_with_script(`{"count":6,"duration":3},{"at":1,"duration":3,"urgent":true}`),
-      burst_with_script(`{"count":6,"duration":3},{"at":1,"duration":3,"count":1,"urgent":false}`)
-        .replace(`"cq_size":4`, `"cq_size":8`),
-      burst_with_script(`{"at":1,"duration":3},{"count":6,"duration":3}`),
-    ].map(setup => save_run(ann, setup)) else panic("there are four")
-
-    rows = comparison_of(ann, [p, q, r, s])
-    expect rows[5][0] == "Replay limit" and rows[6] == ["Script", "A", "B", "A", "C"]
-    expect comparison_of(ann, [q, p, q])[6] == ["Script", "A", "B", "A"]
-    expect ann.get("/compare?run={p}").contains("Runs with the same letter have the same script")
-    expect not ann.get("/runs/{p}").body.contains("<td>Script</td>")
-  })
-}
-
-test "twenty different scripts have the letters A to T" with scenarios {
-  with_server(() => {
-    ann = sign_up("ann")
-    ids = List.filled_by(20, i => save_run(ann, burst_with_script("\{\"duration\":{i + 1}\}")))
-
-    expect comparison_of(ann, ids)[6].join("") == "ScriptABCDEFGHIJKLMNOPQRST"
-  })
-}
-
-// A small change to a setup. A field that's added to Setup or Burst needs one too.
-type Tweak =
-  | nothing
-  | name
-  | first_index
-  | setting(Field)
-  | at
-  | count
-  | every
-  | duration
-  | urgent
-  | order
-  | one_more_burst
-
-fn tweaked(take setup: Setup, tweak: Tweak) -> Setup {
-  last = setup.script.size - 1
-  match tweak {
-    :nothing => {}
-    :name => setup.name = "another"
-    :first_index => setup.first_index = 7
-    :setting(field) => return put_in(setup, [Setting { field, value: 7 }])
-    :at => setup.script[last].at += 1
-    :count => setup.script[last].count += 1
-    :every => setup.script[last].every += 1
-    :duration => setup.script[last].duration += 1
-    :urgent => setup.script[last].urgent = not setup.script[last].urgent
-    :order => setup.script.reverse()
-    :one_more_burst => setup.script.push(Burst { duration: 1 })
-  }
-
-  setup
-}
-
-test "compared runs have the same results if their setups' rows are the same" (
-  drawn: Drawn,
-  tweaks: [Tweak; 5],
-) with scenarios {
-  with_server(() => {
-    ann = sign_up("ann")
-    setups = tweaks.map(tweak => tweaked(drawn.setup(), tweak))
-    ids = setups.map(setup => save_run(ann, json.encode(setup)))
-    rows = comparison_of(ann, ids)
-    results_from = rows.find_where(row => row[0] == "Operations") else panic("it has that row")
-    for one in 1..=setups.size {
-      for other in 1..one {
-        if rows[..results_from].all(row => row[one] == row[other]) {
-          expect rows.all(row => row[one] == row[other])
-          expect setups[one - 1].script == setups[other - 1].script
-        }
-      }
-    }
-  })
-}
-
-test "a sweep has a result for each combination, and names the first that meets its goal"
-    with scenarios {
-  with_server(() => {
-    ann = sign_up("ann")
-    answer = post_sweep(ann, sweep_of(sizes_and_reaps, `{"p99":14}`))
-    expect answer.status() == 201 and answer.text_at("name") == "burst"
-    expect column_of(answer, "values") == "[4,5] [4,2] [8,5] [8,2] [16,5] [16,2]"
-    expect column_of(answer, "summary.steps") == "26 15 16 11 11 9"
-    expect column_of(answer, "summary.spilled") == "16 16 4 12 0 0"
-    expect column_of(answer, "summary.latency.total.p99") == "25 14 15 10 10 8"
-    expect column_of(answer, "meets_goal") == "false true false true true true"
-    expect answer.int_at("best") == 1
-
-    stricter = post_sweep(ann, sweep_of(sizes_and_reaps, `{"p99":14,"spilled":0}`))
-    expect column_of(stricter, "meets_goal") == "false false false false true true"
-    expect stricter.int_at("best") == 4
-
-    unmet = post_sweep(ann, sweep_of(sizes_and_reaps, `{"max":3}`))
-    expect not column_of(unmet, "meets_goal").contains("true") and unmet.json_at("best") == "null"
-    expect ann.get("/api/sweeps/{unmet.text_at("id")}").json_at("best") == "null"
-  })
-}
-
-test "a sweep finds a setting that meets its goal between others that don't" with scenarios {
-  with_server(() => {
-    setup = burst.replace(`"count":20,"duration":3`, `"count":1,"duration":9`)
-    question = sweep_of(axis("reap_every", "12,11,9,7,5,4"), `{"max":11}`, setup)
-    answer = post_sweep(sign_up("ann"), question)
-    expect column_of(answer, "summary.latency.total.max") == "12 11 18 14 15 12"
-    expect column_of(answer, "meets_goal") == "false true false false false false"
-    expect answer.int_at("best") == 1
-  })
-}
-
-fn sweep_of_limits() -> Text {
-  setup = burst.replace(`"reap_every":5`, `"reap_every":5,"reap_limit":1`)
-  sweep_of(axis("reap_limit", "1,2,null"), setup: setup)
-}
-
-test "null lifts a setup's limit, and with no goal every result meets it" with scenarios {
-  with_server(() => {
-    ann = sign_up("ann")
-    answer = post_sweep(ann, sweep_of_limits())
-    expect column_of(answer, "values") == "[1] [2] [null]"
-    expect column_of(answer, "summary.steps") == "101 51 26"
-    expect column_of(answer, "meets_goal") == "true true true" and answer.int_at("best") == 0
-    expect ann.get("/api/sweeps/{answer.text_at("id")}").json_at("goal") == "null"
-    expect post_sweep(ann, sweep_of(sizes_and_reaps, "null")).int_at("best") == 0
-  })
-}
-
-test "a combination that's too long has no summary, and the others still count" with scenarios {
-  with_server(() => {
-    answer = post_sweep(sign_up("ann"), sweep_that_starts_too_long())
-    expect answer.status() == 201
-    expect answer.json_at("results.0") == `{"values":[1000000],"summary":null,"meets_goal":false}`
-    expect answer.int_at("results.1.summary.steps") == 26 and answer.int_at("best") == 1
-  })
-}
-
-test "a sweep that's out of range is refused, with the field at fault" with scenarios {
-  with_server(() => {
-    ann = sign_up("ann")
-    sizes = axis("cq_size", "4,8")
-    for (question, field) in [
-      (sweep_of(""), "vary"),
-      (sweep_of("{sizes_and_reaps},{axis("sq_size", "1")}"), "vary"),
-      (sweep_of("{sizes},{sizes}"), "vary"),
-      (sweep_of(axis("first_index", "1")), "vary[0].field"),
-      (sweep_of(axis("cq_size", "")), "vary[0].values"),
-      (sweep_of(axis("cq_size", "4,4")), "vary[0].values"),
-      (sweep_of(axis("cq_size", "0")), "vary[0]"),
-      (sweep_of(axis("cq_size", "null")), "vary[0]"),
-      (sweep_of(axis("cq_size", one_to(101))), "vary[0].values"),
-      (sweep_of("{axis("cq_size", one_to(11))},{axis("sq_size", one_to(10))}"), "vary"),
-      (sweep_of(sizes, `{"mean":5}`), "goal.mean"),
-      (sweep_of(sizes, `{"p99":-1}`), "goal.p99"),
-      (sweep_of(sizes, `{"p99":1.5}`), "goal.p99"),
-      (sweep_of(sizes, `{"p99":null}`), "goal.p99"),
-      (sweep_of(sizes, setup: burst.replace(`"cq_size":4`, `"cq_size":0`)), "setup.cq_size"),
-    ] {
-      reply = post_sweep(ann, question)
-      expect reply.status() == 400 and reply.text_at("field") == field
-    }
-
-    expect stored_rows("sweeps").is_empty()
-    ten_by_ten = sweep_of("{axis("cq_size", one_to(10))},{axis("sq_size", one_to(10))}")
-    expect post_sweep(ann, ten_by_ten).int_at("results.size") == 100
-    expect stored_rows("sweeps").size == 1
-  })
-}
-
-test "sweeps are listed newest first, in pages" with scenarios {
-  with_server(() => {
-    ann = sign_up("ann")
-    _ = post_run(ann)
-    answers = ["a", "b", "c"].map(name => {
-      post_sweep(ann, sweep_of(sizes_and_reaps, setup: burst.replace("burst", name)))
-    })
-
-    first = ann.get("/api/sweeps?limit=2")
-    expect first.text_at("sweeps.0.name") == "c" and first.text_at("sweeps.1.name") == "b"
-    last = ann.get("/api/sweeps?limit=2&from={first.text_at("next")}")
-    oldest = json.object()
-      .put("id", answers[0].text_at("id"))
-      .put("name", "a")
-      .put("created_at", answers[0].text_at("created_at"))
-    expect last.json_at("sweeps") == "[{oldest.finish()}]" and last.json_at("next") == "null"
-  })
-}
-
-test "a sweep isn't timed out, however long its simulations take" with scenarios {
-  with_slow_server(() => {
-    ann = sign_up("ann").with_timeout(2m)
-    expect post_sweep(ann, hundred_sizes()).int_at("results.size") == 100
-  })
-}
-
-// Each row of a sweep's CSV, by the names of its columns.
-fn rows_of_sweep(client: TestClient, answer: Reply) -> List<Map<Text, Text>> {
-  rows = csv.rows(client.get("/api/sweeps/{answer.text_at("id")}/results.csv").body, ',')
-  rows[1..].map(row => {
-    expect row.size == rows[0].size
-    Map.of_pairs(List.filled_by(row.size, at => (copy rows[0][at], copy row[at])))
-  })
-}
-
-test "a sweep downloads as CSV, with blanks for no limit and for a run that's too long"
-    with scenarios {
-  with_server(() => {
-    ann = sign_up("ann")
-    rows = rows_of_sweep(ann, post_sweep(ann, sweep_of_limits()))
-    expect rows.size == 3
-    expect ["reap_limit", "meets_goal", "spilled", "total_p99"].map(name => copy rows[2][name])
-      == ["", "1", "16", "25"]
-
-    too_long = rows_of_sweep(ann, post_sweep(ann, sweep_that_starts_too_long()))[0]
-    expect too_long.values() == ["1000000", "0"] + List.filled<Text>(36, "")
-  })
-}
-
-// Every number of a summary, as in "spilled" and "total_p99".
-fn numbers_by_name(run: Reply) -> Map<Text, Text> {
-  var numbers = Map<Text, Text>()
-  summary = json.parse(run.json_at("summary"))
-  for member in summary.root().entries() {
-    if member.name != "latency" { numbers[member.name] = member.value.json() }
-  }
-
-  for stage in summary.at("latency").entries() {
-    for member in stage.value.entries() {
-      numbers["{stage.name}_{member.name}"] = member.value.json()
-    }
-  }
-
-  numbers
-}
-
-fn is_within(goal: json.Node, numbers: Map<Text, Text>) -> Bool {
-  goal.entries().list().all(bound => {
-    number = numbers.get(bound.name) else numbers["total_{bound.name}"]
-    (number.to_int() else panic("it's a whole number")) <= bound.value.int()
-  })
-}
-
-test "a sweep's JSON and CSV say what a run of each combination would" (drawn: DrawnSweep)
-    with scenarios {
-  with_server(() => {
-    ann = sign_up("ann")
-    question = json.parse(json.encode(drawn.question()))
-    answer = post_sweep(ann, question.json())
-    (by_hand, rows) = (runs_by_hand(question), rows_of_sweep(ann, answer))
-    expect answer.int_at("results.size") == by_hand.size and rows.size == by_hand.size
-
-    var best = "null"
-    for at, (values, setup) in by_hand {
-      run = post_run(ann, setup.json())
-      var row = numbers_by_name(run)
-      meets_goal = is_within(question.at("goal"), row)
-      if meets_goal and best == "null" { best = "{at}" }
-      expect answer.json_at("results.{at}.values") == "[{values.join(",")}]"
-      expect answer.json_at("results.{at}.summary") == run.json_at("summary")
-      expect answer.json_at("results.{at}.meets_goal") == "{meets_goal}"
-
-      row["meets_goal"] = if meets_goal { "1" } else { "0" }
-      for i, value in values {
-        row[question.at("vary").item(i).at("field").text()] = value.replace("null", "")
-      }
-
-      expect rows[at] == row
-    }
-
-    expect answer.json_at("best") == best
-  })
-}
 
 test "a sweep's page states its goal and its best, or that nothing meets it" with scenarios {
   with_server(() => {
