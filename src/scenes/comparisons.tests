@@ -9,7 +9,7 @@ import ../vary { Field, put_in, Setting }
 import ./helpers/clients { sign_up }
 import ./helpers/figures { figure_at, figures, latencies, save_long_run, statistics }
 import ./helpers/replies { open_in_a_spreadsheet, table_rows_in }
-import ./helpers/requests { burst, save_run, small }
+import ./helpers/requests { burst_with_script, save_run, small }
 
 test "runs are compared side by side, on a page and as CSV" with scenarios {
   with_server(() => {
@@ -32,6 +32,20 @@ test "runs are compared side by side, on a page and as CSV" with scenarios {
         .header("content-encoding")
       == "gzip"
     expect ann.get("/compare").status() == 400
+  })
+}
+
+test "up to 20 runs can be compared, and only if they're all mine" with scenarios {
+  with_server(() => {
+    ann = sign_up("ann")
+    (mine, bos) = (save_run(ann), save_run(sign_up("bo")))
+    twenty = List.filled(20, "run={mine}").join("&")
+    for path in ["/compare", "/compare.csv"] {
+      expect ann.get("{path}?{twenty}").status() == 200
+      refused = ann.get("{path}?{twenty}&run={mine}")
+      expect refused.status() == 400 and refused.contains("choose 1 to 20 runs to compare")
+      expect ann.get("{path}?run={mine}&run={bos}").status() == 404
+    }
   })
 }
 
@@ -60,8 +74,6 @@ test "a comparison shows the API's numbers, each under its own label and run" (d
     expect comparison_of(ann, compared.map(run => run.text_at("id"))) == expected
   })
 }
-
-fn burst_with_script(script: Str) -> Text { burst.replace(`{"count":20,"duration":3}`, script) }
 
 test "a comparison has a letter for each different script" with scenarios {
   with_server(() => {

@@ -67,6 +67,7 @@ test "a member's stalled downloads hold up only their own" with scenarios {
     for i in 0..4 { stall_download("download {i}", ann, paths[i % 2]) }
     wait(1s)
     for path in paths { expect ann.get(path).text_at("error") == "too_many_traces" }
+    expect ann.get(paths[0]).text_at("message") == "you can fetch only 4 traces at a time"
 
     // They hold no workers, and none of Bo's places.
     expect time_to_save_run(ann) < 1s and time_to_save_run(bo) < 1s

@@ -5,7 +5,7 @@ import server/scenarios { stored_rows }
 import ../main { with_server, with_slow_server }
 import ./helpers/clients { sign_up, with_key }
 import ./helpers/forms { fill_sweep_form, form_for, sweep_fields_in }
-import ./helpers/requests { post_run, post_sweep, save_run, save_sweep }
+import ./helpers/requests { burst, burst_with_script, post_run, post_sweep, save_run, save_sweep }
 
 test "a member with 500 runs is refused another, and loses none" with scenarios {
   with_server(() => {
@@ -67,5 +67,21 @@ test "a full server refuses new runs and sweeps at once, and still answers repea
     // The refusal didn't use up its key.
     runtime.simulate_memory_shortage(false)
     expect post_run(with_key(ann, "key-1")).status() == 201
+  })
+}
+
+test "a full server's 507 comes after a 400, and ahead of 409 and 422" with scenarios {
+  with_server(() => {
+    (ann, bo) = (sign_up("ann"), sign_up("bo"))
+    for _ in 0..500 { _ = save_run(ann) }
+    expect post_run(ann, burst).text_at("message")
+      == "You have 500 runs, counting sweeps. Delete one to make room."
+
+    runtime.simulate_memory_shortage(true)
+    for reply in [post_run(ann, burst), post_run(bo, burst_with_script(`{"duration":1000000}`))] {
+      expect reply.status() == 507 and reply.text_at("error") == "memory"
+    }
+
+    expect post_run(bo, burst.replace(`"cq_size":4`, `"cq_size":0`)).status() == 400
   })
 }

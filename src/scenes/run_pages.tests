@@ -8,7 +8,7 @@ import ../traces { Column }
 import ./helpers/clients { browser_of, sign_up }
 import ./helpers/figures { figure_at, figures, latencies, save_long_run, statistics }
 import ./helpers/forms { form_for, run_fields_in, run_from_form }
-import ./helpers/replies { has_visible_link, table_rows_in }
+import ./helpers/replies { between, has_visible_link, table_rows_in, texts_in }
 import ./helpers/requests { save_run, small }
 
 test "the list and a run's page show the API's numbers, each under its own label" (drawn: Drawn)
@@ -37,6 +37,26 @@ test "the list and a run's page show the API's numbers, each under its own label
     // Sending the page's form as it is makes the same run again.
     again = run_from_form(ann, run_fields_in(page))
     expect ann.get("/api/runs/{again}").json_at("setup") == run.json_at("setup")
+  })
+}
+
+test "a run's page gives the settings their labels, in each part's own order" with scenarios {
+  with_server(() => {
+    ann = sign_up("ann")
+    page = ann.get("/runs/{save_run(ann)}").body
+    expect table_rows_in(page)[3..6].map(row => copy row[0])
+      == ["Reap limit", "Start limit", "Replay limit"]
+    expect texts_in(between(page, `action="/runs"`, "</div>")).last_items(3)
+      == ["Most reaped at a time", "Most started in a step", "Most replayed in a step"]
+    expect texts_in(between(page, `name="first_field"`, "</select>")) == [
+      "Submission ring size",
+      "Completion ring size",
+      "Steps between reaps",
+      "Reap limit",
+      "Replay limit",
+      "Start limit",
+    ]
+    expect texts_in(between(page, "Latency, in steps", "</tr>")) == statistics
   })
 }
 

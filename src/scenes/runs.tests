@@ -1,9 +1,10 @@
-// Making, listing and deleting runs through the API.
+// Making and deleting runs through the API.
+import json
 import tasks
 import server/scenarios
 import ../main { with_server }
 import ./helpers/clients { log_in, sign_up }
-import ./helpers/requests { post_run, save_run, small }
+import ./helpers/requests { burst_with_script, post_run, save_run, small }
 
 test "a new run is simulated, and its summary is saved" with scenarios {
   with_server(() => {
@@ -48,6 +49,34 @@ test "a setup that's out of range is refused, with the field at fault" with scen
   })
 }
 
+test "a burst's number that's out of range is refused, with the field at fault" with scenarios {
+  with_server(() => {
+    ann = sign_up("ann")
+    for field in ["at", "count", "every", "duration"] {
+      for value in [-1, 1_000_001, 2_147_483_648] {
+        line = json.object().put(field, value)
+        script = if field == "duration" { line.finish() } else { line.put("duration", 3).finish() }
+        reply = post_run(ann, burst_with_script(script))
+        expect reply.status() == 400 and reply.text_at("field") == "script[0].{field}"
+      }
+    }
+  })
+}
+
+test "a run may take 1,000,000 steps, and not one more" with scenarios {
+  set_time_limit(120s)
+  with_server(() => {
+    ann = sign_up("ann")
+    setup = burst_with_script(`{"duration":999997}`).replace(`"reap_every":5`, `"reap_every":1`)
+    longest = post_run(ann, setup)
+    expect longest.status() == 201 and longest.int_at("summary.steps") == 1_000_000
+
+    refused = post_run(ann, setup.replace("999997", "999998"))
+    expect refused.status() == 422 and refused.text_at("error") == "too_long"
+    expect refused.text_at("message") == "the run would take more than 1,000,000 steps"
+  })
+}
+
 test "a run that would take too many steps is refused" with scenarios {
   with_server(() => {
     reply = post_run(sign_up("ann"), small.replace(`"duration":1`, `"duration":1000000`))
@@ -60,18 +89,6 @@ test "a script whose last operation is due after step 2^31 is too long" with sce
   with_server(() => {
     setup = small.replace(`"count":3`, `"at":1000000,"count":3000,"every":1000000`)
     expect post_run(sign_up("ann"), setup).text_at("error") == "too_long"
-  })
-}
-
-test "runs are listed newest first, in pages" with scenarios {
-  with_server(() => {
-    ann = sign_up("ann")
-    for name in ["a", "b", "c"] { _ = post_run(ann, small.replace("small", name)) }
-
-    first = ann.get("/api/runs?limit=2")
-    expect first.text_at("runs.0.name") == "c" and first.text_at("runs.1.name") == "b"
-    last = ann.get("/api/runs?limit=2&from={first.text_at("next")}")
-    expect last.text_at("runs.0.name") == "a" and last.json_at("next") == "null"
   })
 }
 

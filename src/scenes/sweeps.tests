@@ -1,4 +1,4 @@
-// Making and listing sweeps through the API, and their results as JSON and as CSV.
+// Making sweeps through the API, and their results as JSON and as CSV.
 import csv
 import json
 import server/scenarios { Reply, TestClient, stored_rows }
@@ -110,25 +110,6 @@ test "a sweep isn't timed out, however long its simulations take" with scenarios
   })
 }
 
-test "sweeps are listed newest first, in pages" with scenarios {
-  with_server(() => {
-    ann = sign_up("ann")
-    _ = post_run(ann)
-    answers = ["a", "b", "c"].map(name => {
-      post_sweep(ann, sweep_of(sizes_and_reaps, setup: burst.replace("burst", name)))
-    })
-
-    first = ann.get("/api/sweeps?limit=2")
-    expect first.text_at("sweeps.0.name") == "c" and first.text_at("sweeps.1.name") == "b"
-    last = ann.get("/api/sweeps?limit=2&from={first.text_at("next")}")
-    oldest = json.object()
-      .put("id", answers[0].text_at("id"))
-      .put("name", "a")
-      .put("created_at", answers[0].text_at("created_at"))
-    expect last.json_at("sweeps") == "[{oldest.finish()}]" and last.json_at("next") == "null"
-  })
-}
-
 // Each row of a sweep's CSV, by the names of its columns.
 fn rows_of_sweep(client: TestClient, answer: Reply) -> List<Map<Text, Text>> {
   rows = csv.rows(client.get("/api/sweeps/{answer.text_at("id")}/results.csv").body, ',')
@@ -149,6 +130,25 @@ test "a sweep downloads as CSV, with blanks for no limit and for a run that's to
 
     too_long = rows_of_sweep(ann, post_sweep(ann, sweep_that_starts_too_long()))[0]
     expect too_long.values() == ["1000000", "0"] + List.filled<Text>(36, "")
+  })
+}
+
+test "a sweep's CSV has its columns in a fixed order" with scenarios {
+  with_server(() => {
+    ann = sign_up("ann")
+    answer = post_sweep(ann, sweep_of(axis("start_limit", "1,null"), `{"spilled":12}`))
+    expect answer.int_at("best") == 0
+
+    rows = ann.get("/api/sweeps/{answer.text_at("id")}/results.csv").body.lines().map(it => copy it)
+    expect rows[0]
+      == "start_limit,meets_goal,steps,operations,spilled,peak_sq_used,peak_cq_used,peak_backlog,"
+        + "total_min,total_mean,total_p50,total_p90,total_p99,total_max,"
+        + "queued_min,queued_mean,queued_p50,queued_p90,queued_p99,queued_max,"
+        + "in_flight_min,in_flight_mean,in_flight_p50,in_flight_p90,in_flight_p99,in_flight_max,"
+        + "backlog_min,backlog_mean,backlog_p50,backlog_p90,backlog_p99,backlog_max,"
+        + "ring_min,ring_mean,ring_p50,ring_p90,ring_p99,ring_max"
+    expect rows[1].starts_with("1,1,31,20,9,8,4,3,5,18.75,20,30,30,30,")
+    expect rows[2].starts_with(",0,26,20,16,8,4,12,5,15.00,15,25,25,25,")
   })
 }
 

@@ -59,6 +59,19 @@ test "a trace downloads as CSV, with a row for each step" with scenarios {
   })
 }
 
+test "a trace's indices wrap from 4294967295 to 0" with scenarios {
+  with_server(() => {
+    ann = sign_up("ann")
+    setup = `{"name":"wrap","sq_size":2,"cq_size":1,"first_index":4294967295,"reap_every":2,`
+      + `"script":[{"count":2,"duration":1}]}`
+    rows =
+      ann.get("/api/runs/{save_run(ann, setup)}/trace.csv").body.lines()[1..].map(it => copy it)
+    expect rows.map(row => copy row.cut(',').0).join(" ") == "0 1 2 3 4 5 6"
+    expect rows[0] == "0,#0..1,,,,,0,0,0,4294967295,1,2,0,4294967295,4294967295,0,0"
+    expect rows[4] == "4,,,,#1,#0,0,1,0,1,1,0,0,0,1,1,0"
+  })
+}
+
 // Quick and slow operations complete by turns, and the consumer reaps all 6,000 in one step.
 const interleaved = Setup {
   name: "interleaved",

@@ -9,6 +9,8 @@ pub const small =
 pub const burst =
   `{"name":"burst","sq_size":8,"cq_size":4,"script":[{"count":20,"duration":3}],"reap_every":5}`
 
+pub fn burst_with_script(script: Str) -> Text { burst.replace(`{"count":20,"duration":3}`, script) }
+
 pub fn post_run(client: TestClient, setup: Str = small) -> Reply { client.post("/api/runs", setup) }
 
 // Returns the new run's id.
