@@ -12,8 +12,17 @@ const max_percent_kept = 40
 // This measures all that outlasts a request, so it counts accounts and idempotency keys too.
 pub fn is_full() -> Bool { serving.lasts_past(max_percent_kept, pages: 0) }
 
-// Fails with 507, unless the request repeats one that was saved. It then gets the first response.
-pub fn refuse_unless_repeat(caller: SignedIn<Text>, request: Request) -> Response {
+// Calls `save`, unless the server is full. Then it fails with 507, but a request that repeats one
+// that was saved still gets the response that the store kept for it.
+pub fn save_unless_full(
+  caller: SignedIn<Text>,
+  request: Request,
+  save: fn() -> Response fails error.Error,
+) -> Response {
+  if not is_full() { return save() }
+
+  // Only a write looks up the request's idempotency key. If the store knows that key, it answers
+  // without running the change. Otherwise the change fails, which saves nothing, not even the key.
   database.write(request, caller, (_, _) => {
     full = error.new(507, "saved data has all the memory that it may take", code: "memory")
     fail error.with_client_message(full, "there's no room to save it")

@@ -59,22 +59,24 @@ fn list(caller: SignedIn<Text>, request: Request, wanted: Wanted) -> RunList {
   })
 }
 
-// Simulates a setup, and saves it as a new run. Nothing is saved until the simulation has ended, so
-// a crash can't leave a run half done.
+// Simulates a setup, saves it as a new run, and returns the response that `respond` makes. Nothing
+// is saved until the simulation has ended, so a crash can't leave a run half done.
+//
+// That response is small, so the store keeps it as it is for a repeat of the request.
 pub fn add(
   caller: SignedIn<Text>,
   request: Request,
   setup: Setup,
   respond: pure fn(Overview) -> Response,
 ) -> Response {
-  if room.is_full() { return room.refuse_unless_repeat(caller, request) }
-
-  Outcome { summary, profile } = workers.simulate_in_turn(setup)
-    else fail error.new(422, "the run would take more than 1,000,000 steps", code: "too_long")
-  database.write(request, caller, (state, tx) => {
-    (id, run) = (tx.new_id(), Run { setup, summary, profile, created_at: tx.now })
-    state.runs.insert(access.writer_for(tx).key(id), Private(tx.user_id, run))
-    respond(overview_of(id, run))
+  room.save_unless_full(caller, request, () => {
+    Outcome { summary, profile } = workers.simulate_in_turn(setup)
+      else fail error.new(422, "the run would take more than 1,000,000 steps", code: "too_long")
+    database.write(request, caller, (state, tx) => {
+      (id, run) = (tx.new_id(), Run { setup, summary, profile, created_at: tx.now })
+      state.runs.insert(access.writer_for(tx).key(id), Private(tx.user_id, run))
+      respond(overview_of(id, run))
+    })
   })
 }
 

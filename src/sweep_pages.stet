@@ -39,12 +39,10 @@ fn list_row(sweep: Overview) -> Html {
 fn create(caller: SignedIn<Text>, request: Request, id: Str, form: SweepForm) -> Response {
   setup = runs.find(caller, request, id).setup
   question = form.read(setup) catch e { return ask_again(id, form, 400, e.message) }
-  sweep_id = sweeps.add(caller, request, question) catch e {
+  sweeps.add(caller, request, question, sweep_id => http.redirect("/sweeps/{sweep_id}")) catch e {
     if e.status >= 500 { fail e }
-    return ask_again(id, form, e.status, e.public_message())
+    ask_again(id, form, e.status, e.public_message())
   }
-
-  http.redirect("/sweeps/{sweep_id}")
 }
 
 fn ask_again(run_id: Str, form: SweepForm, status: u16, problem: Str) -> Response {

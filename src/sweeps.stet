@@ -2,7 +2,7 @@
 import error
 import format { Flat }
 import json { Json }
-import server/http { Created, Request, Response, SignedIn }
+import server/http { Created, Reply, Request, Response, SignedIn }
 import server/private_rows { Private }
 import server/slots
 import server/verbs { Verbs }
@@ -64,26 +64,39 @@ fn list(caller: SignedIn<Text>, request: Request, wanted: Wanted) -> SweepList {
 // So a member's sweeps hold one worker and one of their open requests at most.
 const sweeps_at_once = slots.Limit { name: "sweeps", max_per_key: 1 }
 
-// Simulates each combination, saves them as a new sweep, and returns its id. Nothing is saved until
-// the last has ended, so a crash can't leave a sweep half done.
-pub fn add(caller: SignedIn<Text>, request: Request, question: Question) -> Text {
-  if room.is_full() { return id_in(room.refuse_unless_repeat(caller, request)) }
-
-  summaries = slots.try_run(sweeps_at_once, caller.id, () => simulate_each(question))
-    else fail error.new(429, "wait for the sweep that you have under way", code: "sweep_under_way")
-
-  // The store keeps this response for a day in case the request is repeated, and the quota doesn't
-  // count it. So it has just the id, and not the results.
-  saved = database.write(request, caller, (state, tx) => {
-    (id, sweep) = (tx.new_id(), Sweep { question, summaries, created_at: tx.now })
-    state.sweeps.insert(access.writer_for(tx).key(id), Private(tx.user_id, sweep))
-    http.text(201, id)
+// Simulates each combination, saves them as a new sweep, and returns the response that `respond`
+// makes from its id. Nothing is saved until the last has ended, so a crash can't leave a sweep half
+// done.
+//
+// That response may be large, so the store keeps a receipt in its place, and a repeat of the
+// request calls `respond` again.
+pub fn add(
+  caller: SignedIn<Text>,
+  request: Request,
+  question: Question,
+  respond: fn(Text) -> Response fails error.Error,
+) -> Response {
+  receipt = room.save_unless_full(caller, request, () => {
+    summaries = slots.try_run(sweeps_at_once, caller.id, () => simulate_each(question))
+      else fail error.new(
+        429,
+        "wait for the sweep that you have under way",
+        code: "sweep_under_way",
+      )
+    database.write(request, caller, (state, tx) => {
+      (id, sweep) = (tx.new_id(), Sweep { question, summaries, created_at: tx.now })
+      state.sweeps.insert(access.writer_for(tx).key(id), Private(tx.user_id, sweep))
+      receipt_for(id)
+    })
   })
 
-  id_in(saved)
+  respond(id_on(receipt))
 }
 
-fn id_in(saved: Response) -> Text { saved.bytes()?.utf8() else panic("an id is text") }
+// A receipt is kept for a day, even if its sweep is deleted, and the quota doesn't count it. So it
+// has only the id. It's a Response because that's all that the store keeps for a repeat.
+fn receipt_for(id: Str) -> Response { http.text(201, id) }
+fn id_on(receipt: Response) -> Text { receipt.bytes()?.utf8() else panic("an id is text") }
 
 // Each combination queues for a worker as a run does, so other runs get their turns in between.
 fn simulate_each(question: Question) -> List<Summary?> {
@@ -110,9 +123,8 @@ fn answer_of(id: Str, sweep: Sweep) -> Answer {
   Answer { overview: Flat(overview_of(id, sweep)), results: sweep.results(), best: sweep.best() }
 }
 
-fn create(caller: SignedIn<Text>, request: Request, question: Question) -> Created<Answer> {
-  id = add(caller, request, question)
-  Created(answer_of(id, find(caller, request, id)))
+fn create(caller: SignedIn<Text>, request: Request, question: Question) -> Response {
+  add(caller, request, question, id => Created(answer_of(id, find(caller, request, id))).respond())
 }
 
 // Fails with 404 unless the caller has such a sweep.
