@@ -3,6 +3,7 @@ import markup
 import server/http { Request, Response, SignedIn }
 import server/verbs { Verbs }
 import ./charts
+import ./forms
 import ./layout
 import ./measures { Measure }
 import ./runs { Overview }
@@ -62,17 +63,14 @@ fn run_row(run: Overview) -> Html {
     """
 }
 
-// A form that's refused is shown again, so that what the member typed isn't lost.
 fn create(caller: SignedIn<Text>, request: Request, form: SetupForm) -> Response {
-  setup = form.read() catch e { return ask_again(form, 400, e.message) }
-  runs.add(caller, request, setup, run => http.redirect("/runs/{run.id}")) catch e {
-    if e.status >= 500 { fail e }
-    ask_again(form, e.status, e.public_message())
-  }
-}
-
-fn ask_again(form: SetupForm, status: u16, problem: Str) -> Response {
-  layout.member_page("New run", "<p class='problem'>{problem}</p>{form.html()}", status)
+  forms.act_or_ask_again(
+    "New run",
+    () => form.html(),
+    () => {
+      runs.add(caller, request, form.read(), run => http.redirect("/runs/{run.id}"))
+    },
+  )
 }
 
 data Position is http.Query { from: Steps = 0 }

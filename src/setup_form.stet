@@ -2,6 +2,7 @@
 import json
 import markup
 import server/http
+import ./forms { Mistake }
 import ./setup { Burst, Limit, Script, Setup }
 
 // Its indices wrap in the first few steps, and a burst overflows its completion ring.
@@ -46,8 +47,6 @@ pub fn SetupForm.new(setup: Setup) -> SetupForm {
 fn text_of(limit: Limit?) -> Text {
   if limit is some(most) { "{most}" } else { "" }
 }
-
-pub data Mistake { message: Text }
 
 // This reads the form as the JSON that the API takes, so the two have the same rules.
 pub fn SetupForm.read(self) -> Setup {

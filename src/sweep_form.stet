@@ -2,9 +2,9 @@
 import json
 import markup
 import server/http
+import ./forms { Mistake }
 import ./goal { Bound, Figure, Goal }
 import ./setup { Setup }
-import ./setup_form { Mistake }
 import ./sweep { Question }
 import ./vary { Field, Vary }
 

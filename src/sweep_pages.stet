@@ -3,6 +3,7 @@ import error
 import markup
 import server/http { Request, Response, SignedIn }
 import server/verbs { Verbs }
+import ./forms
 import ./goal { Figure, Goal }
 import ./layout
 import ./runs
@@ -35,18 +36,15 @@ fn list_row(sweep: Overview) -> Html {
     """
 }
 
-// A form that's refused is shown again, so that what the member typed isn't lost.
 fn create(caller: SignedIn<Text>, request: Request, id: Str, form: SweepForm) -> Response {
   setup = runs.find(caller, request, id).setup
-  question = form.read(setup) catch e { return ask_again(id, form, 400, e.message) }
-  sweeps.add(caller, request, question, sweep_id => http.redirect("/sweeps/{sweep_id}")) catch e {
-    if e.status >= 500 { fail e }
-    ask_again(id, form, e.status, e.public_message())
-  }
-}
-
-fn ask_again(run_id: Str, form: SweepForm, status: u16, problem: Str) -> Response {
-  layout.member_page("New sweep", "<p class='problem'>{problem}</p>{form.html(run_id)}", status)
+  forms.act_or_ask_again(
+    "New sweep",
+    () => form.html(id),
+    () => {
+      sweeps.add(caller, request, form.read(setup), sweep_id => http.redirect("/sweeps/{sweep_id}"))
+    },
+  )
 }
 
 fn show(caller: SignedIn<Text>, request: Request, id: Str) -> Response {
