@@ -3,8 +3,10 @@ import error
 import json { Json }
 import server/http { Created, Reply, Request, Response, SignedIn }
 import server/private_rows { Private }
+import server/store { Page }
 import server/verbs { Verbs }
 import ./access
+import ./listing { Wanted }
 import ./room
 import ./setup { Setup }
 import ./state { database, Run }
@@ -25,38 +27,26 @@ fn overview_of(id: Str, run: Run) -> Overview {
   Overview { id, name: run.setup.name, created_at: run.created_at, summary: run.summary }
 }
 
-// Returns all of the caller's runs, newest first.
-pub fn all(caller: SignedIn<Text>, request: Request) -> List<Overview> {
+fn overviews(caller: SignedIn<Text>, request: Request, wanted: Wanted?) -> Page<Overview> {
   database.read(request, state => {
     viewer = access.viewer_for(caller)
-    var overviews = List<Overview>()
-    for row in state.runs.all().under(viewer.customer()).reversed() {
-      if access.read_run(viewer, row.value()) is some(run) {
-        overviews.push(overview_of(row.key().1, run))
-      }
-    }
-
-    overviews
+    listing.newest_first(state.runs, viewer, wanted, (id, stored) => {
+      overview_of(id, try access.read_run(viewer, stored))
+    })
   })
+}
+
+// Returns all of the caller's runs, newest first.
+pub fn all(caller: SignedIn<Text>, request: Request) -> List<Overview> {
+  overviews(caller, request, none).items
 }
 
 data RunList { runs: List<Overview>, next: Text? }
 RunList is Json { writes_null = true }
 
-type PageSize = Int where 1 <= it <= 200
-pub data Wanted is http.Query { from: Text = "", limit: PageSize = 50 }
-
-// Lists the caller's runs, newest first.
 fn list(caller: SignedIn<Text>, request: Request, wanted: Wanted) -> RunList {
-  database.read(request, state => {
-    viewer = access.viewer_for(caller)
-    rows = state.runs.all().under(viewer.customer()).reversed()
-    page = rows.page(wanted.from, wanted.limit, ((_, id), stored) => {
-      overview_of(id, try access.read_run(viewer, stored))
-    })
-
-    RunList { runs: page.items, next: page.next }
-  })
+  page = overviews(caller, request, wanted)
+  RunList { runs: page.items, next: page.next }
 }
 
 // Simulates a setup, saves it as a new run, and returns the response that `respond` makes. Nothing

@@ -5,10 +5,11 @@ import json { Json }
 import server/http { Created, Reply, Request, Response, SignedIn }
 import server/private_rows { Private }
 import server/slots
+import server/store { Page }
 import server/verbs { Verbs }
 import ./access
+import ./listing { Wanted }
 import ./room
-import ./runs { Wanted }
 import ./state { database }
 import ./summary { Summary }
 import ./sweep { Question, Result, Sweep }
@@ -30,35 +31,26 @@ fn overview_of(id: Str, sweep: Sweep) -> Overview {
   Overview { id, name: sweep.question.setup.name, created_at: sweep.created_at }
 }
 
-// Returns all of the caller's sweeps, newest first.
-pub fn all(caller: SignedIn<Text>, request: Request) -> List<Overview> {
+fn overviews(caller: SignedIn<Text>, request: Request, wanted: Wanted?) -> Page<Overview> {
   database.read(request, state => {
     viewer = access.viewer_for(caller)
-    var overviews = List<Overview>()
-    for row in state.sweeps.all().under(viewer.customer()).reversed() {
-      if access.read_sweep(viewer, row.value()) is some(sweep) {
-        overviews.push(overview_of(row.key().1, sweep))
-      }
-    }
-
-    overviews
+    listing.newest_first(state.sweeps, viewer, wanted, (id, stored) => {
+      overview_of(id, try access.read_sweep(viewer, stored))
+    })
   })
+}
+
+// Returns all of the caller's sweeps, newest first.
+pub fn all(caller: SignedIn<Text>, request: Request) -> List<Overview> {
+  overviews(caller, request, none).items
 }
 
 data SweepList { sweeps: List<Overview>, next: Text? }
 SweepList is Json { writes_null = true }
 
-// Lists the caller's sweeps, newest first.
 fn list(caller: SignedIn<Text>, request: Request, wanted: Wanted) -> SweepList {
-  database.read(request, state => {
-    viewer = access.viewer_for(caller)
-    rows = state.sweeps.all().under(viewer.customer()).reversed()
-    page = rows.page(wanted.from, wanted.limit, ((_, id), stored) => {
-      overview_of(id, try access.read_sweep(viewer, stored))
-    })
-
-    SweepList { sweeps: page.items, next: page.next }
-  })
+  page = overviews(caller, request, wanted)
+  SweepList { sweeps: page.items, next: page.next }
 }
 
 // So a member's sweeps hold one worker and one of their open requests at most.
