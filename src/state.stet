@@ -8,11 +8,17 @@ import ./setup { Setup }
 import ./summary { Summary }
 import ./sweep { Sweep }
 
-const max_runs_per_member = 500  // A sweep counts as one.
+// The most runs and sweeps that a member may keep, counted together.
+const quota = 500
+
+// A rule's message has to be a literal, so it can't be made from the constant.
+const over_quota: Literal = "You have 500 runs, counting sweeps. Delete one to make room."
+expect over_quota.contains(" {quota} ")
 
 pub data Run { setup: Setup, summary: Summary, profile: Profile, created_at: Moment }
 
-// A row's key is its owner and its id. Only access.stet can look inside one.
+// A row is a run or a sweep, and its key is its owner and its id. Only access.stet can look inside
+// one.
 pub type State {
   pub runs: store.Table<(Text, Text), Private<Run>> = store.Table(),
   pub sweeps: store.Table<(Text, Text), Private<Sweep>> = store.Table(),
@@ -37,31 +43,27 @@ pub State is saved_state.Stored {
   keeps_members = true
 
   // This runs after every change, whichever route made it. If a rule is broken, nothing is saved.
-  // Each rule about runs holds for sweeps too.
   fn rules(before: State, after: State, edit tx: Tx) {
     State { runs, sweeps } = after  // A new table won't compile until it's listed here.
 
-    only_own_runs = runs.all_changes(before.runs, ((owner, _), _, _) => owner == tx.user_id)
+    only_own_rows = runs.all_changes(before.runs, ((owner, _), _, _) => owner == tx.user_id)
       and sweeps.all_changes(before.sweeps, ((owner, _), _, _) => owner == tx.user_id)
-    kept_only_own_runs = tx.keeps_rule("a member can change only their own runs", only_own_runs)
-    proved require kept_only_own_runs
+    kept_only_own_rows = tx.keeps_rule("a member can change only their own rows", only_own_rows)
+    proved require kept_only_own_rows
 
     // A row's owner decides who can read it.
     true_owner = runs.all_new_values(before.runs, row => row.owner, id => id == tx.user_id)
       and sweeps.all_new_values(before.sweeps, row => row.owner, id => id == tx.user_id)
-    kept_true_owner = tx.keeps_rule("a run belongs to the member who made it", true_owner)
+    kept_true_owner = tx.keeps_rule("a row belongs to the member who made it", true_owner)
     proved require kept_true_owner
 
     never_edited = runs.all_changes(before.runs, (_, was, now) => was is none or now is none)
       and sweeps.all_changes(before.sweeps, (_, was, now) => was is none or now is none)
-    kept_never_edited = tx.keeps_rule("a saved run is never edited", never_edited)
+    kept_never_edited = tx.keeps_rule("a saved row is never edited", never_edited)
     proved require kept_never_edited
 
-    run_count = after.quota_used(tx.user_id)
-    tx.guard_rule(
-      "a member has at most 500 runs",
-      run_count <= max_runs_per_member or run_count <= before.quota_used(tx.user_id),
-      message: "You have 500 runs, counting sweeps. Delete one to make room.",
-    )
+    used = after.quota_used(tx.user_id)
+    within_quota = used <= quota or used <= before.quota_used(tx.user_id)
+    tx.guard_rule("a member keeps within the quota", within_quota, message: over_quota)
   }
 }
