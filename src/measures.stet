@@ -1,23 +1,25 @@
 // A run's setup and summary, as labeled values for a table.
-import ./setup { Limit, Setup }
+import ./setup { setting_text, Setup }
 import ./summary { Latencies, Latency, Summary }
+import ./vary { Field }
 
 pub data Measure { label: Text, value: Text }
 
 fn measure(label: Str, value: Int) -> Measure { Measure { label, value: "{value}" } }
 
-fn limit(label: Str, most: Limit?) -> Measure {
-  Measure { label, value: if most is some(number) { "{number}" } else { "none" } }
+fn setting(field: Field, value: Int?) -> Measure {
+  Measure { label: field.label, value: setting_text(value, if_no_limit: "none") }
 }
 
+// The limits aren't in the order of `Field.all`, which is that of the sweep's form.
 pub fn of_setup(setup: Setup) -> List<Measure> {
   [
-    measure("Submission ring size", setup.sq_size),
-    measure("Completion ring size", setup.cq_size),
-    measure("Steps between reaps", setup.reap_every),
-    limit("Reap limit", setup.reap_limit),
-    limit("Start limit", setup.start_limit),
-    limit("Replay limit", setup.replay_limit),
+    setting(:sq_size, setup.sq_size),
+    setting(:cq_size, setup.cq_size),
+    setting(:reap_every, setup.reap_every),
+    setting(:reap_limit, setup.reap_limit),
+    setting(:start_limit, setup.start_limit),
+    setting(:replay_limit, setup.replay_limit),
   ]
 }
 

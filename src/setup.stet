@@ -16,6 +16,11 @@ pub type PositiveSteps = Int where 1 <= it <= max_steps
 // The most entries that a stage handles in one step.
 pub type Limit = Int where it >= 1
 
+// Writes a setting's value, or `if_no_limit` if it's a limit that isn't set.
+pub fn setting_text(value: Int?, if_no_limit: Str) -> Text {
+  value.map(number => "{number}") else if_no_limit
+}
+
 // A line of the script: `count` operations, which are `every` steps apart from step `at` on, and
 // which each take `duration` steps once they've started.
 //

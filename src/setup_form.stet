@@ -3,7 +3,8 @@ import json
 import markup
 import server/http
 import ./forms { Mistake }
-import ./setup { Burst, Limit, Script, Setup }
+import ./setup { Burst, Script, setting_text, Setup }
+import ./vary { Field }
 
 // Its indices wrap in the first few steps, and a burst overflows its completion ring.
 pub const example = Setup {
@@ -37,15 +38,11 @@ pub fn SetupForm.new(setup: Setup) -> SetupForm {
     cq_size: "{setup.cq_size}",
     first_index: "{setup.first_index}",
     script: "[\n{setup.script.map(burst => "  {json.encode(burst)}").join(",\n")}\n]",
-    start_limit: text_of(setup.start_limit),
-    replay_limit: text_of(setup.replay_limit),
+    start_limit: setting_text(setup.start_limit, if_no_limit: ""),
+    replay_limit: setting_text(setup.replay_limit, if_no_limit: ""),
     reap_every: "{setup.reap_every}",
-    reap_limit: text_of(setup.reap_limit),
+    reap_limit: setting_text(setup.reap_limit, if_no_limit: ""),
   }
-}
-
-fn text_of(limit: Limit?) -> Text {
-  if limit is some(most) { "{most}" } else { "" }
 }
 
 // This reads the form as the JSON that the API takes, so the two have the same rules.
@@ -79,10 +76,10 @@ pub fn SetupForm.html(self) -> Html {
     <form method="post" action="/runs" class="columns setup">
     <div>
       <label>Name <input name="name" value="{@name}" maxlength="100" required></label>
-      {number("Submission ring size", "sq_size", @sq_size, min: 1)}
-      {number("Completion ring size", "cq_size", @cq_size, min: 1)}
+      {number(Field.sq_size.label, "sq_size", @sq_size, min: 1)}
+      {number(Field.cq_size.label, "cq_size", @cq_size, min: 1)}
       {number("Heads and tails start at", "first_index", @first_index, min: 0)}
-      {number("Steps between reaps", "reap_every", @reap_every, min: 1)}
+      {number(Field.reap_every.label, "reap_every", @reap_every, min: 1)}
       {limit("Most reaped at a time", "reap_limit", @reap_limit)}
       {limit("Most started in a step", "start_limit", @start_limit)}
       {limit("Most replayed in a step", "replay_limit", @replay_limit)}

@@ -7,6 +7,7 @@ import ./forms
 import ./goal { Figure, Goal }
 import ./layout
 import ./runs
+import ./setup { setting_text }
 import ./setup_form { SetupForm }
 import ./sweep { Result, Sweep }
 import ./sweep_form { SweepForm }
@@ -79,7 +80,7 @@ fn setting_in_words(setting: Setting) -> Text {
   "{setting.field.label.lower_ascii()} {value_in_words(setting.value)}"
 }
 
-fn value_in_words(value: Int?) -> Text { value.map(number => "{number}") else "none" }
+fn value_in_words(value: Int?) -> Text { setting_text(value, if_no_limit: "none") }
 
 // The first field goes down, and any second one across.
 fn grid(id: Str, sweep: Sweep) -> Html {

@@ -4,6 +4,7 @@ import server/http { Request, Response, SignedIn }
 import server/sheets
 import server/verbs { Verbs }
 import ./measures
+import ./setup { setting_text }
 import ./summary { Latencies, Summary }
 import ./sweeps
 
@@ -20,7 +21,7 @@ fn download(caller: SignedIn<Text>, request: Request, id: Str) -> Response {
   var sheet = csv.Writer.for_programs(',')
   sheet.write_row(fields + ["meets_goal"] + names)
   for result in sweep.results() {
-    for value in result.values { sheet.write_cell(value.map(number => "{number}") else "") }
+    for value in result.values { sheet.write_cell(setting_text(value, if_no_limit: "")) }
     sheet.write_cell(if result.meets_goal { "1" } else { "0" })
     for cell in result.summary.map(numbers_in) else List.filled<Text>(names.size, "") {
       sheet.write_cell(cell)
