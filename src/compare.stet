@@ -7,7 +7,7 @@ import server/sheets
 import server/verbs { Verbs }
 import ./charts
 import ./layout
-import ./measures { Measure }
+import ./measures { Measure, Statistic }
 import ./runs
 import ./setup { Script }
 import ./state { Run }
@@ -29,9 +29,11 @@ fn find_all(caller: SignedIn<Text>, request: Request, chosen: Chosen) -> List<Ru
 
 fn results_of(run: Run) -> List<Measure> {
   var all = measures.of_summary(run.summary)
-  for (stage, latency) in measures.stages(run.summary.latency) {
-    for measure in measures.of_latency(latency) {
-      all.push(Measure { ..measure, label: "{stage}, {measure.label}" })
+  for stage in measures.stages_as_shown {
+    latency = stage.latency_in(run.summary)
+    for statistic in Statistic.all {
+      label = "{stage.label}, {statistic.name}"
+      all.push(Measure { label, value: statistic.text_in(latency) })
     }
   }
 

@@ -1,11 +1,9 @@
-// A run's setup and summary, as labeled values for a table.
+// The settings and figures of a run that tables and spreadsheets show, and what each is called.
 import ./setup { setting_text, Setup }
-import ./summary { Latencies, Latency, Summary }
+import ./summary { Latency, Summary }
 import ./vary { Field }
 
 pub data Measure { label: Text, value: Text }
-
-fn measure(label: Str, value: Int) -> Measure { Measure { label, value: "{value}" } }
 
 fn setting(field: Field, value: Int?) -> Measure {
   Measure { label: field.label, value: setting_text(value, if_no_limit: "none") }
@@ -23,34 +21,70 @@ pub fn of_setup(setup: Setup) -> List<Measure> {
   ]
 }
 
+// These three list a summary's figures, with the names and the order that its JSON has.
+pub table Count | label: Str {
+  steps         | "Steps"
+  operations    | "Operations"
+  spilled       | "Completions spilled"
+  peak_sq_used  | "Peak in submission ring"
+  peak_cq_used  | "Peak in completion ring"
+  peak_backlog  | "Peak backlog"
+}
+
+pub table Stage | label: Str {
+  total         | "Total latency"
+  queued        | "Waiting to start"
+  in_flight     | "In flight"
+  backlog       | "In the backlog"
+  ring          | "In the completion ring"
+}
+
+pub type Statistic = min | mean | p50 | p90 | p99 | max
+
+// Pages and comparisons put the operations first, and the total latency after its parts.
+const counts_as_shown: List<Count> = [
+  :operations,
+  :steps,
+  :spilled,
+  :peak_sq_used,
+  :peak_cq_used,
+  :peak_backlog,
+]
+
+pub const stages_as_shown: List<Stage> = [:queued, :in_flight, :backlog, :ring, :total]
+
+pub fn Count.value_in(self, summary: Summary) -> Int {
+  match self {
+    :steps => summary.steps
+    :operations => summary.operations
+    :spilled => summary.spilled
+    :peak_sq_used => summary.peak_sq_used
+    :peak_cq_used => summary.peak_cq_used
+    :peak_backlog => summary.peak_backlog
+  }
+}
+
+pub fn Stage.latency_in(self, summary: Summary) -> Latency {
+  match self {
+    :total => summary.latency.total
+    :queued => summary.latency.queued
+    :in_flight => summary.latency.in_flight
+    :backlog => summary.latency.backlog
+    :ring => summary.latency.ring
+  }
+}
+
+pub fn Statistic.text_in(self, latency: Latency) -> Text {
+  match self {
+    :min => "{latency.min}"
+    :mean => latency.mean.text()
+    :p50 => "{latency.p50}"
+    :p90 => "{latency.p90}"
+    :p99 => "{latency.p99}"
+    :max => "{latency.max}"
+  }
+}
+
 pub fn of_summary(summary: Summary) -> List<Measure> {
-  [
-    measure("Operations", summary.operations),
-    measure("Steps", summary.steps),
-    measure("Completions spilled", summary.spilled),
-    measure("Peak in submission ring", summary.peak_sq_used),
-    measure("Peak in completion ring", summary.peak_cq_used),
-    measure("Peak backlog", summary.peak_backlog),
-  ]
-}
-
-pub fn stages(latencies: Latencies) -> List<(Text, Latency)> {
-  [
-    ("Waiting to start", latencies.queued),
-    ("In flight", latencies.in_flight),
-    ("In the backlog", latencies.backlog),
-    ("In the completion ring", latencies.ring),
-    ("Total latency", latencies.total),
-  ]
-}
-
-pub fn of_latency(latency: Latency) -> List<Measure> {
-  [
-    measure("min", latency.min),
-    Measure { label: "mean", value: latency.mean.text() },
-    measure("p50", latency.p50),
-    measure("p90", latency.p90),
-    measure("p99", latency.p99),
-    measure("max", latency.max),
-  ]
+  counts_as_shown.map(count => Measure { label: count.label, value: "{count.value_in(summary)}" })
 }

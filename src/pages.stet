@@ -5,11 +5,11 @@ import server/verbs { Verbs }
 import ./charts
 import ./forms
 import ./layout
-import ./measures { Measure }
+import ./measures { Measure, Statistic }
 import ./runs { Overview }
 import ./setup { Steps }
 import ./setup_form { SetupForm }
-import ./summary { Latencies }
+import ./summary { Summary }
 import ./sweep_form
 import ./sweep_pages
 import ./sweeps
@@ -82,7 +82,7 @@ fn show(caller: SignedIn<Text>, request: Request, id: Str, position: Position) -
       <div class="figures">
     {measure_table("Setup", measures.of_setup(run.setup))}
     {measure_table("Result", measures.of_summary(run.summary))}
-    {latency_table(run.summary.latency)}
+    {latency_table(run.summary)}
     </div>
     {trace_table.section(caller, id, run, position.from)}
     <h2>Change it and run again</h2>
@@ -99,10 +99,11 @@ fn measure_table(title: Str, rows: [Measure]) -> Html {
   "<table><tr><th colspan='2'>{title}</th></tr>{shown}</table>"
 }
 
-fn latency_table(latencies: Latencies) -> Html {
-  labels = measures.of_latency(latencies.total).map(measure => measure.label)
-  rows = measures.stages(latencies).map(((stage, latency)) => {
-    layout.table_row(stage, measures.of_latency(latency).map(measure => measure.value))
+fn latency_table(summary: Summary) -> Html {
+  labels = Statistic.all.map<Text>(statistic => statistic.name)
+  rows = measures.stages_as_shown.map(stage => {
+    latency = stage.latency_in(summary)
+    layout.table_row(stage.label, Statistic.all.map(statistic => statistic.text_in(latency)))
   })
 
   "<table>{layout.table_heading("Latency, in steps", labels)}{rows}</table>"

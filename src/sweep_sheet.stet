@@ -3,9 +3,9 @@ import csv
 import server/http { Request, Response, SignedIn }
 import server/sheets
 import server/verbs { Verbs }
-import ./measures
+import ./measures { Count, Stage, Statistic }
 import ./setup { setting_text }
-import ./summary { Latencies, Summary }
+import ./summary { Summary }
 import ./sweeps
 
 pub fn add_routes(edit router: http.Router<Text>) {
@@ -15,16 +15,16 @@ pub fn add_routes(edit router: http.Router<Text>) {
 fn download(caller: SignedIn<Text>, request: Request, id: Str) -> Response {
   sweep = sweeps.find(caller, request, id)
   fields = sweep.question.vary.map<Text>(axis => axis.field.name)
-  names = number_names()
+  columns = summary_columns()
 
   // No cell has a user's text in it, so none could run as a formula.
   var sheet = csv.Writer.for_programs(',')
-  sheet.write_row(fields + ["meets_goal"] + names)
+  sheet.write_row(fields + ["meets_goal"] + columns.map(column => column.heading()))
   for result in sweep.results() {
     for value in result.values { sheet.write_cell(setting_text(value, if_no_limit: "")) }
     sheet.write_cell(if result.meets_goal { "1" } else { "0" })
-    for cell in result.summary.map(numbers_in) else List.filled<Text>(names.size, "") {
-      sheet.write_cell(cell)
+    for column in columns {
+      sheet.write_cell(if result.summary is some(summary) { column.cell(summary) } else { "" })
     }
 
     sheet.end_row()
@@ -33,30 +33,28 @@ fn download(caller: SignedIn<Text>, request: Request, id: Str) -> Response {
   sheets.download("{sweep.question.setup.name}.csv", sheet)
 }
 
-// These are in the order of `numbers_in`.
-fn number_names() -> List<Text> {
-  var names: List<Text> = [
-    "steps", "operations", "spilled", "peak_sq_used", "peak_cq_used", "peak_backlog",
-  ]
-  for stage in ["total", "queued", "in_flight", "backlog", "ring"] {
-    for statistic in ["min", "mean", "p50", "p90", "p99", "max"] {
-      names.push("{stage}_{statistic}")
-    }
+// A column for one of a summary's figures.
+type Column = count(Count) | latency(Stage, Statistic)
+
+fn summary_columns() -> List<Column> {
+  var columns = Count.all.map<Column>(count => :count(count))
+  for stage in Stage.all {
+    for statistic in Statistic.all { columns.push(:latency(stage, statistic)) }
   }
 
-  names
+  columns
 }
 
-fn numbers_in(summary: Summary) -> List<Text> {
-  Summary { steps, operations, spilled, peak_sq_used, peak_cq_used, peak_backlog, latency } =
-    summary
-  Latencies { total, queued, in_flight, backlog, ring } = latency
-
-  var numbers =
-    [steps, operations, spilled, peak_sq_used, peak_cq_used, peak_backlog].map(count => "{count}")
-  for stage in [total, queued, in_flight, backlog, ring] {
-    for measure in measures.of_latency(stage) { numbers.push(measure.value) }
+fn Column.heading(self) -> Text {
+  match self {
+    :count(count) => count.name
+    :latency(stage, statistic) => "{stage.name}_{statistic.name}"
   }
+}
 
-  numbers
+fn Column.cell(self, summary: Summary) -> Text {
+  match self {
+    :count(count) => "{count.value_in(summary)}"
+    :latency(stage, statistic) => statistic.text_in(stage.latency_in(summary))
+  }
 }
