@@ -23,7 +23,7 @@ const max_compared = 20  // Each may need a letter for its script.
 data Chosen is http.Query { run: List<Text> = [] }
 
 fn find_all(caller: SignedIn<Text>, request: Request, chosen: Chosen) -> List<Run> {
-  error.check(1 <= chosen.run.size <= max_compared, "choose 1 to 20 runs to compare")
+  error.check(1 <= chosen.run.size <= max_compared, "choose 1 to {max_compared} runs to compare")
   chosen.run.map(id => runs.find(caller, request, id))
 }
 

@@ -74,6 +74,9 @@ fn sign_in(request: http.SignInRequest) -> auth.SignIn<Text> {
   members.identify_caller(request, database.members())
 }
 
+// An idempotency key and its response stay in memory for a day, even if their run is deleted.
+const max_keys_per_member = 2_000
+
 fn main() { serve(workers.simulate) }
 
 // HOSTS lists the names that the server answers to, and DATA is the folder for its data. `simulate`
@@ -93,9 +96,7 @@ fn serve(simulate: concurrent fn(Setup) -> Outcome? fails error.Error) {
   http_config.validate(host)
   options = saved_state.Options {
     members: members.Options { token_transport: :cookie },
-
-    // A key's response stays in memory for a day, even if its run is deleted.
-    max_idempotency_keys_per_caller: 2_000,
+    max_idempotency_keys_per_caller: max_keys_per_member,
   }
 
   with saved_state.Store = database.open(options),

@@ -8,7 +8,7 @@ import server/verbs { Verbs }
 import ./access
 import ./listing { Wanted }
 import ./room
-import ./setup { Setup }
+import ./setup { max_steps_with_commas, Setup }
 import ./state { database, Run }
 import ./summary { Outcome, Summary }
 import ./workers
@@ -60,14 +60,17 @@ pub fn add(
   respond: pure fn(Overview) -> Response,
 ) -> Response {
   room.save_unless_full(caller, request, () => {
-    Outcome { summary, profile } = workers.simulate_in_turn(setup)
-      else fail error.new(422, "the run would take more than 1,000,000 steps", code: "too_long")
+    Outcome { summary, profile } = workers.simulate_in_turn(setup) else fail too_long()
     database.write(request, caller, (state, tx) => {
       (id, run) = (tx.new_id(), Run { setup, summary, profile, created_at: tx.now })
       state.runs.insert(access.writer_for(tx).key(id), Private(tx.user_id, run))
       respond(overview_of(id, run))
     })
   })
+}
+
+fn too_long() -> error.Error {
+  error.new(422, "the run would take more than {max_steps_with_commas} steps", code: "too_long")
 }
 
 fn create(caller: SignedIn<Text>, request: Request, setup: Setup) -> Response {

@@ -6,6 +6,10 @@ pub const max_steps = 1_000_000
 pub const max_operations = 100_000
 pub const max_bursts = 1_000
 
+// An error's message can hold a number or a literal, but not the text that `with_commas` makes.
+pub const max_steps_with_commas: Literal = "1,000,000"
+expect Str(max_steps_with_commas) == max_steps.with_commas()
+
 // One less than 2^32, since the indices of a larger ring couldn't tell full from empty.
 pub type Capacity = Int where 1 <= it <= 4_294_967_295
 

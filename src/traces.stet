@@ -36,7 +36,8 @@ pub fn each_step(caller: SignedIn<Text>, run: Run, end: Int, visit: fn(Step) fai
   })
 
   if finished is none {
-    fail error.new(429, "you can fetch only 4 traces at a time", code: "too_many_traces")
+    most = traces_at_once.max_per_key
+    fail error.new(429, "you can fetch only {most} traces at a time", code: "too_many_traces")
   }
 }
 

@@ -26,7 +26,8 @@ pub type Values = List<Int?>
   where 1 <= it.size <= max_combinations, "must have 1 to 100 values",
     it.all(value => it.count(other => other == value) == 1), "can't have the same value twice"
 
-// One field, and the values to try for it, in order of preference.
+// One field, and the values to try for it, in order of preference. A condition's message can't name
+// a constant, so vary.tests checks the numbers in these.
 pub data Axis { field: Field, values: Values }
   where field is not :sq_size | :cq_size or values.all(value => field.allows(value)),
     "a ring's size must be 1 to 4294967295",

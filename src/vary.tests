@@ -1,4 +1,5 @@
 import ./samples { Drawn }
+import ./setup { max_steps }
 
 fn read(text: Str) -> Vary { json.decode_strict<Vary>(text) }
 
@@ -59,4 +60,10 @@ test "a refusal says what's wrong" {
 
   expect refusal_of([axis("cq_size", 100)]) == "none"
   expect refusal_of([axis("cq_size", 10), axis("sq_size", 10)]) == "none"
+}
+
+test "a refusal gives the limit that's in force" {
+  expect refusal_of([`{"field":"reap_every","values":[0]}`]).ends_with("1 to {max_steps}")
+  expect refusal_of([`{"field":"cq_size","values":[0]}`]).ends_with("1 to {u32.max_value()}")
+  expect refusal_of([axis("cq_size", 0)]).ends_with("1 to {max_combinations} values")
 }
