@@ -1,6 +1,7 @@
 // Says what a setup's trace is, and gives its rows one at a time.
 import ./setup { Setup }
-import ./simulation { out_of_reach, Simulation, Step }
+import ./simulation { out_of_reach, Simulation }
+import ./step { Step }
 import ./trace_rules { ends_a_trace, is_whole_trace }
 
 // All of the rows that a setup gives. Nothing else goes into them, so they're the same each time.

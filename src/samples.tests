@@ -1,8 +1,9 @@
 // Setups and runs for the other tests.
 import ./goal { Goal }
 import ./setup { Burst, Setup }
-import ./simulation { Simulation, Step }
+import ./simulation { Simulation }
 import ./state { Run }
+import ./step { Step }
 import ./summary { Outcome, summarize }
 import ./sweep { Question, Sweep }
 import ./vary { Axis, Field, Values }

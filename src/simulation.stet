@@ -1,79 +1,13 @@
 // Runs a setup one step at a time. It's deterministic, and has to stay so: a run's trace isn't
 // stored, but is made again from its setup whenever someone asks for it.
-import json { Json }
 import ./completions { Completions }
+import ./plan { is_by_due, latest_due, plan_of, Planned }
 import ./ring { Operation, Ring }
-import ./setup { Burst, Limit, max_operations, max_steps, PositiveSteps, Script, Setup }
+import ./setup { Limit, max_operations, max_steps, Setup }
+import ./step { Step }
 import ./trace_rules {
   History, index_after, may_follow, shows_the_backlog, shows_the_rings, shows_urgency,
   submits_in_turn, leaves_no_urgent_behind, take_turns, goes_before,
-}
-
-// One row of a trace: what happened in a step, and how things stood at its end.
-pub data Step {
-  step: Int,
-
-  // Each operation passes through these five lists once.
-  submitted: List<Operation>,
-  started: List<Operation>,
-  completed: List<Operation>,
-  posted: List<Operation>,
-  reaped: List<Operation>,
-
-  spilled: Int,   // The last this many of `completed` went to the backlog.
-  replayed: Int,  // The first this many of `posted` came from the backlog.
-  waiting: Int,   // These are due, but the submission ring has no room for them.
-  sq_head: u32,
-  sq_tail: u32,
-  sq_used: Int,
-  in_flight: Int,
-  cq_head: u32,
-  cq_tail: u32,
-  cq_used: Int,
-  backlog: Int,
-}
-
-pub Step is Json
-
-// No script has an operation fall due after this step.
-const latest_due = max_steps * max_operations
-
-pub data Planned { due: Int where 0 <= it <= latest_due, duration: PositiveSteps, urgent: Bool }
-
-spec fn is_by_due(plan: [Planned]) -> Bool {
-  every i in 0..plan.size {
-    every j in 0..i { plan[j].due <= plan[i].due }
-  }
-}
-
-spec fn urgent_count(bursts: [Burst]) -> Int {
-  bursts.sum(burst => if burst.urgent { burst.count } else { 0 })
-}
-
-// Lists a script's operations by their numbers. Those that are due together keep the script's
-// order.
-pub fn plan_of(script: Script) -> List<Planned> {
-  claim result.size == script.sum(burst => burst.count)
-  claim result.count(planned => planned.urgent) == urgent_count(script)
-  claim is_by_due(result)
-  claim never panics
-  claim terminates
-
-  var plan = List<Planned>()
-  for at, burst in script {
-    invariant plan.count(planned => planned.urgent) == urgent_count(script[..at])
-
-    for i in 0..burst.count {
-      invariant plan.count(planned => planned.urgent)
-        == urgent_count(script[..at]) + if burst.urgent { i } else { 0 }
-
-      due = burst.at + Int(i) * burst.every
-      plan.push(Planned { due, duration: burst.duration, urgent: burst.urgent })
-    }
-  }
-
-  plan.sort_by_int(planned => planned.due)
-  plan
 }
 
 // An urgent operation's rank is its number, and ordinary ones rank after all of those. A separate

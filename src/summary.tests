@@ -1,6 +1,7 @@
 import ./samples { Drawn, small, steps_of }
 import ./setup { Burst }
-import ./simulation { Simulation, Step }
+import ./simulation { Simulation }
+import ./step { Step }
 
 test "a summary says where the operations waited" {
   summary = summarize(small()).summary

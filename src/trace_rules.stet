@@ -1,9 +1,10 @@
 // What has to be true of a trace. These rules look only at a setup and its rows, as someone who
 // downloaded them could. All that they share with the simulation that they judge is `plan_of`,
 // which numbers a script's operations.
+import ./plan { plan_of, Planned }
 import ./ring { Operation }
 import ./setup { Setup }
-import ./simulation { plan_of, Planned, Step }
+import ./step { Step }
 
 // The operations that some rows have listed under each stage, in order.
 pub spec data History {

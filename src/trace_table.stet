@@ -3,8 +3,8 @@ import error
 import markup
 import server/http { SignedIn }
 import ./setup { Steps }
-import ./simulation { Step }
 import ./state { Run }
+import ./step { Step }
 import ./traces { Column }
 
 const steps_per_page = 200

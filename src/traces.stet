@@ -12,8 +12,8 @@ import server/verbs { Verbs }
 import ./playback { Playback, trace_of }
 import ./ring { Operation }
 import ./runs
-import ./simulation { Step }
 import ./state { Run }
+import ./step { Step }
 import ./trace_rules { is_whole_trace }
 
 pub fn add_routes(edit router: http.Router<Text>) {

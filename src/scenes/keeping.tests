@@ -10,7 +10,7 @@ import ../main { with_server, with_slow_server }
 import ../runs { Overview }
 import ../samples { Drawn, steps_of }
 import ../setup { Setup }
-import ../simulation { Step }
+import ../step { Step }
 import ../summary { summarize }
 import ../traces { Column }
 import ./helpers/clients { leave, log_in, sign_up, with_key }

@@ -5,7 +5,7 @@ import server/scenarios { kill, start }
 import ../main { with_server }
 import ../samples { operations_in, steps_of }
 import ../setup { Burst, Setup }
-import ../simulation { Step }
+import ../step { Step }
 import ../traces { Column }
 import ./helpers/clients { sign_up }
 import ./helpers/replies { open_in_a_spreadsheet }

@@ -2,7 +2,7 @@
 import json
 import server/scenarios { TestClient, kill, start, stored_rows }
 import ../main { with_server }
-import ../simulation { Step }
+import ../step { Step }
 import ../traces { Column }
 import ./helpers/clients { sign_up }
 import ./helpers/forms { form_for, run_fields_in, run_from_form }
