@@ -1,6 +1,7 @@
 // Runs a setup one step at a time. It's deterministic, and has to stay so: a run's trace isn't
 // stored, but is made again from its setup whenever someone asks for it.
 import ./completions { Completions }
+import ./in_flight { completes_first, InFlight }
 import ./plan { is_by_due, latest_due, plan_of, Planned }
 import ./ring { Operation, Ring }
 import ./setup { Limit, max_operations, max_steps, Setup }
@@ -8,23 +9,6 @@ import ./step { Step }
 import ./trace_rules {
   History, index_after, may_follow, shows_the_backlog, shows_the_rings, shows_urgency,
   submits_in_turn, leaves_no_urgent_behind, take_turns, goes_before,
-}
-
-// An urgent operation's rank is its number, and ordinary ones rank after all of those. A separate
-// field for urgency would make the heap slower.
-data InFlight { completes: Int, rank: Size }
-
-fn InFlight.operation(self) -> Operation {
-  if @rank < max_operations { @rank } else { @rank - max_operations }
-}
-
-spec fn InFlight.is_ranked_by(self, plan: [Planned]) -> Bool {
-  @operation() < plan.size and plan[@operation()].urgent == (@rank < max_operations)
-}
-
-// Urgency only breaks a tie, so nothing in flight is hurried.
-fn completes_first(a: InFlight, b: InFlight) -> Bool {
-  (a.completes, a.rank) < (b.completes, b.rank)
 }
 
 // Whether a queue has only operations of one kind that are among the first `due_count`, in order.
@@ -352,8 +336,7 @@ fn Simulation.start(edit self) -> List<Operation> {
   while allows_more(@setup.start_limit, started.size) {
     operation = @submissions.pop() else break
     Planned { duration, urgent, .. } = @plan[operation]
-    rank = if urgent { operation } else { max_operations + operation }
-    @in_flight.push(InFlight { completes: @now + duration, rank }, completes_first)
+    @in_flight.push(InFlight(operation, urgent, completes: @now + duration), completes_first)
     @started = proof_only(@started + [operation])
     started.push(operation)
   }
