@@ -1,5 +1,5 @@
 import ./samples { Drawn, run_named, run_of, steps_of }
-import ./traces { Column }
+import ./trace_columns { Column }
 
 test "a line rises and falls with the backlog, and fills the plot" {
   expect of_runs([run_named("small")])

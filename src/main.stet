@@ -28,6 +28,7 @@ import ./summary { Outcome }
 import ./sweep_pages
 import ./sweep_sheet
 import ./sweeps
+import ./trace_downloads
 import ./traces
 import ./workers { Simulations }
 
@@ -66,7 +67,7 @@ fn add_routes(edit router: http.Router<Text>) {
   sweep_pages.add_routes(edit router)
   sweep_sheet.add_routes(edit router)
   sweeps.add_routes(edit router)
-  traces.add_routes(edit router)
+  trace_downloads.add_routes(edit router)
   router.health("/healthz", () => true)
 }
 

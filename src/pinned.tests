@@ -12,7 +12,7 @@ import random { Rng }
 import sha256 { Sha256 }
 import ./setup { Burst, Limit, Setup }
 import ./simulation { Simulation }
-import ./traces { Column }
+import ./trace_columns { Column }
 
 // The upper bounds of a family of setups.
 data Bounds { ring_size: Int, limit: Int, bursts: Int, count: Int, at: Int, gap: Int }

@@ -5,7 +5,8 @@ import server/http { SignedIn }
 import ./setup { Steps }
 import ./state { Run }
 import ./step { Step }
-import ./traces { Column }
+import ./trace_columns { Column }
+import ./traces
 
 const steps_per_page = 200
 

@@ -12,7 +12,7 @@ import ../samples { Drawn, steps_of }
 import ../setup { Setup }
 import ../step { Step }
 import ../summary { summarize }
-import ../traces { Column }
+import ../trace_columns { Column }
 import ./helpers/clients { leave, log_in, sign_up, with_key }
 import ./helpers/replies { column_of }
 import ./helpers/requests {

@@ -4,7 +4,7 @@ import server/scenarios
 import ../main { with_server }
 import ../samples { Drawn, steps_of }
 import ../setup { Name, Setup }
-import ../traces { Column }
+import ../trace_columns { Column }
 import ./helpers/clients { browser_of, sign_up }
 import ./helpers/figures { figure_at, figures, latencies, save_long_run, statistics }
 import ./helpers/forms { form_for, run_fields_in, run_from_form }

@@ -6,7 +6,7 @@ import ../main { with_server }
 import ../samples { operations_in, steps_of }
 import ../setup { Burst, Setup }
 import ../step { Step }
-import ../traces { Column }
+import ../trace_columns { Column }
 import ./helpers/clients { sign_up }
 import ./helpers/replies { open_in_a_spreadsheet }
 import ./helpers/requests { save_run, small }

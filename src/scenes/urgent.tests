@@ -3,7 +3,7 @@ import json
 import server/scenarios { TestClient, kill, start, stored_rows }
 import ../main { with_server }
 import ../step { Step }
-import ../traces { Column }
+import ../trace_columns { Column }
 import ./helpers/clients { sign_up }
 import ./helpers/forms { form_for, run_fields_in, run_from_form }
 import ./helpers/replies {
