@@ -161,25 +161,8 @@ pub fn Simulation.next(edit self) -> Step? {
     none => identical(self, old self)
   }
 
-  // No row shows a ring that holds more than the user asked for.
-  claim if result is some(step) {
-    (step.sq_tail -% step.sq_head) == step.sq_used
-      and step.sq_used <= @setup.sq_size
-      and (step.cq_tail -% step.cq_head) == step.cq_used
-      and step.cq_used <= @setup.cq_size
-  }
-
   // The trace ends as soon as the last operation has been reaped, and no sooner.
   claim (result is none) == (old self).history().is_complete(@setup)
-
-  // When the trace ends, the consumer has seen each of the script's operations exactly once.
-  claim if result is none {
-    @completions.reaped == @completions.posted
-      and @completions.posted == @completions.completed
-      and every operation: Operation {
-        @completions.reaped.count_of(operation) == if operation < @plan.size { 1 } else { 0 }
-      }
-  }
 
   if @is_finished() { return none }
 

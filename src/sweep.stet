@@ -49,7 +49,8 @@ pub fn Sweep.best(self) -> Size? {
     not meets(@summaries[at], @question.goal else Goal {})
   }
 
-  // Nobody is told to use a setting that was too long to simulate.
+  // Nobody is told to use a setting that was too long to simulate. This follows from the first
+  // claim, but doesn't use `meets`, so it would catch a slip that `meets` shared with the code.
   claim if result is some(best) { @summaries[best] is not none }
 
   @question.bounds().best_of(@summaries)
