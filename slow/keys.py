@@ -4,7 +4,6 @@
 This takes minutes, so `stet test` leaves it out. Run it in an empty folder, with the program's path
 in PROGRAM, a free port in PORT and that port's http address in URL.
 """
-import json
 import pathlib
 import sys
 from concurrent.futures import ThreadPoolExecutor
@@ -15,13 +14,13 @@ from common import BURST, LARGE, LONG, User, server
 
 def save_and_delete(user, number):
     key = {"idempotency-key": f"{number:040}"}
-    status, body = user.send("POST", "/api/runs", {**BURST, "name": "\x01" * 100}, key)
-    if status == 201:
-        user.send("DELETE", f"/api/runs/{json.loads(body)['id']}")
+    reply = user.post("/api/runs", {**BURST, "name": "\x01" * 100}, key)
+    if reply.status == 201:
+        user.delete(f"/api/runs/{reply.json()['id']}")
 
 
 def check_others_can_work(member, newcomer):
-    statuses = [member.send("POST", "/api/runs", setup)[0] for setup in [BURST, LARGE]]
+    statuses = [member.post("/api/runs", setup).status for setup in [BURST, LARGE]]
     assert statuses == [201, 201], statuses
     User(newcomer)
 

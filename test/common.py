@@ -1,13 +1,10 @@
 """What the scripts in this folder share: the server, its users and some setups."""
 import contextlib
 import http.client
-import http.cookiejar
 import json
 import os
 import subprocess
-import urllib.error
 import urllib.parse
-import urllib.request
 
 
 @contextlib.contextmanager
@@ -31,59 +28,72 @@ def form_for(setup):
     return Form({"first_index": 0, **setup, "script": json.dumps(setup["script"])})
 
 
+class Reply:
+    """Waits for the whole of a connection's response, which may be a refusal or a redirect."""
+
+    def __init__(self, connection):
+        with contextlib.closing(connection):
+            response = connection.getresponse()
+            self.status, self.headers = response.status, response.headers
+            self.body = response.read()
+
+    def text(self):
+        assert self.status in [200, 201], (self.status, self.body)
+        return self.body.decode()
+
+    def json(self):
+        return json.loads(self.text())
+
+
 class User:
     def __init__(self, name):
-        self.jar = http.cookiejar.CookieJar()
-        cookies = urllib.request.HTTPCookieProcessor(self.jar)
-        self.opener = urllib.request.build_opener(urllib.request.ProxyHandler({}), cookies)
         self.login = {"name": name, "password": "a long password"}
-        self.open("/join", self.login).close()
+        self.log_in("/join")
 
-    def log_in(self):
-        self.jar.clear()
-        self.open("/login", self.login).close()
+    def log_in(self, path="/login"):
+        self.cookies = []
+        reply = self.post(path, self.login)
+        assert reply.status == 303, reply.status
+        self.cookies = [cookie.split(";")[0] for cookie in reply.headers.get_all("set-cookie")]
+        assert self.get(reply.headers["location"]).status == 200
 
-    def open(self, path, body=None, headers={}):
-        data = None if body is None else json.dumps(body).encode()
-        headers = {"content-type": "application/json", **headers} if data else headers
-        request = urllib.request.Request(os.environ["URL"] + path, data, headers)
-        return self.opener.open(request, timeout=120)
-
-    def json(self, path, body=None):
-        with self.open(path, body) as response:
-            return json.load(response)
-
-    def start(self, path, body, method="POST", headers={}):
-        """Sends JSON or a Form, and returns the connection without waiting for its response."""
-        connection = http.client.HTTPConnection("127.0.0.1", int(os.environ["PORT"]), timeout=120)
-        cookie = "; ".join(f"{cookie.name}={cookie.value}" for cookie in self.jar)
+    def start(self, method, path, body=None, headers={}):
+        """Sends any JSON or Form, and returns the connection without waiting for its response."""
+        headers = {"cookie": "; ".join(self.cookies), **headers}
         if isinstance(body, Form):
-            kind, text = "application/x-www-form-urlencoded", urllib.parse.urlencode(body)
-        else:
-            kind, text = "application/json", None if body is None else json.dumps(body)
-        connection.request(method, path, text, {"content-type": kind, "cookie": cookie, **headers})
+            headers["content-type"] = "application/x-www-form-urlencoded"
+            body = urllib.parse.urlencode(body)
+        elif body is not None:
+            headers["content-type"] = "application/json"
+            body = json.dumps(body)
+
+        connection = http.client.HTTPConnection("127.0.0.1", int(os.environ["PORT"]), timeout=120)
+        connection.request(method, path, body, headers)
         return connection
 
-    def send(self, method, path, body=None, headers={}):
-        """Returns the response's status and body, even if it's a refusal or a redirect."""
-        with contextlib.closing(self.start(path, body, method, headers)) as connection:
-            response = connection.getresponse()
-            return response.status, response.read()
+    def get(self, path):
+        return Reply(self.start("GET", path))
+
+    def post(self, path, body, headers={}):
+        return Reply(self.start("POST", path, body, headers))
+
+    def delete(self, path, body=None):
+        return Reply(self.start("DELETE", path, body))
+
+    @contextlib.contextmanager
+    def stream(self, path, headers={}):
+        """Gets a response whose body is left for the caller to read, and then hangs up."""
+        with contextlib.closing(self.start("GET", path, headers=headers)) as connection:
+            with connection.getresponse() as response:
+                assert response.status == 200, response.status
+                yield response
 
     def save_until_refused(self, path, body):
         """Returns how many were saved, and the status of the refusal."""
         saved = 0
-        while (status := self.send("POST", path, body)[0]) == 201:
+        while (status := self.post(path, body).status) == 201:
             saved += 1
         return saved, status
-
-
-def status_of(user, path):
-    try:
-        with user.open(path) as response:
-            return response.status
-    except urllib.error.HTTPError as error:
-        return error.code
 
 
 def read_back(setup):

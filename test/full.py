@@ -6,14 +6,13 @@ import time
 import uuid
 from concurrent.futures import ThreadPoolExecutor
 
-from common import HEAVIEST_SWEEP, LARGE, LARGEST, LONG, WIDEST, Form, User
-from common import form_for, server, status_of
+from common import HEAVIEST_SWEEP, LARGE, LARGEST, LONG, WIDEST, Form, User, form_for, server
 
 
 def download(user, path):
     """Returns the size and the digest of a whole response."""
     size, digest = 0, hashlib.sha256()
-    with user.open(path) as response:
+    with user.stream(path) as response:
         while chunk := response.read(1 << 20):
             size += len(chunk)
             digest.update(chunk)
@@ -36,15 +35,15 @@ def fill_with_long_runs():
 
 def check_a_large_run_is_served(user, run, csv):
     user.log_in()
-    assert status_of(user, f"/runs/{run}") == 200
+    assert user.get(f"/runs/{run}").status == 200
     assert download(user, f"/api/runs/{run}/trace.csv") == csv
-    assert user.send("POST", "/api/runs", LARGE)[0] in [201, 507]
+    assert user.post("/api/runs", LARGE).status in [201, 507]
 
 
 def check_a_server_full_of_long_runs():
     with server(STET_MEMORY="256M"):
         bob = User("bob")
-        run = bob.json("/api/runs", LARGE)["id"]
+        run = bob.post("/api/runs", LARGE).json()["id"]
         csv = download(bob, f"/api/runs/{run}/trace.csv")
         assert csv[0] == 52_578_039
         assert fill_with_long_runs() >= 2_500
@@ -52,7 +51,7 @@ def check_a_server_full_of_long_runs():
 
     with server(STET_MEMORY="256M"):
         check_a_large_run_is_served(bob, run, csv)
-        assert bob.send("DELETE", f"/api/runs/{run}")[0] == 204
+        assert bob.delete(f"/api/runs/{run}").status == 204
 
 
 def ways_to_save(setup, run, sizes):
@@ -71,7 +70,7 @@ def save_anything_until_refused(user, run, seed):
         sizes = list(range(1_000, 1_000 + draw.choice([1, 2, 100])))
         path, body = draw.choice(ways_to_save(HEAVIEST_SWEEP["setup"], run, sizes))
         key = draw.choice([{}, {"idempotency-key": uuid.uuid4().hex}])
-        status = user.send("POST", path, body, key)[0]
+        status = user.post(path, body, key).status
         if status not in [201, 303]:
             return status
 
@@ -80,8 +79,8 @@ def check_a_server_that_many_fill_at_once():
     with server(STET_MEMORY="256M", DATA="crowded"):
         # These take the most memory to play.
         bob = User("bob")
-        largest, widest = (bob.json("/api/runs", setup)["id"] for setup in [LARGEST, WIDEST])
-        sweep = bob.json("/api/sweeps", HEAVIEST_SWEEP)["id"]
+        largest, widest = (bob.post("/api/runs", setup).json()["id"] for setup in [LARGEST, WIDEST])
+        sweep = bob.post("/api/sweeps", HEAVIEST_SWEEP).json()["id"]
         paths = [
             f"/api/runs/{largest}/trace.csv",
             f"/api/runs/{widest}/trace.csv",
@@ -97,7 +96,7 @@ def check_a_server_that_many_fill_at_once():
         before = [download(bob, path) for path in paths]
 
         others = [User(f"other{number}") for number in range(16)]
-        runs = [user.json("/api/runs", HEAVIEST_SWEEP["setup"])["id"] for user in others]
+        runs = [user.post("/api/runs", HEAVIEST_SWEEP["setup"]).json()["id"] for user in others]
         with ThreadPoolExecutor(16) as pool:
             refusals = list(pool.map(save_anything_until_refused, others, runs, range(16)))
         assert refusals == [507] * 16, refusals
@@ -108,18 +107,18 @@ def check_a_server_that_many_fill_at_once():
 
         # A little may have been freed since. These rows are large enough to fill that again.
         for path, body in ways_to_save(LARGEST, largest, [8]):
-            while (status := bob.send("POST", path, body)[0]) in [201, 303]:
+            while (status := bob.post(path, body).status) in [201, 303]:
                 pass
             assert status == 507, f"{path} got {status}"
 
         for path in [f"/api/runs/{largest}", f"/api/sweeps/{sweep}"]:
-            assert bob.send("DELETE", path)[0] == 204
+            assert bob.delete(path).status == 204
 
         # Leaving makes room again.
         for user in others[:8]:
-            assert user.send("DELETE", "/me", {"password": user.login["password"]})[0] == 204
+            assert user.delete("/me", {"password": user.login["password"]}).status == 204
         deadline = time.monotonic() + 30
-        while (status := bob.send("POST", "/api/runs", LARGEST)[0]) != 201:
+        while (status := bob.post("/api/runs", LARGEST).status) != 201:
             assert status == 507 and time.monotonic() < deadline
             time.sleep(0.05)
 
@@ -128,7 +127,7 @@ def check_data_that_is_fuller_than_the_limit_allows():
     """No earlier version could save more long runs than this in 256 MB."""
     with server(STET_MEMORY="1G", DATA="overfull"):
         bob = User("bob")
-        run = bob.json("/api/runs", LARGE)["id"]
+        run = bob.post("/api/runs", LARGE).json()["id"]
         csv = download(bob, f"/api/runs/{run}/trace.csv")
         others = [User(f"other{number}") for number in range(10)]
         with ThreadPoolExecutor(4) as pool:
@@ -138,9 +137,9 @@ def check_data_that_is_fuller_than_the_limit_allows():
 
     with server(STET_MEMORY="256M", DATA="overfull"):
         assert [download(user, "/") for user in others] == lists
-        assert bob.send("POST", "/api/runs", LARGE)[0] == 507
+        assert bob.post("/api/runs", LARGE).status == 507
         check_a_large_run_is_served(bob, run, csv)
-        assert bob.send("DELETE", f"/api/runs/{run}")[0] == 204
+        assert bob.delete(f"/api/runs/{run}").status == 204
 
 
 check_data_that_is_fuller_than_the_limit_allows()

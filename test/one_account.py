@@ -21,13 +21,13 @@ def megabytes_held(process):
 def leave_keys(user, table, path, body):
     """Saves and deletes until that's refused, or has been done 10,000 times."""
     for _ in range(10_000):
-        status = user.send("POST", path, body, {"idempotency-key": uuid.uuid4().hex * 100})[0]
+        status = user.post(path, body, {"idempotency-key": uuid.uuid4().hex * 100}).status
         if status == 429:
             return
         assert status in [201, 303], status
 
-        newest = user.json(f"/api/{table}?limit=1")[table][0]["id"]
-        assert user.send("DELETE", f"/api/{table}/{newest}")[0] == 204
+        newest = user.get(f"/api/{table}?limit=1").json()[table][0]["id"]
+        assert user.delete(f"/api/{table}/{newest}").status == 204
 
 
 with server(STET_MEMORY="256M"):
@@ -38,15 +38,15 @@ with server(STET_MEMORY="256M") as process:
     at_first = megabytes_held(process)
 
     # The route that leaves the most goes first, in case they share a limit.
-    run = ann.json("/api/runs", SETUP)["id"]
+    run = ann.post("/api/runs", SETUP).json()["id"]
     leave_keys(ann, "runs", "/api/runs", SETUP)
     leave_keys(ann, "runs", "/runs", form_for(SETUP))
     leave_keys(ann, "sweeps", "/api/sweeps", SWEEP)
     leave_keys(ann, "sweeps", f"/runs/{run}/sweeps", SWEEP_FORM)
-    assert ann.send("DELETE", f"/api/runs/{run}")[0] == 204
+    assert ann.delete(f"/api/runs/{run}").status == 204
     assert ann.save_until_refused("/api/sweeps", HEAVIEST_SWEEP) == (500, 409)
 
-    assert bob.send("POST", "/api/runs", LARGE)[0] == 201
+    assert bob.post("/api/runs", LARGE).status == 201
     User("cy")
 
 with server(STET_MEMORY="256M") as process:

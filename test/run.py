@@ -9,17 +9,9 @@ import gzip
 import hashlib
 import io
 import json
-import os
 import time
-import urllib.parse
 
-from common import LARGEST, SMALL, WIDEST, User, read_back, server, status_of
-
-
-def id_from(connection):
-    with contextlib.closing(connection):
-        return json.load(connection.getresponse())["id"]
-
+from common import LARGEST, SMALL, WIDEST, Form, Reply, User, form_for, read_back, server
 
 # This has the longest list: one step reaps every operation, and hardly any are consecutive.
 INTERLEAVED = {
@@ -28,6 +20,12 @@ INTERLEAVED = {
     "cq_size": 100_000,
     "script": [{"count": 50_000, "every": 1, "duration": duration} for duration in [1, 5]],
     "reap_every": 60_000,
+}
+
+# Every other burst of the largest run is urgent.
+ALTERNATING = {
+    **LARGEST,
+    "script": [{**burst, "urgent": i % 2 == 1} for i, burst in enumerate(LARGEST["script"])],
 }
 
 # Digests of the downloads that the first version of the service sent. A saved run has to keep its
@@ -53,7 +51,7 @@ def operations_in(cell):
 
 def check_the_csv_keeps_the_rules(user, run):
     completed, posted, reaped, steps = [], [], [], 0
-    with user.open(f"/api/runs/{run}/trace.csv", headers=GZIP) as response:
+    with user.stream(f"/api/runs/{run}/trace.csv", headers=GZIP) as response:
         for row in csv.DictReader(io.TextIOWrapper(gzip.open(response), newline="")):
             assert int(row["step"]) == steps
             for ring in ["sq", "cq"]:
@@ -69,10 +67,8 @@ def check_the_csv_keeps_the_rules(user, run):
 
 
 def check_the_longest_list_fits_a_spreadsheet(user):
-    run = user.json("/api/runs", INTERLEAVED)["id"]
-    with user.open(f"/api/runs/{run}/trace.csv") as response:
-        rows = list(csv.DictReader(io.TextIOWrapper(response, newline="")))
-
+    run = user.post("/api/runs", INTERLEAVED).json()["id"]
+    rows = list(csv.DictReader(user.get(f"/api/runs/{run}/trace.csv").text().splitlines()))
     assert max(len(cell) for row in rows for cell in row.values()) <= 32_767
     posted = [operation for row in rows for operation in operations_in(row["posted"])]
     reaped = [operation for row in rows for operation in operations_in(row["reaped"])]
@@ -80,7 +76,7 @@ def check_the_longest_list_fits_a_spreadsheet(user):
 
 
 def check_the_json_is_whole(user, run):
-    with user.open(f"/api/runs/{run}/trace", headers=GZIP) as response:
+    with user.stream(f"/api/runs/{run}/trace", headers=GZIP) as response:
         lines, end = 0, b""
         body = gzip.open(response)
         while chunk := body.read(1 << 20):
@@ -91,7 +87,7 @@ def check_the_json_is_whole(user, run):
 
 def check_the_downloads_have_not_changed(user, run, digests):
     for path, pinned in digests.items():
-        with user.open(f"/api/runs/{run}/{path}", headers=GZIP) as response:
+        with user.stream(f"/api/runs/{run}/{path}", headers=GZIP) as response:
             digest, body = hashlib.sha256(), gzip.open(response)
             while chunk := body.read(1 << 20):
                 digest.update(chunk)
@@ -102,36 +98,43 @@ def check_the_downloads_have_not_changed(user, run, digests):
 def check_the_pages(user, run):
     twenty = "&".join([f"run={run}"] * 20)
     for path in ["/", f"/runs/{run}?from=999900", f"/compare?{twenty}", f"/compare.csv?{twenty}"]:
-        with user.open(path) as response:
-            assert LARGEST["name"] in response.read().decode()
+        assert LARGEST["name"] in user.get(path).text()
 
 
-def check_the_form_takes_the_longest_script(user):
-    form = urllib.parse.urlencode({**LARGEST, "script": json.dumps(LARGEST["script"], indent=2)})
-    with user.opener.open(os.environ["URL"] + "/runs", form.encode()) as response:
-        assert "<td>Operations</td><td>100000</td>" in response.read().decode()
+def as_a_browser_sends(setup):
+    """A browser ends each line of the script with CR LF."""
+    return json.dumps(setup["script"], indent=4).replace("\n", "\r\n")
+
+
+def check_the_form_takes_the_longest_script(user, setup, typed):
+    reply = user.post("/runs", Form(form_for(setup), script=typed))
+    assert reply.status == 303
+
+    path = reply.headers["location"]
+    assert "<td>Operations</td><td>100000</td>" in user.get(path).text()
+    assert user.get("/api" + path).json()["setup"] == read_back(setup)
 
 
 def check_stalled_downloads_hold_up_nobody_else(user, run, other, other_run):
     with contextlib.ExitStack() as downloads:
         for _ in range(4):
-            downloads.enter_context(user.open(f"/api/runs/{run}/trace"))
-        assert status_of(user, f"/api/runs/{run}/trace") == 429
-        assert status_of(other, f"/api/runs/{other_run}/trace") == 200
-        assert other.json("/api/runs", SMALL)["summary"]["operations"] == 1
+            downloads.enter_context(user.stream(f"/api/runs/{run}/trace"))
+        assert user.get(f"/api/runs/{run}/trace").status == 429
+        assert other.get(f"/api/runs/{other_run}/trace").status == 200
+        assert other.post("/api/runs", SMALL).json()["summary"]["operations"] == 1
 
     # Hanging up gives the places back.
     deadline = time.monotonic() + 30
-    while status_of(user, f"/runs/{run}") == 429:
+    while user.get(f"/runs/{run}").status == 429:
         assert time.monotonic() < deadline
         time.sleep(0.05)
 
 
 def check_a_flood_of_runs_holds_up_nobody_else(user, other):
-    flood = [user.start("/api/runs", LARGEST) for _ in range(30)]
+    flood = [user.start("POST", "/api/runs", LARGEST) for _ in range(30)]
     time.sleep(0.02)  # This lets them reach the queue. On a slow machine, fewer will have.
-    other_id = id_from(other.start("/api/runs", SMALL))
-    ids = [id_from(connection) for connection in flood]
+    other_id = other.post("/api/runs", SMALL).json()["id"]
+    ids = [Reply(connection).json()["id"] for connection in flood]
 
     # Ids sort in the order that their runs were saved. In a plain queue, this one would be last.
     assert sum(id > other_id for id in ids) >= 8
@@ -139,13 +142,13 @@ def check_a_flood_of_runs_holds_up_nobody_else(user, other):
 
 with server():
     ann, bo = User("ann"), User("bo")
-    largest = ann.json("/api/runs", LARGEST)
-    widest = ann.json("/api/runs", WIDEST)
-    small = bo.json("/api/runs", SMALL)
+    largest = ann.post("/api/runs", LARGEST).json()
+    widest = ann.post("/api/runs", WIDEST).json()
+    small = bo.post("/api/runs", SMALL).json()
 
 # That server was killed, so the runs have to come from the disk.
 with server() as process:
-    saved = ann.json(f"/api/runs/{largest['id']}")
+    saved = ann.get(f"/api/runs/{largest['id']}").json()
     assert saved["setup"] == read_back(LARGEST) and saved["summary"] == largest["summary"]
 
     check_the_csv_keeps_the_rules(ann, largest["id"])
@@ -154,7 +157,8 @@ with server() as process:
     check_the_downloads_have_not_changed(ann, largest["id"], LARGEST_DIGESTS)
     check_the_downloads_have_not_changed(ann, widest["id"], WIDEST_DIGESTS)
     check_the_pages(ann, largest["id"])
-    check_the_form_takes_the_longest_script(ann)
+    check_the_form_takes_the_longest_script(ann, LARGEST, json.dumps(LARGEST["script"], indent=2))
+    check_the_form_takes_the_longest_script(ann, ALTERNATING, as_a_browser_sends(ALTERNATING))
     check_stalled_downloads_hold_up_nobody_else(ann, largest["id"], bo, small["id"])
     check_a_flood_of_runs_holds_up_nobody_else(ann, bo)
 

@@ -1,11 +1,9 @@
 #!/usr/bin/env python3
 """Tries the largest sweeps on the built server, alone and in a flood."""
 import csv
-import io
-import json
 import time
 
-from common import LARGEST, SMALL, User, read_back, server, status_of
+from common import LARGEST, SMALL, Reply, User, read_back, server
 
 # Each of its 100 runs has 100,000 operations and 900,001 steps.
 LONG_SWEEP = {
@@ -33,48 +31,44 @@ LARGEST_SWEEP = {
 
 
 def check_a_flood_of_sweeps_holds_up_nobody_else(user, other):
-    flood = [user.start("/api/sweeps", LONG_SWEEP) for _ in range(32)]
+    flood = [user.start("POST", "/api/sweeps", LONG_SWEEP) for _ in range(32)]
     time.sleep(0.2)  # This lets the first get under way. It takes seconds.
-    assert other.json("/api/runs", SMALL)["summary"]["operations"] == 1
-    assert status_of(other, "/") == 200
-    saved_meanwhile = user.json("/api/sweeps")["sweeps"]
+    assert other.post("/api/runs", SMALL).json()["summary"]["operations"] == 1
+    assert other.get("/").status == 200
+    saved_meanwhile = user.get("/api/sweeps").json()["sweeps"]
 
-    responses = [connection.getresponse() for connection in flood]
+    replies = [Reply(connection) for connection in flood]
     assert saved_meanwhile == []
-    assert sorted(response.status for response in responses) == [201] + [429] * 31
-    answer = json.load(next(response for response in responses if response.status == 201))
+    assert sorted(reply.status for reply in replies) == [201] + [429] * 31
+    answer = next(reply for reply in replies if reply.status == 201).json()
     assert [result["summary"]["steps"] for result in answer["results"]] == [900_001] * 100
-    for connection in flood:
-        connection.close()
 
 
 def check_the_largest_sweep(user, answer, first_summary):
-    saved = user.json(f"/api/sweeps/{answer['id']}")
+    saved = user.get(f"/api/sweeps/{answer['id']}").json()
     assert saved == {**answer, **LARGEST_SWEEP, "setup": read_back(LARGEST)}
     assert saved["results"][0]["summary"] == first_summary and saved["best"] == 0
     assert [result["summary"] is None for result in saved["results"]] == [False, True] * 50
 
-    with user.open(f"/api/sweeps/{answer['id']}/results.csv") as response:
-        rows = list(csv.DictReader(io.TextIOWrapper(response, newline="")))
+    rows = csv.DictReader(user.get(f"/api/sweeps/{answer['id']}/results.csv").text().splitlines())
     assert [row["steps"] for row in rows] == ["1000000", ""] * 50
 
-    with user.open(f"/sweeps/{answer['id']}") as response:
-        assert response.read().decode().count("too long") == 50
-    assert status_of(user, f"/sweeps/{answer['id']}/results/99") == 200
+    assert user.get(f"/sweeps/{answer['id']}").text().count("too long") == 50
+    assert user.get(f"/sweeps/{answer['id']}/results/99").status == 200
 
 
 with server():
     ann, bo = User("ann"), User("bo")
-    largest_run = bo.json("/api/runs", LARGEST)
-    largest = bo.json("/api/sweeps", LARGEST_SWEEP)
+    largest_run = bo.post("/api/runs", LARGEST).json()
+    largest = bo.post("/api/sweeps", LARGEST_SWEEP).json()
 
-    cut_off = ann.start("/api/sweeps", LONG_SWEEP)
+    cut_off = ann.start("POST", "/api/sweeps", LONG_SWEEP)
     time.sleep(0.2)
 
 cut_off.close()
 
 # That server was killed partway through Ann's sweep. Bo's has to come from the disk.
 with server():
-    assert ann.json("/api/sweeps")["sweeps"] == []
+    assert ann.get("/api/sweeps").json()["sweeps"] == []
     check_the_largest_sweep(bo, largest, largest_run["summary"])
     check_a_flood_of_sweeps_holds_up_nobody_else(ann, bo)
