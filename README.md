@@ -213,7 +213,7 @@ test/one_account.py measures the most that one can keep, and slow/keys.py tries 
   that changes a saved run's trace, unless the count stays the same.
 
 **Only tested:**
-- That later versions give a saved run the same trace (rule 5). src/pinned.tests and test/run.py
+- That later versions give a saved run the same trace (rule 5). src/pinned.tests and test/largest_runs.py
   hold digests of over 300 traces from the first version, which mustn't be updated.
 - That a script that's all urgent has the trace that it has with none urgent (rule 11).
   src/pinned.tests tries each of its setups both ways.
@@ -223,7 +223,7 @@ test/one_account.py measures the most that one can keep, and slow/keys.py tries 
 - That a saved run is kept through a crash, a power loss, a full disk, other deletes and a year's
   wait (rule 5).
 - That one member's flood of runs or stalled downloads doesn't hold up another (rule 7). That's
-  tried in simulated time, and test/run.py tries it on the built server, along with the largest run.
+  tried in simulated time, and test/largest_runs.py tries it on the built server, along with the largest run.
 - That a full server answers 507 and still serves what's saved (rule 5). test/full.py tries that on
   the built server, with 256 MB. Many accounts' downloads at once can still use up its memory.
 - That a sweep is saved whole or not at all, is kept through a power loss, and goes with its

@@ -9,7 +9,7 @@ import sys
 from concurrent.futures import ThreadPoolExecutor
 
 sys.path.append(str(pathlib.Path(__file__).resolve().parent.parent / "test"))
-from common import BURST, LARGE, LONG, User, server
+from common import BURST, LARGE, MANY_BURSTS, User, server
 
 
 def save_and_delete(user, number):
@@ -29,7 +29,7 @@ with server(STET_MEMORY="256M"):
     ann, bob = User("ann"), User("bob")
     with ThreadPoolExecutor(16) as pool:
         list(pool.map(lambda number: save_and_delete(ann, number), range(100_000)))
-    ann.save_until_refused("/api/runs", LONG)
+    ann.save_until_refused("/api/runs", MANY_BURSTS)
     check_others_can_work(bob, "cy")
 
 with server(STET_MEMORY="256M"):

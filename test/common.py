@@ -101,8 +101,6 @@ def read_back(setup):
     return {**setup, "script": [{"urgent": False, **burst} for burst in setup["script"]]}
 
 
-SMALL = {"name": "small", "sq_size": 4, "cq_size": 1, "script": [{"duration": 1}], "reap_every": 2}
-
 BURST = {
     "name": "burst",
     "sq_size": 8,
@@ -111,15 +109,23 @@ BURST = {
     "reap_every": 5,
 }
 
+ONE_OPERATION = {
+    "name": "one operation",
+    "sq_size": 4,
+    "cq_size": 1,
+    "script": [{"duration": 1}],
+    "reap_every": 2,
+}
+
 # This takes 900,001 steps, and much memory to simulate.
 LARGE = {**BURST, "script": [{"count": 100_000, "duration": 3}], "reap_every": 9, "reap_limit": 1}
 
 # This takes much memory to keep.
-LONG = {**BURST, "script": [{"duration": 1}] * 1_000}
+MANY_BURSTS = {**BURST, "script": [{"duration": 1}] * 1_000}
 
 # No row is larger than this sweep: it has the longest name, the longest script and 100 summaries.
 HEAVIEST_SWEEP = {
-    "setup": {**LONG, "name": "😀" * 100, "sq_size": 1_000, "reap_every": 1},
+    "setup": {**MANY_BURSTS, "name": "😀" * 100, "sq_size": 1_000, "reap_every": 1},
     "vary": [{"field": "cq_size", "values": list(range(1_000, 1_100))}],
 }
 

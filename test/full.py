@@ -6,7 +6,8 @@ import time
 import uuid
 from concurrent.futures import ThreadPoolExecutor
 
-from common import HEAVIEST_SWEEP, LARGE, LARGEST, LONG, WIDEST, Form, User, form_for, server
+from common import HEAVIEST_SWEEP, LARGE, LARGEST, MANY_BURSTS, WIDEST
+from common import Form, User, form_for, server
 
 
 def download(user, path):
@@ -20,11 +21,11 @@ def download(user, path):
     return size, digest.hexdigest()
 
 
-def fill_with_long_runs():
+def fill_with_long_scripts():
     """Returns how many were saved before one got 507."""
     total = 0
     for number in range(20):
-        saved, status = User(f"filler{number}").save_until_refused("/api/runs", LONG)
+        saved, status = User(f"filler{number}").save_until_refused("/api/runs", MANY_BURSTS)
         total += saved
         if status == 507:
             return total
@@ -40,13 +41,13 @@ def check_a_large_run_is_served(user, run, csv):
     assert user.post("/api/runs", LARGE).status in [201, 507]
 
 
-def check_a_server_full_of_long_runs():
+def check_a_server_full_of_long_scripts():
     with server(STET_MEMORY="256M"):
         bob = User("bob")
         run = bob.post("/api/runs", LARGE).json()["id"]
         csv = download(bob, f"/api/runs/{run}/trace.csv")
         assert csv[0] == 52_578_039
-        assert fill_with_long_runs() >= 2_500
+        assert fill_with_long_scripts() >= 2_500
         check_a_large_run_is_served(bob, run, csv)
 
     with server(STET_MEMORY="256M"):
@@ -124,14 +125,16 @@ def check_a_server_that_many_fill_at_once():
 
 
 def check_data_that_is_fuller_than_the_limit_allows():
-    """No earlier version could save more long runs than this in 256 MB."""
+    """No earlier version could save more long scripts than this in 256 MB."""
     with server(STET_MEMORY="1G", DATA="overfull"):
         bob = User("bob")
         run = bob.post("/api/runs", LARGE).json()["id"]
         csv = download(bob, f"/api/runs/{run}/trace.csv")
         others = [User(f"other{number}") for number in range(10)]
         with ThreadPoolExecutor(4) as pool:
-            outcomes = pool.map(lambda user: user.save_until_refused("/api/runs", LONG), others)
+            outcomes = pool.map(
+                lambda user: user.save_until_refused("/api/runs", MANY_BURSTS), others
+            )
             assert list(outcomes) == [(500, 409)] * 10
         lists = [download(user, "/") for user in others]
 
@@ -144,4 +147,4 @@ def check_data_that_is_fuller_than_the_limit_allows():
 
 check_data_that_is_fuller_than_the_limit_allows()
 check_a_server_that_many_fill_at_once()
-check_a_server_full_of_long_runs()
+check_a_server_full_of_long_scripts()

@@ -3,20 +3,10 @@
 import csv
 import time
 
-from common import LARGEST, SMALL, Reply, User, read_back, server
+from common import LARGE, LARGEST, ONE_OPERATION, Reply, User, read_back, server
 
 # Each of its 100 runs has 100,000 operations and 900,001 steps.
-LONG_SWEEP = {
-    "setup": {
-        "name": "long",
-        "sq_size": 8,
-        "cq_size": 4,
-        "script": [{"count": 100_000, "duration": 3}],
-        "reap_every": 9,
-        "reap_limit": 1,
-    },
-    "vary": [{"field": "cq_size", "values": list(range(1, 101))}],
-}
+LARGE_SWEEP = {"setup": LARGE, "vary": [{"field": "cq_size", "values": list(range(1, 101))}]}
 
 # Its first column is at every limit of a run, and the other runs are found to be too long only at
 # their last step.
@@ -31,9 +21,9 @@ LARGEST_SWEEP = {
 
 
 def check_a_flood_of_sweeps_holds_up_nobody_else(user, other):
-    flood = [user.start("POST", "/api/sweeps", LONG_SWEEP) for _ in range(32)]
+    flood = [user.start("POST", "/api/sweeps", LARGE_SWEEP) for _ in range(32)]
     time.sleep(0.2)  # This lets the first get under way. It takes seconds.
-    assert other.post("/api/runs", SMALL).json()["summary"]["operations"] == 1
+    assert other.post("/api/runs", ONE_OPERATION).json()["summary"]["operations"] == 1
     assert other.get("/").status == 200
     saved_meanwhile = user.get("/api/sweeps").json()["sweeps"]
 
@@ -62,7 +52,7 @@ with server():
     largest_run = bo.post("/api/runs", LARGEST).json()
     largest = bo.post("/api/sweeps", LARGEST_SWEEP).json()
 
-    cut_off = ann.start("POST", "/api/sweeps", LONG_SWEEP)
+    cut_off = ann.start("POST", "/api/sweeps", LARGE_SWEEP)
     time.sleep(0.2)
 
 cut_off.close()

@@ -1,5 +1,5 @@
 #!/usr/bin/env python3
-"""Tries the built server, for what a simulation can't show: real sockets, files and sizes.
+"""Tries the largest runs on the built server: their traces, pages and forms, and floods of them.
 
 It starts in an empty folder, with the program's path in PROGRAM and its address in URL.
 """
@@ -11,7 +11,7 @@ import io
 import json
 import time
 
-from common import LARGEST, SMALL, WIDEST, Form, Reply, User, form_for, read_back, server
+from common import LARGEST, ONE_OPERATION, WIDEST, Form, Reply, User, form_for, read_back, server
 
 # This has the longest list: one step reaps every operation, and hardly any are consecutive.
 INTERLEAVED = {
@@ -121,7 +121,7 @@ def check_stalled_downloads_hold_up_nobody_else(user, run, other, other_run):
             downloads.enter_context(user.stream(f"/api/runs/{run}/trace"))
         assert user.get(f"/api/runs/{run}/trace").status == 429
         assert other.get(f"/api/runs/{other_run}/trace").status == 200
-        assert other.post("/api/runs", SMALL).json()["summary"]["operations"] == 1
+        assert other.post("/api/runs", ONE_OPERATION).json()["summary"]["operations"] == 1
 
     # Hanging up gives the places back.
     deadline = time.monotonic() + 30
@@ -133,7 +133,7 @@ def check_stalled_downloads_hold_up_nobody_else(user, run, other, other_run):
 def check_a_flood_of_runs_holds_up_nobody_else(user, other):
     flood = [user.start("POST", "/api/runs", LARGEST) for _ in range(30)]
     time.sleep(0.02)  # This lets them reach the queue. On a slow machine, fewer will have.
-    other_id = other.post("/api/runs", SMALL).json()["id"]
+    other_id = other.post("/api/runs", ONE_OPERATION).json()["id"]
     ids = [Reply(connection).json()["id"] for connection in flood]
 
     # Ids sort in the order that their runs were saved. In a plain queue, this one would be last.
@@ -144,7 +144,7 @@ with server():
     ann, bo = User("ann"), User("bo")
     largest = ann.post("/api/runs", LARGEST).json()
     widest = ann.post("/api/runs", WIDEST).json()
-    small = bo.post("/api/runs", SMALL).json()
+    bos_run = bo.post("/api/runs", ONE_OPERATION).json()
 
 # That server was killed, so the runs have to come from the disk.
 with server() as process:
@@ -159,7 +159,7 @@ with server() as process:
     check_the_pages(ann, largest["id"])
     check_the_form_takes_the_longest_script(ann, LARGEST, json.dumps(LARGEST["script"], indent=2))
     check_the_form_takes_the_longest_script(ann, ALTERNATING, as_a_browser_sends(ALTERNATING))
-    check_stalled_downloads_hold_up_nobody_else(ann, largest["id"], bo, small["id"])
+    check_stalled_downloads_hold_up_nobody_else(ann, largest["id"], bo, bos_run["id"])
     check_a_flood_of_runs_holds_up_nobody_else(ann, bo)
 
     process.terminate()
