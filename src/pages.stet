@@ -67,9 +67,7 @@ fn create(caller: SignedIn<Text>, request: Request, form: SetupForm) -> Response
   forms.act_or_ask_again(
     "New run",
     () => form.html(),
-    () => {
-      runs.add(caller, request, form.read(), run => http.redirect("/runs/{run.id}"))
-    },
+    () => runs.add(caller, request, form.read(), run => http.redirect("/runs/{run.id}")),
   )
 }
 

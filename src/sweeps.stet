@@ -70,11 +70,7 @@ pub fn add(
 ) -> Response {
   receipt = room.save_unless_full(caller, request, () => {
     summaries = slots.try_run(sweeps_at_once, caller.id, () => simulate_each(question))
-      else fail error.new(
-        429,
-        "wait for the sweep that you have under way",
-        code: "sweep_under_way",
-      )
+      else fail one_is_under_way()
     database.write(request, caller, (state, tx) => {
       (id, sweep) = (tx.new_id(), Sweep { question, summaries, created_at: tx.now })
       state.sweeps.insert(access.writer_for(tx).key(id), Private(tx.user_id, sweep))
@@ -83,6 +79,10 @@ pub fn add(
   })
 
   respond(id_on(receipt))
+}
+
+fn one_is_under_way() -> error.Error {
+  error.new(429, "wait for the sweep that you have under way", code: "sweep_under_way")
 }
 
 // A receipt is kept for a day, even if its sweep is deleted, and the quota doesn't count it. So it
