@@ -175,14 +175,14 @@ numbers are those in NOTES.md.
 - **A summary has the trace's counts of steps and spills,** and its minimums, maximums and
   percentiles are right for the latencies that were found. The simulator finds a run too long
   exactly when its trace is over the limit.
-- **A sweep sends each combination's setup to the workers,** in order, and keeps their answers. A
-  result meets the goal exactly when it has a summary and every bound holds. The best is the first
-  that does, and is null only if none does (rule 9).
+- **A sweep sends each combination's setup to the workers,** in order, and each result has the
+  answer that came back. A result meets the goal exactly when it has a summary and every bound
+  holds. The best is the first that does, and is null only if none does (rule 9).
 - **A comparison gives two scripts the same number** exactly when they're the same.
 - **Only its owner can open, add or remove a run or a sweep** (rule 6), and no route edits one.
-  Looking one up gives the same answer whatever other people have saved. An account is deleted only
-  by the library's call that asks for its password, with no grace after logging in (rule 12). These
-  proofs trust the library's sign-in and store.
+  Looking up a run by its id gives the same answer whatever runs other people have, and likewise for
+  sweeps. An account is deleted only by the library's call that asks for its password, with no grace
+  after logging in (rule 12). These proofs trust the library's sign-in and store.
 - **Simulations have to go through their limits.** New runs and sweeps use the workers' queue, and
   only after the server was found not to be full. A sweep or a trace holds a place under a limit as
   it runs, and no other request simulates.
@@ -205,15 +205,15 @@ the same.
   charts and a comparison's letters. It also covers that a wrong or missing password is refused, and
   that lists and whole replies give away nothing of other people's.
 - **Keeping what's saved (rule 5) is tested** through crashes, power losses, a full disk and a
-  year's wait, as is that a sweep is saved whole or not at all. test/full.py checks that a full
-  server answers 507 and still serves its runs.
+  year's wait, as is that a sweep is saved whole or not at all. test/full.py checks that a server
+  finds out when it's full, answers 507 and still serves its runs.
 - **Digests of over 300 traces** show that they're the same as in the first version (rule 5), and
   the same if all their bursts are urgent (rule 11). They're in src/pinned.tests and
   test/largest_runs.py, and mustn't be updated.
-- **That other people can't hold you up (rule 7) isn't proved.** Members' turns, the sizes of their
-  limits, and floods of runs, sweeps and stalled downloads are tried in simulated time, and the
-  floods on the built server too. test/one_account.py measures the memory that one account can keep,
-  and slow/keys.py tries 100,000 keys.
+- **That other people can't hold you up (rule 7) isn't proved.** Tests in simulated time check that
+  members take turns, that each has four places for traces and one for a sweep, and that a sweep
+  queues one combination at a time. Scripts try floods and stalled downloads on the built server.
+  test/one_account.py measures what one account can keep, and slow/keys.py tries 100,000 keys.
 
 Nothing checks that a worker computes on a helper thread, where it doesn't delay other requests, or
 that the time a reply takes gives nothing away. Many accounts' downloads at once can still use up
